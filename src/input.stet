@@ -1,0 +1,180 @@
+// Reads the manager's two CSV files. A file with mistakes is refused, with a list of all of them.
+import csv
+import unicode
+import ./store { Amount, Object, Positive, Rack, max_amount }
+
+pub data Mistake { line: Int, message: Text }
+pub data BadFile { mistakes: List<Mistake> }
+
+// `ignored_columns` is for a warning, since a misspelled optional column would be among them.
+pub data Sheet<T> { items: List<T>, ignored_columns: List<Text> }
+
+type BadCell { message: Text }
+
+// What an object's climate cell says if the object has no needs. A blank may be an oversight.
+const any_climate = "any"
+
+const object_columns: List<Text> = [
+  "id", "width_mm", "depth_mm", "height_mm", "weight_g", "climate",
+]
+
+const optional_object_columns: List<Text> = ["name", "set", "may_lie"]
+
+const rack_columns: List<Text> = [
+  "id", "climate", "width_mm", "depth_mm", "height_mm", "first_peg_mm", "peg_spacing_mm",
+  "shelf_thickness_mm", "shelf_weight_g", "shelf_limit_g", "rack_limit_g",
+]
+
+const optional_rack_columns: List<Text> = ["pegs", "shelves"]
+
+pub fn read_objects(text: Str) -> Sheet<Object> {
+  // A set goes by the first spelling of its name.
+  var set_names = Map<Text, Text>()
+  read_sheet(text, object_columns, optional_object_columns, row => {
+    var object = read_object(row)
+    if object.set is some(name) {
+      object.set = set_names.get_or_insert(unicode.name_key(name), name)
+    }
+
+    object
+  })
+}
+
+pub fn read_racks(text: Str) -> Sheet<Rack> {
+  read_sheet(text, rack_columns, optional_rack_columns, read_rack)
+}
+
+fn read_object(row: csv.Reader) -> Object {
+  climate = unicode.name_key(filled_cell(row, "climate"))
+  set = cell(row, "set")
+  Object {
+    id: filled_cell(row, "id"),
+    name: cell(row, "name"),
+    width: positive(row, "width_mm"),
+    depth: positive(row, "depth_mm"),
+    height: positive(row, "height_mm"),
+    weight: positive(row, "weight_g"),
+    climate: if climate == any_climate { none } else { climate },
+    set: if set.is_empty() { none } else { set },
+    may_lie: match cell(row, "may_lie").lower_ascii() {
+      "yes" => true
+      "no" | "" => false
+      else => fail BadCell { message: "may_lie has to be yes, no or blank" }
+    },
+  }
+}
+
+fn read_rack(row: csv.Reader) -> Rack {
+  rack = Rack {
+    id: filled_cell(row, "id"),
+    climate: unicode.name_key(filled_cell(row, "climate")),
+    width: positive(row, "width_mm"),
+    depth: positive(row, "depth_mm"),
+    height: positive(row, "height_mm"),
+    first_peg: amount(row, "first_peg_mm"),
+    peg_spacing: positive(row, "peg_spacing_mm"),
+    peg_count: if cell(row, "pegs").is_empty() { none } else { positive(row, "pegs") },
+    shelf_count: if cell(row, "shelves").is_empty() { none } else { amount(row, "shelves") },
+    shelf_thickness: amount(row, "shelf_thickness_mm"),
+    shelf_weight: amount(row, "shelf_weight_g"),
+    shelf_limit: amount(row, "shelf_limit_g"),
+    rack_limit: amount(row, "rack_limit_g"),
+  }
+
+  if rack.climate == any_climate {
+    fail BadCell { message: "climate has to name the rack's climate, since \"any\" is for objects" }
+  }
+
+  if not rack.has_peg(1) {
+    fail BadCell { message: "first_peg_mm has to be less than height_mm" }
+  }
+
+  rack
+}
+
+fn read_sheet<T: Owned>(
+  text: Str,
+  required: [Text],
+  optional: [Text],
+  read_item: fn(csv.Reader) -> T fails BadCell,
+) -> Sheet<T> {
+  var rows = open_sheet(text, required)
+  var items = List<T>(), mistakes = List<Mistake>(), lines_by_id = Map<Text, Int>()
+  loop {
+    // Nothing after a damaged row can be trusted, so that's the last mistake.
+    has_row = rows.next() catch e {
+      mistakes.push(syntax_mistake(e))
+      break
+    }
+
+    if not has_row { break }
+    if rows.row.all(each => each.is_blank()) { continue }
+    _ = {
+      id = filled_cell(rows, "id")
+      first_line = lines_by_id.get_or_insert(id, rows.line)
+      if first_line != rows.line {
+        fail BadCell { message: "the id {id} is also on line {first_line}" }
+      }
+
+      items.push(read_item(rows))
+    } catch BadCell { message } {
+      mistakes.push(Mistake { line: rows.line, message })
+    }
+  }
+
+  if not mistakes.is_empty() { fail BadFile { mistakes } }
+  ignored_columns =
+    rows.names.filter(name => not (name.is_empty() or required.has(name) or optional.has(name)))
+  Sheet { items, ignored_columns }
+}
+
+fn open_sheet(text: Str, required: [Text]) -> csv.Reader {
+  var rows = csv.named_reader(text, csv.guess_separator(text)) catch e {
+    fail BadFile { mistakes: [syntax_mistake(e)] }
+  }
+
+  rows.rename_columns(name => unicode.name_key(name)) catch e {
+    fail BadFile { mistakes: [syntax_mistake(e)] }
+  }
+
+  missing = required.filter(name => not rows.names.has(name))
+  if not missing.is_empty() {
+    message = "the heading row lacks {missing.join(", ")}"
+    fail BadFile { mistakes: [Mistake { line: rows.line, message }] }
+  }
+
+  rows
+}
+
+fn syntax_mistake(e: csv.ParseError) -> Mistake {
+  Mistake { line: e.line, message: "{e.kind.message()}" }
+}
+
+// Returns the cell's words with single spaces between them. A column that's left out is blank.
+fn cell(row: csv.Reader, column: Str) -> Text {
+  text = unicode.words(row.get(column) else "").join(" ")
+  if text.char_list().any(c => c.is_unsafe_to_print()) {
+    fail BadCell { message: "{column} has a control character in it" }
+  }
+
+  text
+}
+
+fn filled_cell(row: csv.Reader, column: Str) -> Text {
+  text = cell(row, column)
+  if text.is_empty() { fail BadCell { message: "{column} is blank" } }
+  text
+}
+
+fn amount(row: csv.Reader, column: Str, least: Amount = 0) -> Amount {
+  claim if succeeds { result >= least }
+
+  text = filled_cell(row, column)
+  if text.parse_digits(10) is some(number) and least <= number <= max_amount { return number }
+  range = "from {least} to {max_amount.with_commas()}"
+  fail BadCell {
+    message: "{column} is \"{text}\", but has to be a whole number {range}, in digits alone",
+  }
+}
+
+fn positive(row: csv.Reader, column: Str) -> Positive { amount(row, column, least: 1) }

@@ -1,0 +1,88 @@
+import ./samples
+
+const objects_heading = "id,width_mm,depth_mm,height_mm,weight_g,climate,set,may_lie\n"
+const racks_heading = "id,climate,width_mm,depth_mm,height_mm,first_peg_mm,peg_spacing_mm,shelf_thickness_mm,shelf_weight_g,shelf_limit_g,rack_limit_g,pegs,shelves\n"
+
+fn describe(file: BadFile) -> List<Text> {
+  file.mistakes.map(mistake => "{mistake.line}: {mistake.message}")
+}
+
+fn object_mistakes(text: Str) -> List<Text> {
+  _ = read_objects(text) catch file { return describe(file) }
+  []
+}
+
+fn rack_mistakes(rows: Str) -> List<Text> {
+  _ = read_racks(racks_heading + rows) catch file { return describe(file) }
+  []
+}
+
+test "objects are read as a spreadsheet saves them" {
+  sheet = read_objects(
+    "\u{feff}Climate; ID ;name;width_mm;depth_mm;height_mm;weight_g;may_lie;Donor\r\n"
+      + " Cool ;1990.10;\"Jug;\nblue\";1;2;3; 4 ;YES;Ann\r\n;;;;;;;;\r\nANY;b;;5;6;7;8;;\r\n"
+  )
+
+  jug = Object {
+    id: "1990.10",
+    name: "Jug; blue",
+    width: 1,
+    depth: 2,
+    height: 3,
+    weight: 4,
+    climate: "cool",
+    may_lie: true,
+  }
+
+  expect sheet.items == [jug, Object { id: "b", width: 5, depth: 6, height: 7, weight: 8 }]
+  expect sheet.ignored_columns == ["donor"]
+}
+
+test "a set is the same one however its name is typed" {
+  sheet = read_objects(
+    objects_heading + "a,1,1,1,1,any,Tea set,\nb,1,1,1,1,any, tea  SET,\nc,1,1,1,1,any, ,"
+  )
+  expect sheet.items.map(object => object.set else "-") == ["Tea set", "Tea set", "-"]
+}
+
+test "racks are read, with or without a count of pegs and shelves" {
+  rows = "A,Cool,1000,500,2000,100,50,25,4000,60000,250000,,\nB,cool,1000,500,2000,100,50,25,4000,60000,250000,30,4"
+  expect read_racks(racks_heading + rows).items
+    == [samples.rack(), Rack { ..samples.rack(), id: "B", peg_count: 30, shelf_count: 4 }]
+}
+
+test "every row with a mistake is reported" {
+  rows = "a,1,1,1,1,,,\nb,1,1,1,1,any,,maybe\na,1,1,1,1,any,,\n,1,1,1,1,any,,\nc\u{1b},1,1,1,1,any,,\nd,1\n"
+  mistakes = object_mistakes(objects_heading + rows)
+  expect mistakes[..5] == [
+    "2: climate is blank",
+    "3: may_lie has to be yes, no or blank",
+    "4: the id a is also on line 2",
+    "5: id is blank",
+    "6: id has a control character in it",
+  ]
+  expect mistakes.size == 6 and mistakes[5].starts_with("7: ")
+}
+
+test "a weight is never rounded or guessed at" {
+  weight = each("0", "-1", "1.5", "1,200", "1 200", "2kg", "1000000001", "99999999999999999999")
+  expect object_mistakes(objects_heading + "a,1,1,1,\"{weight}\",any,,") == [
+    "2: weight_g is \"{weight}\", but has to be a whole number from 1 to 1,000,000,000, in digits alone",
+  ]
+}
+
+test "a missing column is named" {
+  expect object_mistakes("id,width_mm,depth_mm,height_mm\n")
+    == ["1: the heading row lacks weight_g, climate"]
+  expect object_mistakes("").size == 1
+}
+
+test "a rack needs a climate of its own and a peg inside it" {
+  expect rack_mistakes(
+    "A,any,1,1,9,0,1,0,0,0,0,,\nB,cool,1,1,9,9,1,0,0,0,0,,\nC,cool,1,1,9,8,1,0,0,0,0,,0"
+  )
+    == [
+      "2: climate has to name the rack's climate, since \"any\" is for objects",
+      "3: first_peg_mm has to be less than height_mm",
+    ]
+}
