@@ -1,0 +1,36 @@
+// A plan says where the shelves and the boxes go. Objects and racks are named by their indexes in
+// the Store.
+import ./store { Amount, Pose, Positive }
+
+// `left` is the distance from the rack's left upright to the box, which stands at the front edge.
+pub data Placement { object: Size, pose: Pose, left: Amount }
+
+// The boxes are in order from the left.
+pub data Shelf { peg: Positive, boxes: List<Placement> }
+
+pub data Address { rack: Size, shelf: Size, position: Size }
+
+// Why an object is unplaced.
+pub table Reason | text: Str {
+  no_room        | "no room is left for it"
+}
+
+pub type Location = shelved(Address) | unplaced(Reason)
+
+// `racks` has each rack's shelves from the bottom up, and `locations` has each object's location.
+pub data Plan { racks: List<List<Shelf>>, locations: List<Location> }
+
+pub fn Location.rack(self) -> Size? {
+  match self {
+    :shelved(address) => address.rack
+    :unplaced(_) => none
+  }
+}
+
+pub fn Plan.box_at(self, address: Address) -> Placement? {
+  shelves = try @racks.get(address.rack)
+  shelf = try shelves.get(address.shelf)
+  try shelf.boxes.get(address.position)
+}
+
+pub fn Plan.unplaced_count(self) -> Size { @locations.count(location => location is :unplaced(_)) }
