@@ -1,0 +1,162 @@
+// One rack while it's being filled. Its shelves have no pegs yet: they're kept in the order of
+// their heaviest boxes, and each will go on the lowest peg that clears the one below. So a shelf
+// can still grow taller or move down, as long as the whole stack fits afterward.
+import ./plan { Placement, Shelf }
+import ./store { Extent, Handling, Pose, Positive, Rack }
+
+// An object, in the pose that it would have in this rack.
+pub data Item { object: Size, pose: Pose, extent: Extent, weight: Positive }
+
+// What some boxes need of a shelf. `run` is their width with a gap after each, and `pegs` is how
+// far up the next shelf has to be.
+pub data Bulk { run: Int, tallest: Int, pegs: Int, load: Int, heaviest: Int }
+
+const no_bulk = Bulk { run: 0, tallest: 0, pegs: 0, load: 0, heaviest: 0 }
+
+fn Bulk.plus(self, other: Bulk) -> Bulk {
+  Bulk {
+    run: @run + other.run,
+    tallest: max(@tallest, other.tallest),
+    pegs: max(@pegs, other.pegs),
+    load: @load + other.load,
+    heaviest: max(@heaviest, other.heaviest),
+  }
+}
+
+type Row { bulk: Bulk, items: List<Item> }
+
+pub type Layout {
+  pub readonly rack: Rack,
+  handling: Handling,
+  rows: List<Row> = [],
+  pub readonly load: Int = 0,
+}
+
+// The ways to make room, best first. Raising comes last, since it wastes the height over the boxes
+// that are already there.
+pub type Move = join_shelf | add_shelf | raise_shelf
+
+// `waste` is the height in millimetres that the move leaves unused over the shorter boxes.
+pub data Spot { level: Size, move: Move, waste: Int }
+
+pub fn Spot.is_better_than(self, other: Spot) -> Bool {
+  (Int(@move), @waste) < (Int(other.move), other.waste)
+}
+
+pub fn Layout.new(rack: Rack, handling: Handling) -> Layout { Layout { rack, handling } }
+
+pub fn Layout.bulk_of(self, items: [Item]) -> Bulk {
+  var bulk = no_bulk
+  for item in items {
+    bulk = bulk.plus(Bulk {
+      run: item.extent.width + @handling.gap,
+      tallest: item.extent.height,
+      pegs: @rack.pegs_to_clear(item.extent.height, @handling.clearance),
+      load: item.weight,
+      heaviest: item.weight,
+    })
+  }
+
+  bulk
+}
+
+// Returns the best shelf for boxes that are to stand side by side, which may be a new one.
+pub fn Layout.best_spot(self, bulk: Bulk) -> Spot? {
+  var best: Spot? = none
+  for level in 0..=@rows.size {
+    if not @has_width_and_strength(level, bulk) { continue }
+    spot = @spot_at(level, bulk)
+    if best is some(other) and not spot.is_better_than(other) { continue }
+    if @has_height(level, bulk) { best = spot }
+  }
+
+  best
+}
+
+// The spot has to be one that `best_spot` has just returned for these items.
+pub fn Layout.add(edit self, spot: Spot, items: [Item]) {
+  bulk = @bulk_of(items)
+  if spot.level == @rows.size {
+    @rows.push(Row { bulk: no_bulk, items: [] })
+    @load += @rack.shelf_weight
+  }
+
+  var row = @rows.remove(spot.level)
+  row.bulk = row.bulk.plus(bulk)
+  row.items.extend(items)
+  @load += bulk.load
+  @rows.insert(@sinks_to(spot.level, row.bulk), row)
+}
+
+// Sets each shelf on its peg, and each box in its place along the shelf.
+pub fn Layout.shelves(self) -> List<Shelf> {
+  var shelves = List<Shelf>(), peg = 1
+  for row in @rows {
+    var boxes = List<Placement>(), left: Int = @handling.gap
+    for item in row.items {
+      boxes.push(Placement { object: item.object, pose: item.pose, left })
+      left += item.extent.width + @handling.gap
+    }
+
+    shelves.push(Shelf { peg, boxes })
+    peg += row.bulk.pegs
+  }
+
+  shelves
+}
+
+// The level just past the top shelf stands for a new one.
+fn Layout.bulk_at(self, level: Size) -> Bulk {
+  if level == @rows.size { no_bulk } else { @rows[level].bulk }
+}
+
+fn Layout.spot_at(self, level: Size, bulk: Bulk) -> Spot {
+  if level == @rows.size { return Spot { level, move: :add_shelf, waste: 0 } }
+  spare_pegs = @rows[level].bulk.pegs - bulk.pegs
+  move: Move = if spare_pegs >= 0 { :join_shelf } else { :raise_shelf }
+  Spot { level, move, waste: spare_pegs.abs() * @rack.peg_spacing }
+}
+
+fn Layout.has_width_and_strength(self, level: Size, bulk: Bulk) -> Bool {
+  is_new = level == @rows.size
+  if is_new and @rack.shelf_count is some(count) and level >= count { return false }
+  joined = @bulk_at(level).plus(bulk)
+  @handling.gap + joined.run <= @rack.width
+    and joined.load <= @rack.shelf_limit
+    and @load + bulk.load + (if is_new { @rack.shelf_weight } else { 0 }) <= @rack.rack_limit
+}
+
+// Returns the level that a shelf moves down to, so that it's under those with only lighter boxes.
+fn Layout.sinks_to(self, level: Size, bulk: Bulk) -> Size {
+  claim result <= level
+
+  @rows[..level].find_where(row => row.bulk.heaviest < bulk.heaviest) else level
+}
+
+// Goes up the stack as it would be with these boxes added, and tests that every shelf still fits.
+fn Layout.has_height(self, level: Size, bulk: Bulk) -> Bool {
+  joined = @bulk_at(level).plus(bulk)
+  new_level = @sinks_to(level, joined)
+  var peg = 1
+  for at in 0..max(@rows.size, level + 1) {
+    shelf = if at == new_level {
+      joined
+    } else if new_level < at <= level {
+      @rows[at - 1].bulk
+    } else {
+      @rows[at].bulk
+    }
+
+    if not @can_sit_at(peg, shelf) { return false }
+    peg += shelf.pegs
+  }
+
+  true
+}
+
+fn Layout.can_sit_at(self, peg: Int, shelf: Bulk) -> Bool {
+  surface = @rack.surface(peg)
+  @rack.has_peg(peg)
+    and surface + shelf.tallest + @handling.clearance <= @rack.height
+    and (shelf.heaviest < @handling.heavy_weight or surface <= @handling.heavy_height)
+}
