@@ -12,7 +12,14 @@ pub data Address { rack: Size, shelf: Size, position: Size }
 
 // Why an object is unplaced.
 pub table Reason | text: Str {
+  no_climate     | "no rack has its climate"
+  too_large      | "too large for every rack in its climate"
+  must_lie       | "fits only lying down, which isn't permitted"
+  too_heavy      | "too heavy for every rack that it fits in"
   no_room        | "no room is left for it"
+  set_member     | "another member of its set can't go in any rack"
+  set_climates   | "its set's members need different climates"
+  set_no_room    | "no one rack has room for its whole set"
 }
 
 pub type Location = shelved(Address) | unplaced(Reason)
