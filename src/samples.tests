@@ -28,3 +28,81 @@ pub fn box(width: Positive, height: Positive, weight: Positive = 1000) -> Object
 pub fn store_of(objects: [Object], racks: [Rack] = [rack()]) -> Store {
   Store { objects, racks, handling }
 }
+
+// Generated stores have tiny numbers, so that boxes often tie and limits are often met exactly.
+type Small = Int where 1 <= it <= 6
+type Tiny = Int where 0 <= it <= 2
+type Large = Int where 6 <= it <= 30
+
+pub data DrawnObject {
+  sizes: (Small, Small, Small),
+  weight: Small,
+  climate: Tiny,
+  set: Tiny?,
+  may_lie: Bool,
+  copies: Small,
+}
+
+pub data DrawnRack {
+  is_cold: Bool,
+  sizes: (Large, Small, Large),
+  pegs: (Tiny, Small, Large?),
+  shelves: (Tiny, Tiny, Small?),
+  limits: (Large, Large),
+}
+
+pub data DrawnStore {
+  objects: List<DrawnObject>,
+  first_rack: DrawnRack,
+  more_racks: List<DrawnRack>,
+  handling: (Tiny, Tiny, Small, Large),
+}
+
+pub fn DrawnStore.store(self) -> Store {
+  var objects = List<Object>()
+  for drawn in @objects {
+    (width, depth, height) = drawn.sizes
+    for _ in 0..drawn.copies {
+      objects.push(Object {
+        id: "o{objects.size}",
+        width,
+        depth,
+        height,
+        weight: drawn.weight,
+        climate: match drawn.climate {
+          0 => "cool"
+          1 => none
+          else => "cold"
+        },
+        set: drawn.set.map(number => "set {number}"),
+        may_lie: drawn.may_lie,
+      })
+    }
+  }
+
+  var racks = List<Rack>()
+  for drawn in [@first_rack] + @more_racks {
+    racks.push(Rack {
+      id: "R{racks.size}",
+      climate: if drawn.is_cold { "cold" } else { "cool" },
+      width: drawn.sizes.0,
+      depth: drawn.sizes.1 + 1,
+      height: drawn.sizes.2,
+      first_peg: drawn.pegs.0,
+      peg_spacing: drawn.pegs.1,
+      peg_count: drawn.pegs.2.map(count => count - 5),
+      shelf_thickness: drawn.shelves.0,
+      shelf_weight: drawn.shelves.1,
+      shelf_count: drawn.shelves.2.map(count => count - 1),
+      shelf_limit: drawn.limits.0 - 3,
+      rack_limit: drawn.limits.1 * 2 - 8,
+    })
+  }
+
+  (clearance, gap, heavy_weight, height) = @handling
+  Store {
+    objects,
+    racks,
+    handling: Handling { clearance, gap, heavy_weight, heavy_height: height - 6 },
+  }
+}
