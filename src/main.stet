@@ -4,6 +4,9 @@
 import cli
 import io
 import ./input
+import ./listing
+import ./planner
+import ./rules { CheckedPlan }
 import ./store { Amount, Handling, Positive, Store }
 
 // Chooses shelf heights and a position for each object in a museum store. Both files are CSV.
@@ -25,10 +28,11 @@ Options is cli.Cli {
   heavy_height as "--heavy-height MM"
 }
 
-table Outcome | exit_code: u8 {
-  all_placed  | 0
-  bad_input   | 2
-  output_lost | 3
+table Outcome   | exit_code: u8 {
+  all_placed    | 0
+  some_unplaced | 1
+  bad_input     | 2
+  output_lost   | 3
 }
 
 fn complain(message: Str) { io.print_error("shelve: {message}") }
@@ -69,15 +73,24 @@ fn load_store(options: Options) -> Store? {
   Store { objects: try objects, racks: try racks, handling }
 }
 
+fn report(checked: CheckedPlan) -> Text {
+  var sections: List<Text> = [listing.summary(checked), listing.locations(checked)]
+  if checked.plan.unplaced_count() > 0 { sections.push(listing.unplaced(checked)) }
+  sections.join("\n")
+}
+
 fn run(options: Options) -> Outcome {
   store = load_store(options) else return :bad_input
-  text = "{store.objects.size.with_noun("object")}, {store.racks.size.with_noun("rack")}\n"
-  io.with_stdout(add => add(text)) catch e {
+  checked = planner.make_plan(store)
+  io.with_stdout(add => add(report(checked))) catch e {
     complain("the output is incomplete: {e.text()}")
     return :output_lost
   }
 
-  :all_placed
+  unplaced_count = checked.plan.unplaced_count()
+  if unplaced_count == 0 { return :all_placed }
+  complain("{unplaced_count.with_noun("object")} couldn't be placed")
+  :some_unplaced
 }
 
 fn main() -> u8 {

@@ -16,9 +16,46 @@ fn with_tool(scene: fn()) {
   scenarios.run(main, autostart: false, files: [("objects", objects), ("racks", racks)], scene)
 }
 
-test "both files are read" with scenarios {
+test "each object is listed with its location" with scenarios {
+  expected = """
+    Placed 2 of 2 objects, on 1 shelf in 1 of 1 rack.
+
+    LOCATIONS (rack/shelf from the bottom/box from the left)
+
+    Object  Location  Pose             Name   Set
+    1       A/1/2     upright          Vase
+    2       A/1/1     upright, turned  Anvil
+
+    """
+
   with_tool(() => {
-    expect run_command("objects racks") == CommandResult { stdout: "2 objects, 1 rack\n" }
+    write_file("racks", racks.replace("2000,100", "600,100"))
+    expect run_command("objects racks") == CommandResult { stdout: expected }
+  })
+}
+
+test "an object that's left out is listed with the reason, and changes the exit code"
+    with scenarios {
+  with_tool(() => {
+    result = run_command("objects racks --heavy-height 100")
+    expect result.exit_code == 1 and result.stderr == "shelve: 1 object couldn't be placed\n"
+    expect result.stdout.contains("\n2       UNPLACED  ")
+    expect result.stdout.contains("\n2       too heavy for every rack that it fits in  Anvil\n")
+  })
+}
+
+test "each handling option is heeded" with scenarios {
+  with_tool(() => {
+    for (options, exit_code) in [
+      ("--clearance 1475", 0),
+      ("--clearance 1476", 1),
+      ("--gap 200", 0),
+      ("--gap 201", 1),
+      ("--heavy-height 124 --heavy-weight 40001", 0),
+      ("--heavy-height 124 --heavy-weight 40000", 1),
+    ] {
+      expect run_command("objects racks {options}").exit_code == exit_code
+    }
   })
 }
 
