@@ -21,7 +21,7 @@ fn search(store: Store) -> Plan {
   var groups = find_groups(store)
   groups.sort_by(group => priority(store, group))
   var layouts = store.racks.map(rack => Layout(rack, store.handling))
-  groups.retain(group => not place_on_one_shelf(store, edit layouts, group))
+  groups.retain(group => not place(store, edit layouts, group))
   finish(store, layouts, groups)
 }
 
@@ -42,10 +42,10 @@ fn find_groups(store: Store) -> List<Group> {
   var shared_racks = Map<List<Size>, Frozen<List<Size>>>()
   lists.map(objects => {
     racks = fit.suitable_racks(store, objects)
-    Group {
-      members: objects.map(object => Member { object, poses: ranked_poses(store.objects[object]) }),
-      racks: shared_racks.get_or_insert_by(racks, () => Frozen.of(racks)),
-    }
+    var members =
+      objects.map(object => Member { object, poses: ranked_poses(store.objects[object]) })
+    members.sort_by(member => bulk_order(store, [member]))
+    Group { members, racks: shared_racks.get_or_insert_by(racks, () => Frozen.of(racks)) }
   })
 }
 
@@ -54,11 +54,21 @@ fn ranked_poses(object: Object) -> List<Pose> {
   poses.sorted_by(pose => object.extent(pose).width)
 }
 
-// The smallest goes first. Those with the fewest racks to choose from have first call on them, and
-// heavy boxes on the low shelves.
-fn priority(store: Store, group: Group) -> (Int, Bool, Int, Int) {
+// The smallest goes first. Groups with the fewest racks to choose from have first call on them.
+// Then come sets that need several shelves, while there are still racks with that much room.
+fn priority(store: Store, group: Group) -> (Int, Int, BulkOrder) {
+  order = bulk_order(store, group.members)
+  run = -order.2 + (group.members.size + 1) * store.handling.gap
+  needs_shelves = group.members.size > 1 and group.racks.all(rack => store.racks[rack].width < run)
+  (group.racks.size, if needs_shelves { -run } else { 0 }, order)
+}
+
+// Sorts heavy before light, then tall before short, and then wide before narrow.
+type BulkOrder = (Bool, Int, Int)
+
+fn bulk_order(store: Store, members: [Member]) -> BulkOrder {
   var heaviest = 0, tallest = 0, width = 0
-  for member in group.members {
+  for member in members {
     object = store.objects[member.object]
     extent = object.extent(member.poses[0])
     heaviest = max(heaviest, object.weight)
@@ -66,7 +76,12 @@ fn priority(store: Store, group: Group) -> (Int, Bool, Int, Int) {
     width += extent.width
   }
 
-  (group.racks.size, heaviest < store.handling.heavy_weight, -tallest, -width)
+  (heaviest < store.handling.heavy_weight, -tallest, -width)
+}
+
+fn place(store: Store, edit layouts: [Layout], group: Group) -> Bool {
+  place_on_one_shelf(store, edit layouts, group)
+    or (group.members.size > 1 and place_in_one_rack(store, edit layouts, group))
 }
 
 // Returns the member in its best pose that this rack is large enough for.
@@ -95,6 +110,36 @@ fn place_on_one_shelf(store: Store, edit layouts: [Layout], group: Group) -> Boo
   choice = best else return false
   layouts[choice.rack].add(choice.spot, choice.items)
   true
+}
+
+// Finds each member a spot of its own, in the first rack that has one for them all.
+fn place_in_one_rack(store: Store, edit layouts: [Layout], group: Group) -> Bool {
+  for rack in group.racks {
+    if with_members(store, layouts[rack], group.members) is some(filled) {
+      layouts[rack] = filled
+      return true
+    }
+  }
+
+  false
+}
+
+fn with_members(store: Store, layout: Layout, members: [Member]) -> Layout? {
+  // Most racks are full, and this saves copying those.
+  _ = try spot_for(store, layout, members[0])
+
+  var trial = copy layout
+  for member in members {
+    (item, spot) = try spot_for(store, trial, member)
+    trial.add(spot, [item])
+  }
+
+  trial
+}
+
+fn spot_for(store: Store, layout: Layout, member: Member) -> (Item, Spot)? {
+  item = try item_for(store, layout, member)
+  (item, try layout.best_spot(layout.bulk_of([item])))
 }
 
 fn finish(store: Store, layouts: [Layout], unplaced: [Group]) -> Plan {

@@ -41,6 +41,20 @@ test "a set stands side by side" {
   expect outline(objects) == "[[[0, 2, 1]]]"
 }
 
+test "a set that's too wide for a shelf has several in one rack, before others take them" {
+  rack = Rack { ..samples.rack(), shelf_count: 2 }
+  member = Object { ..box(600, 100), set: "pair" }
+  expect outline([box(900, 500), member, member], [rack, rack]) == "[[[1], [2]], [[0]]]"
+}
+
+test "a set that's too large for any one rack is left out, and takes no room" {
+  rack = Rack { ..samples.rack(), shelf_count: 1 }
+  member = Object { ..box(600, 100), set: "pair" }
+  objects = [member, member, box(900, 500)]
+  expect outline(objects, [rack, rack]) == "[[[2]], []]"
+  expect make_plan(store_of(objects, [rack, rack])).plan.locations[0] == :unplaced(:set_no_room)
+}
+
 test "a set with a member that fits nowhere is left out whole" {
   objects = [Object { ..box(200, 300), set: "pair" }, Object { ..box(2000, 100), set: "pair" }]
   expect make_plan(store_of(objects)).plan.locations
