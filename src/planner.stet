@@ -12,6 +12,16 @@ type Member { object: Size, poses: List<Pose> }
 // A set, or an object that isn't in one. It's placed whole or not at all.
 type Group { members: List<Member>, racks: Frozen<List<Size>> }
 
+fn Group.may_lie(self) -> Bool {
+  @members.any(member => member.poses.any(pose => not pose.is_upright))
+}
+
+fn Group.upright(self) -> Group {
+  members =
+    @members.map(member => Member { ..member, poses: member.poses.filter(pose => pose.is_upright) })
+  Group { members, racks: @racks }
+}
+
 pub fn make_plan(take store: Store) -> CheckedPlan {
   plan = search(store)
   rules.check(store, plan) catch rule { panic("the planner broke the rule {rule}") }
@@ -21,8 +31,14 @@ fn search(store: Store) -> Plan {
   var groups = find_groups(store)
   groups.sort_by(group => priority(store, group))
   var layouts = store.racks.map(rack => Layout(rack, store.handling))
-  groups.retain(group => not place(store, edit layouts, group))
-  finish(store, layouts, groups)
+
+  // A box can change the order of a rack's shelves, and so make room for one that didn't fit
+  // before.
+  loop {
+    waiting = groups.size
+    groups.retain(group => not place(store, edit layouts, group))
+    if groups.size == waiting { return finish(store, layouts, groups) }
+  }
 }
 
 fn find_groups(store: Store) -> List<Group> {
@@ -49,9 +65,12 @@ fn find_groups(store: Store) -> List<Group> {
   })
 }
 
+// Upright comes first, and otherwise the pose that takes the least of the rack's front.
 fn ranked_poses(object: Object) -> List<Pose> {
-  poses = fit.permitted_poses(object).filter(pose => pose.is_upright)
-  poses.sorted_by(pose => object.extent(pose).width)
+  fit.permitted_poses(object).sorted_by(pose => {
+    extent = object.extent(pose)
+    (not pose.is_upright, extent.width * extent.height, extent.height)
+  })
 }
 
 // The smallest goes first. Groups with the fewest racks to choose from have first call on them.
@@ -79,18 +98,27 @@ fn bulk_order(store: Store, members: [Member]) -> BulkOrder {
   (heaviest < store.handling.heavy_weight, -tallest, -width)
 }
 
+// A box is laid down only if no rack has room for its group upright.
 fn place(store: Store, edit layouts: [Layout], group: Group) -> Bool {
-  place_on_one_shelf(store, edit layouts, group)
-    or (group.members.size > 1 and place_in_one_rack(store, edit layouts, group))
+  standing = group.upright()
+  place_on_one_shelf(store, edit layouts, standing)
+    or (group.members.size > 1 and place_in_one_rack(store, edit layouts, standing))
+    or (group.may_lie() and place_in_one_rack(store, edit layouts, group))
 }
 
-// Returns the member in its best pose that this rack is large enough for.
-fn item_for(store: Store, layout: Layout, member: Member) -> Item? {
-  object = store.objects[member.object]
-  pose = try member.poses.first_where(
-    pose => fit.fits_inside(layout.rack, store.handling, object.extent(pose))
-  )
-  Item { object: member.object, pose, extent: object.extent(pose), weight: object.weight }
+// Returns none if the rack is too small for the object in this pose.
+fn posed(store: Store, layout: Layout, object: Size, pose: Pose) -> Item? {
+  extent = store.objects[object].extent(pose)
+  if not fit.fits_inside(layout.rack, store.handling, extent) { return none }
+  Item { object, pose, extent, weight: store.objects[object].weight }
+}
+
+fn best_posed(store: Store, layout: Layout, member: Member) -> Item? {
+  for pose in member.poses {
+    if posed(store, layout, member.object, pose) is some(item) { return item }
+  }
+
+  none
 }
 
 type Choice { rack: Size, spot: Spot, items: List<Item> }
@@ -100,7 +128,7 @@ fn place_on_one_shelf(store: Store, edit layouts: [Layout], group: Group) -> Boo
   var best: Choice? = none
   for rack in group.racks {
     layout = layouts[rack]
-    items = group.members.filter_map(member => item_for(store, layout, member))
+    items = group.members.filter_map(member => best_posed(store, layout, member))
     if items.size < group.members.size { continue }
     spot = layout.best_spot(layout.bulk_of(items)) else continue
     if best is some(other) and not spot.is_better_than(other.spot) { continue }
@@ -138,8 +166,12 @@ fn with_members(store: Store, layout: Layout, members: [Member]) -> Layout? {
 }
 
 fn spot_for(store: Store, layout: Layout, member: Member) -> (Item, Spot)? {
-  item = try item_for(store, layout, member)
-  (item, try layout.best_spot(layout.bulk_of([item])))
+  for pose in member.poses {
+    item = posed(store, layout, member.object, pose) else continue
+    if layout.best_spot(layout.bulk_of([item])) is some(spot) { return (item, spot) }
+  }
+
+  none
 }
 
 fn finish(store: Store, layouts: [Layout], unplaced: [Group]) -> Plan {

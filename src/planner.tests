@@ -1,3 +1,4 @@
+import ./plan { Placement, Shelf }
 import ./samples { DrawnStore, box, store_of }
 import ./store { Rack }
 
@@ -61,6 +62,15 @@ test "a set with a member that fits nowhere is left out whole" {
     == [:unplaced(:set_member), :unplaced(:too_large)]
 }
 
+test "a box is laid down only with permission, and only if it can't stand anywhere" {
+  low = Rack { ..samples.rack(), height: 400 }
+  column = Object { ..box(200, 900), may_lie: true }
+  expect make_plan(store_of([column], [low])).plan.racks[0][0].boxes[0].pose == :on_side
+  expect make_plan(store_of([column], [low, samples.rack()])).plan.racks[1][0].boxes[0].pose
+    == :upright
+  expect make_plan(store_of([box(200, 900)], [low])).plan.locations == [:unplaced(:must_lie)]
+}
+
 test "a store with no objects or no racks still has a plan" {
   expect outline([]) == "[[]]"
   expect make_plan(store_of([box(1, 1)], [])).plan.locations == [:unplaced(:no_room)]
@@ -69,4 +79,56 @@ test "a store with no objects or no racks still has a plan" {
 test "every store gets a plan that passes the check" (drawn: DrawnStore) {
   store = drawn.store()
   expect make_plan(store).plan.locations.size == store.objects.size
+}
+
+// Tries every pose at the end of every shelf, and on a new top shelf at every peg.
+fn could_be_added(checked: CheckedPlan, object: Size) -> Bool {
+  store = checked.store
+  for rack, shelves in checked.plan.racks {
+    for pose in Pose.all {
+      for shelf in 0..shelves.size {
+        var plan = copy checked.plan
+        last = shelves[shelf].boxes.last() else panic("no shelf is empty")
+        left = last.left + store.objects[last.object].extent(last.pose).width + store.handling.gap
+        plan.racks[rack][shelf].boxes.push(Placement { object, pose, left })
+        plan.locations[object] =
+          :shelved(Address { rack, shelf, position: shelves[shelf].boxes.size })
+        if passes(store, plan) { return true }
+      }
+
+      var plan = copy checked.plan
+      plan.racks[rack].push(Shelf {
+        peg: 1,
+        boxes: [Placement { object, pose, left: store.handling.gap }],
+      })
+
+      plan.locations[object] = :shelved(Address { rack, shelf: shelves.size, position: 0 })
+      for peg in 1..=store.racks[rack].height {
+        plan.racks[rack][shelves.size].peg = peg
+        if passes(store, plan) { return true }
+      }
+    }
+  }
+
+  false
+}
+
+fn passes(store: Store, plan: Plan) -> Bool {
+  _ = rules.check(store, plan) catch _ { return false }
+  true
+}
+
+test "an object by itself isn't left out while there's a place for it" (
+  drawn: DrawnStore,
+  pick: u8,
+) {
+  checked = make_plan(drawn.store())
+  var left_out = List<Size>()
+  for at, object in checked.store.objects {
+    if object.set is none and checked.plan.locations[at] is :unplaced(_) { left_out.push(at) }
+  }
+
+  if not left_out.is_empty() {
+    expect not could_be_added(checked, left_out[Int(pick) % left_out.size])
+  }
 }
