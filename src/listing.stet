@@ -1,4 +1,5 @@
 // The lists of where each object goes, in the order of the manager's file.
+import csv
 import unicode
 import ./plan { Address, Placement }
 import ./rules { CheckedPlan }
@@ -41,6 +42,40 @@ pub fn unplaced(checked: CheckedPlan) -> Text {
   }
 
   "UNPLACED\n\n" + unicode.format_table(rows, [])
+}
+
+const csv_columns: List<Text> = [
+  "id", "name", "set", "location", "rack", "shelf", "position", "peg", "from_left_mm", "pose",
+  "unplaced_because",
+]
+
+// One row for each object, to load into a catalogue or a spreadsheet.
+pub fn locations_csv(checked: CheckedPlan) -> Text {
+  var out = csv.Writer.for_people(',', line_ending: :lf)
+  out.write_row(csv_columns)
+  for at, object in checked.store.objects {
+    cells: List<Text> = match checked.plan.locations[at] {
+      :shelved(address) => address_cells(checked, address) + [""]
+      :unplaced(reason) => ["UNPLACED", "", "", "", "", "", "", reason.text]
+    }
+
+    out.write_row([object.id, object.name, object.set else ""] + cells)
+  }
+
+  out.take_text()
+}
+
+fn address_cells(checked: CheckedPlan, address: Address) -> List<Text> {
+  box = box_at(checked, address)
+  [
+    label(checked.store, address),
+    checked.store.racks[address.rack].id,
+    "{address.shelf + 1}",
+    "{address.position + 1}",
+    "{checked.plan.racks[address.rack][address.shelf].peg}",
+    "{box.left}",
+    box.pose.name,
+  ]
 }
 
 fn box_at(checked: CheckedPlan, address: Address) -> Placement {

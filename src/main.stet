@@ -13,15 +13,19 @@ import ./store { Amount, Handling, Positive, Store }
 data Options {
   objects: cli.File,                // the boxed objects
   racks: cli.File,                  // the racks, in the order to fill them
+  print: Part = :all,               // what to print
   clearance: Amount = 50,           // free height above each box
   gap: Amount = 20,                 // free width on either side of each box
   heavy_weight: Positive = 15_000,  // a box of this weight or more is heavy
   heavy_height: Amount = 1200,      // highest shelf for a heavy box
 }
 
+type Part = all | locations | csv
+
 Options is cli.Cli {
   objects as "OBJECTS"
   racks as "RACKS"
+  print as "--print"
   clearance as "--clearance MM"
   gap as "--gap MM"
   heavy_weight as "--heavy-weight GRAMS"
@@ -73,16 +77,20 @@ fn load_store(options: Options) -> Store? {
   Store { objects: try objects, racks: try racks, handling }
 }
 
-fn report(checked: CheckedPlan) -> Text {
-  var sections: List<Text> = [listing.summary(checked), listing.locations(checked)]
+fn report(checked: CheckedPlan, part: Part) -> Text {
+  var sections: List<Text> = match part {
+    :all | :locations => [listing.locations(checked)]
+    :csv => return listing.locations_csv(checked)
+  }
+
   if checked.plan.unplaced_count() > 0 { sections.push(listing.unplaced(checked)) }
-  sections.join("\n")
+  listing.summary(checked) + "\n" + sections.join("\n")
 }
 
 fn run(options: Options) -> Outcome {
   store = load_store(options) else return :bad_input
   checked = planner.make_plan(store)
-  io.with_stdout(add => add(report(checked))) catch e {
+  io.with_stdout(add => add(report(checked, options.print))) catch e {
     complain("the output is incomplete: {e.text()}")
     return :output_lost
   }

@@ -1,4 +1,5 @@
 // These tests run the real main on a simulated machine.
+import csv
 import server/scenarios { CommandResult, run_command, start_command, write_file }
 
 const racks = """
@@ -30,7 +31,7 @@ test "each object is listed with its location" with scenarios {
 
   with_tool(() => {
     write_file("racks", racks.replace("2000,100", "600,100"))
-    expect run_command("objects racks") == CommandResult { stdout: expected }
+    expect run_command("objects racks --print locations") == CommandResult { stdout: expected }
   })
 }
 
@@ -41,6 +42,20 @@ test "an object that's left out is listed with the reason, and changes the exit 
     expect result.exit_code == 1 and result.stderr == "shelve: 1 object couldn't be placed\n"
     expect result.stdout.contains("\n2       UNPLACED  ")
     expect result.stdout.contains("\n2       too heavy for every rack that it fits in  Anvil\n")
+  })
+}
+
+test "the CSV has a row for each object, placed or not" with scenarios {
+  with_tool(() => {
+    write_file("objects", objects + "\n3,\"=Film, nitrate\",100,100,100,500,frozen,Reels,")
+    result = run_command("objects racks --print csv")
+    expect result.exit_code == 1
+    expect csv.rows(result.stdout, ',').map(row => row.join("|")) == [
+      "id|name|set|location|rack|shelf|position|peg|from_left_mm|pose|unplaced_because",
+      "1|Vase||A/2/1|A|2|1|7|20|upright|",
+      "2|Anvil||A/1/1|A|1|1|1|20|turned|",
+      "3|'=Film, nitrate|Reels|UNPLACED|||||||no rack has its climate",
+    ]
   })
 }
 
