@@ -4,10 +4,12 @@ import ./fit
 import ./layout { Item, Layout, Spot }
 import ./plan { Address, Location, Plan }
 import ./rules { CheckedPlan }
-import ./store { Object, Pose, Store }
+import ./store { Extent, Object, Pose, Store }
 
 // An object, with the poses to try for it, best first.
 type Member { object: Size, poses: List<Pose> }
+
+fn Member.extent(self, store: Store) -> Extent { store.objects[@object].extent(@poses[0]) }
 
 // A set, or an object that isn't in one. It's placed whole or not at all.
 type Group { members: List<Member>, racks: Frozen<List<Size>> }
@@ -22,13 +24,44 @@ fn Group.upright(self) -> Group {
   Group { members, racks: @racks }
 }
 
+// The ways to search, in order of preference.
+// - `spreads_weight` starts each shelf in the rack with the most load to spare, and not the first
+//   with room. That leaves fewer racks empty, but fewer reach their limit while they're half bare.
+// - `lays_freely` lays down any box that may lie, if it then takes less of the rack's front.
+table Strategy    | spreads_weight: Bool | lays_freely: Bool {
+  in_order        | false                | false
+  spread          | true                 | false
+  laid            | false                | true
+  laid_and_spread | true                 | true
+}
+
+type Attempt { layouts: List<Layout>, left_out: List<Group> }
+
+fn Attempt.unplaced_count(self) -> Int { @left_out.sum(group => group.members.size) }
+
+// Returns the plan that places the most objects. The earlier strategy wins a tie.
 pub fn make_plan(take store: Store) -> CheckedPlan {
-  plan = search(store)
+  var groups = find_groups(store)
+  hopeless = groups.filter(group => group.racks.is_empty())
+  groups.retain(group => not group.racks.is_empty())
+
+  var best = search(store, groups, Strategy.all[0])
+  for strategy in Strategy.all[1..] {
+    if best.left_out.is_empty() { break }
+    attempt = search(store, groups, strategy)
+    if attempt.unplaced_count() < best.unplaced_count() { best = attempt }
+  }
+
+  plan = finish(store, best.layouts, best.left_out + hopeless)
   rules.check(store, plan) catch rule { panic("the planner broke the rule {rule}") }
 }
 
-fn search(store: Store) -> Plan {
-  var groups = find_groups(store)
+fn search(store: Store, take groups: List<Group>, strategy: Strategy) -> Attempt {
+  for edit group in groups {
+    for edit member in group.members { rank_poses(store, edit member, strategy) }
+    group.members.sort_by(member => bulk_order(store, [member]))
+  }
+
   groups.sort_by(group => priority(store, group))
   var layouts = store.racks.map(rack => Layout(rack, store.handling))
 
@@ -36,8 +69,8 @@ fn search(store: Store) -> Plan {
   // before.
   loop {
     waiting = groups.size
-    groups.retain(group => not place(store, edit layouts, group))
-    if groups.size == waiting { return finish(store, layouts, groups) }
+    groups.retain(group => not place(store, edit layouts, group, strategy))
+    if groups.size == waiting { return Attempt { layouts, left_out: groups } }
   }
 }
 
@@ -58,28 +91,40 @@ fn find_groups(store: Store) -> List<Group> {
   var shared_racks = Map<List<Size>, Frozen<List<Size>>>()
   lists.map(objects => {
     racks = fit.suitable_racks(store, objects)
-    var members =
-      objects.map(object => Member { object, poses: ranked_poses(store.objects[object]) })
-    members.sort_by(member => bulk_order(store, [member]))
+    members = objects.map(object => Member { object, poses: usable_poses(store, object, racks) })
     Group { members, racks: shared_racks.get_or_insert_by(racks, () => Frozen.of(racks)) }
   })
 }
 
-// Upright comes first, and otherwise the pose that takes the least of the rack's front.
-fn ranked_poses(object: Object) -> List<Pose> {
-  fit.permitted_poses(object).sorted_by(pose => {
+fn usable_poses(store: Store, at: Size, racks: [Size]) -> List<Pose> {
+  object = store.objects[at]
+  fit.permitted_poses(object).filter(pose => {
+    racks.any(rack => fit.fits_inside(store.racks[rack], store.handling, object.extent(pose)))
+  })
+}
+
+// The best pose takes the least of the rack's front. Unless boxes are laid freely, it's upright.
+fn rank_poses(store: Store, edit member: Member, strategy: Strategy) {
+  object = store.objects[member.object]
+  member.poses.sort_by(pose => {
     extent = object.extent(pose)
-    (not pose.is_upright, extent.width * extent.height, extent.height)
+    front = (extent.width + store.handling.gap) * (extent.height + store.handling.clearance)
+    lies = not pose.is_upright
+    (lies and not strategy.lays_freely, front, lies)
   })
 }
 
 // The smallest goes first. Groups with the fewest racks to choose from have first call on them.
 // Then come sets that need several shelves, while there are still racks with that much room.
 fn priority(store: Store, group: Group) -> (Int, Int, BulkOrder) {
-  order = bulk_order(store, group.members)
-  run = -order.2 + (group.members.size + 1) * store.handling.gap
-  needs_shelves = group.members.size > 1 and group.racks.all(rack => store.racks[rack].width < run)
-  (group.racks.size, if needs_shelves { -run } else { 0 }, order)
+  gap = store.handling.gap
+  run = group.members.sum(member => member.extent(store).width + gap)
+  load = group.members.sum(member => store.objects[member.object].weight)
+  needs_shelves = group.members.size > 1
+    and group.racks.all(
+      at => store.racks[at].width < gap + run or store.racks[at].shelf_limit < load
+    )
+  (group.racks.size, if needs_shelves { -run } else { 0 }, bulk_order(store, group.members))
 }
 
 // Sorts heavy before light, then tall before short, and then wide before narrow.
@@ -88,9 +133,8 @@ type BulkOrder = (Bool, Int, Int)
 fn bulk_order(store: Store, members: [Member]) -> BulkOrder {
   var heaviest = 0, tallest = 0, width = 0
   for member in members {
-    object = store.objects[member.object]
-    extent = object.extent(member.poses[0])
-    heaviest = max(heaviest, object.weight)
+    extent = member.extent(store)
+    heaviest = max(heaviest, store.objects[member.object].weight)
     tallest = max(tallest, extent.height)
     width += extent.width
   }
@@ -98,12 +142,15 @@ fn bulk_order(store: Store, members: [Member]) -> BulkOrder {
   (heaviest < store.handling.heavy_weight, -tallest, -width)
 }
 
-// A box is laid down only if no rack has room for its group upright.
-fn place(store: Store, edit layouts: [Layout], group: Group) -> Bool {
-  standing = group.upright()
-  place_on_one_shelf(store, edit layouts, standing)
-    or (group.members.size > 1 and place_in_one_rack(store, edit layouts, standing))
-    or (group.may_lie() and place_in_one_rack(store, edit layouts, group))
+fn place(store: Store, edit layouts: [Layout], group: Group, strategy: Strategy) -> Bool {
+  if group.may_lie() and not strategy.lays_freely {
+    if place(store, edit layouts, group.upright(), strategy) { return true }
+  }
+
+  if place_on_one_shelf(store, edit layouts, group, strategy) { return true }
+
+  // One upright box has now been tried everywhere, in its narrowest pose.
+  (group.members.size > 1 or group.may_lie()) and place_in_one_rack(store, edit layouts, group)
 }
 
 // Returns none if the rack is too small for the object in this pose.
@@ -121,18 +168,25 @@ fn best_posed(store: Store, layout: Layout, member: Member) -> Item? {
   none
 }
 
-type Choice { rack: Size, spot: Spot, items: List<Item> }
+type Choice { rank: (Int, Int, Int), rack: Size, spot: Spot, items: List<Item> }
 
 // Stands the whole group side by side, on the best shelf of any rack.
-fn place_on_one_shelf(store: Store, edit layouts: [Layout], group: Group) -> Bool {
+fn place_on_one_shelf(
+  store: Store,
+  edit layouts: [Layout],
+  group: Group,
+  strategy: Strategy,
+) -> Bool {
   var best: Choice? = none
   for rack in group.racks {
     layout = layouts[rack]
     items = group.members.filter_map(member => best_posed(store, layout, member))
     if items.size < group.members.size { continue }
     spot = layout.best_spot(layout.bulk_of(items)) else continue
-    if best is some(other) and not spot.is_better_than(other.spot) { continue }
-    best = Choice { rack, spot, items }
+    spare_load = if strategy.spreads_weight { layout.rack.rack_limit - layout.load } else { 0 }
+    rank = (Int(spot.move), spot.waste, -spare_load)
+    if best is some(other) and other.rank <= rank { continue }
+    best = Choice { rank, rack, spot, items }
   }
 
   choice = best else return false

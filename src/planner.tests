@@ -71,6 +71,25 @@ test "a box is laid down only with permission, and only if it can't stand anywhe
   expect make_plan(store_of([box(200, 900)], [low])).plan.locations == [:unplaced(:must_lie)]
 }
 
+test "weight is spread if the first rack would reach its limit while it's half bare" {
+  rack = Rack { ..samples.rack(), shelf_count: 2, shelf_weight: 0, rack_limit: 41_000 }
+  heavy = box(900, 100, 20_000)
+  light = box(900, 100, 2000)
+  low = box(900, 50, 2000)
+  expect outline([heavy, heavy, light], [rack, rack]) == "[[[0], [1]], [[2]]]"
+
+  small = Rack { ..rack, shelf_count: 3, rack_limit: 40_000 }
+  expect outline([heavy, heavy, light, light, low, low], [small, small])
+    == "[[[0], [2], [4]], [[1], [3], [5]]]"
+}
+
+test "boxes that could stand are laid down if that gets more of them in" {
+  rack = Rack { ..samples.rack(), height: 700 }
+  tube = Object { ..box(900, 500), depth: 100, may_lie: true }
+  expect make_plan(store_of([tube], [rack])).plan.racks[0][0].boxes[0].pose == :upright
+  expect outline([tube, tube, tube], [rack]) == "[[[0], [1], [2]]]"
+}
+
 test "a store with no objects or no racks still has a plan" {
   expect outline([]) == "[[]]"
   expect make_plan(store_of([box(1, 1)], [])).plan.locations == [:unplaced(:no_room)]
