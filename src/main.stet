@@ -6,6 +6,7 @@ import io
 import ./input
 import ./listing
 import ./planner
+import ./room
 import ./rules { CheckedPlan }
 import ./store { Amount, Handling, Positive, Store }
 
@@ -20,7 +21,7 @@ data Options {
   heavy_height: Amount = 1200,      // highest shelf for a heavy box
 }
 
-type Part = all | locations | csv
+type Part = all | locations | room | csv
 
 Options is cli.Cli {
   objects as "OBJECTS"
@@ -79,7 +80,9 @@ fn load_store(options: Options) -> Store? {
 
 fn report(checked: CheckedPlan, part: Part) -> Text {
   var sections: List<Text> = match part {
-    :all | :locations => [listing.locations(checked)]
+    :all => [listing.locations(checked), room.report(checked)]
+    :locations => [listing.locations(checked)]
+    :room => [room.report(checked)]
     :csv => return listing.locations_csv(checked)
   }
 
