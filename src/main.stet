@@ -3,6 +3,7 @@
 // This is the only module that reads files or prints.
 import cli
 import io
+import ./drawing
 import ./input
 import ./listing
 import ./planner
@@ -21,7 +22,7 @@ data Options {
   heavy_height: Amount = 1200,      // highest shelf for a heavy box
 }
 
-type Part = all | locations | room | csv
+type Part = all | drawings | locations | room | csv
 
 Options is cli.Cli {
   objects as "OBJECTS"
@@ -80,7 +81,8 @@ fn load_store(options: Options) -> Store? {
 
 fn report(checked: CheckedPlan, part: Part) -> Text {
   var sections: List<Text> = match part {
-    :all => [listing.locations(checked), room.report(checked)]
+    :all => [drawing.report(checked), listing.locations(checked), room.report(checked)]
+    :drawings => [drawing.report(checked)]
     :locations => [listing.locations(checked)]
     :room => [room.report(checked)]
     :csv => return listing.locations_csv(checked)

@@ -59,6 +59,21 @@ test "the CSV has a row for each object, placed or not" with scenarios {
   })
 }
 
+test "each part can be printed alone, and none hides the unplaced" with scenarios {
+  titles = ["INSTALLATION", "LOCATIONS", "GROWING", "UNPLACED"]
+  with_tool(() => {
+    for (option, expected) in [
+      ("", "INSTALLATION LOCATIONS GROWING UNPLACED"),
+      ("--print drawings", "INSTALLATION UNPLACED"),
+      ("--print locations", "LOCATIONS UNPLACED"),
+      ("--print room", "GROWING UNPLACED"),
+    ] {
+      output = run_command("objects racks --gap 201 {option}").stdout
+      expect titles.filter(title => output.contains("\n{title}")).join(" ") == expected
+    }
+  })
+}
+
 test "each handling option is heeded" with scenarios {
   with_tool(() => {
     for (options, exit_code) in [
