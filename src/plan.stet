@@ -28,6 +28,8 @@ pub type Location = shelved(Address) | unplaced(Reason)
 pub data Plan { racks: List<List<Shelf>>, locations: List<Location> }
 
 pub fn Location.rack(self) -> Size? {
+  claim if self is :shelved(address) { result == address.rack } else { result is none }
+
   match self {
     :shelved(address) => address.rack
     :unplaced(_) => none

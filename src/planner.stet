@@ -41,6 +41,8 @@ fn Attempt.unplaced_count(self) -> Int { @left_out.sum(group => group.members.si
 
 // Returns the plan that places the most objects. The earlier strategy wins a tie.
 pub fn make_plan(take store: Store) -> CheckedPlan {
+  claim result.store == old store
+
   var groups = find_groups(store)
   hopeless = groups.filter(group => group.racks.is_empty())
   groups.retain(group => not group.racks.is_empty())

@@ -1,6 +1,7 @@
 // The rules in NOTES.md, as a check on a finished plan. The planner may search however it likes,
 // since only a plan that passes can be printed. Keep this apart from the planner's own arithmetic.
 import ./plan { Address, Plan, Shelf }
+import ./promises
 import ./store { Object, Rack, Store }
 
 pub type Rule =
@@ -14,9 +15,15 @@ pub type Rule =
   | heavy_low
 
 pub type CheckedPlan { pub readonly store: Store, pub readonly plan: Plan }
+  claim promises.each_object_is_where_listed(@store, @plan)
+  claim promises.no_set_is_split(@store.objects, @plan)
+  claim @plan.racks.size == @store.racks.size
+    and every at, rack in @store.racks { promises.rack_is_safe(@store, rack, @plan.racks[at]) }
 
 // Fails with the first rule that the plan breaks.
 pub fn check(take store: Store, take plan: Plan) -> CheckedPlan {
+  claim if succeeds { result.store == old store and result.plan == old plan }
+
   // This has to be first, since the others look up the objects that the plan names.
   if not has_one_location_each(store, plan) { fail Rule.one_location }
   for at, rack in store.racks {
@@ -28,6 +35,9 @@ pub fn check(take store: Store, take plan: Plan) -> CheckedPlan {
 }
 
 fn broken_rule(store: Store, rack: Rack, shelves: [Shelf]) -> Rule? {
+  proved require promises.names_real_objects(store.objects, shelves)
+  claim if result is none { promises.rack_is_safe(store, rack, shelves) }
+
   if not lies_only_with_permission(store.objects, shelves) { return :permission_to_lie }
   if not sits_on_pegs(rack, shelves) { return :on_pegs }
   if not has_room_to_lift(store, rack, shelves) { return :room_to_lift }
@@ -39,19 +49,39 @@ fn broken_rule(store: Store, rack: Rack, shelves: [Shelf]) -> Rule? {
 
 // The list of locations and the shelves have to agree, in both directions.
 fn has_one_location_each(store: Store, plan: Plan) -> Bool {
+  claim if result {
+    promises.each_object_is_where_listed(store, plan) and plan.racks.size == store.racks.size
+  }
+
+  claim if result {
+    every shelves in plan.racks { promises.names_real_objects(store.objects, shelves) }
+  }
+
   plan.locations.size == store.objects.size
     and plan.racks.size == store.racks.size
     and every object, location in plan.locations {
       if location is :shelved(address) { plan.box_at(address)?.object == object } else { true }
     }
-    and every rack, shelves in plan.racks {
-      every shelf in 0..shelves.size {
-        every position, box in shelves[shelf].boxes {
-          box.object < plan.locations.size
-            and plan.locations[box.object] == :shelved(Address { rack, shelf, position })
-        }
-      }
-    }
+    and every rack in 0..plan.racks.size { is_rack_listed(plan, rack) }
+}
+
+fn is_rack_listed(plan: Plan, rack: Size) -> Bool {
+  require rack < plan.racks.size
+  claim if result {
+    every shelf in 0..plan.racks[rack].size { promises.boxes_are_listed(plan, rack, shelf) }
+  }
+
+  every shelf in 0..plan.racks[rack].size { is_shelf_listed(plan, rack, shelf) }
+}
+
+fn is_shelf_listed(plan: Plan, rack: Size, shelf: Size) -> Bool {
+  require rack < plan.racks.size and shelf < plan.racks[rack].size
+  claim if result { promises.boxes_are_listed(plan, rack, shelf) }
+
+  every position, box in plan.racks[rack][shelf].boxes {
+    box.object < plan.locations.size
+      and plan.locations[box.object] == :shelved(Address { rack, shelf, position })
+  }
 }
 
 fn lies_only_with_permission(objects: [Object], shelves: [Shelf]) -> Bool {
@@ -61,6 +91,8 @@ fn lies_only_with_permission(objects: [Object], shelves: [Shelf]) -> Bool {
 }
 
 fn sits_on_pegs(rack: Rack, shelves: [Shelf]) -> Bool {
+  claim if result { promises.shelves_are_on_real_pegs(rack, shelves) }
+
   if rack.shelf_count is some(count) and shelves.size > count { return false }
   every level, shelf in shelves {
     rack.has_peg(shelf.peg) and (level == 0 or shelves[level - 1].peg < shelf.peg)
@@ -68,38 +100,73 @@ fn sits_on_pegs(rack: Rack, shelves: [Shelf]) -> Bool {
 }
 
 fn has_room_to_lift(store: Store, rack: Rack, shelves: [Shelf]) -> Bool {
-  every level, shelf in shelves {
-    ceiling = if level + 1 < shelves.size {
-      rack.peg_height(shelves[level + 1].peg)
-    } else {
-      rack.height
-    }
+  proved require promises.shelves_are_on_real_pegs(rack, shelves)
+  claim if result { promises.every_box_can_be_lifted_out(store, rack, shelves) }
 
-    every position, box in shelf.boxes {
-      extent = store.objects[box.object].extent(box.pose)
-      next_left = if position + 1 < shelf.boxes.size {
-        shelf.boxes[position + 1].left
-      } else {
-        rack.width
-      }
+  for level in 0..shelves.size {
+    if not shelf_has_room(store, rack, shelves, level) { return false }
+  }
 
-      box.left >= store.handling.gap
-        and box.left + extent.width + store.handling.gap <= next_left
-        and extent.depth <= rack.depth
-        and rack.surface(shelf.peg) + extent.height + store.handling.clearance <= ceiling
+  true
+}
+
+// Returns the height of the next shelf's underside, or of the top of the rack.
+fn ceiling(rack: Rack, shelves: [Shelf], level: Size) -> Int {
+  if level + 1 < shelves.size { rack.peg_height(shelves[level + 1].peg) } else { rack.height }
+}
+
+fn shelf_has_room(store: Store, rack: Rack, shelves: [Shelf], level: Size) -> Bool {
+  require level < shelves.size
+  proved require promises.shelves_are_on_real_pegs(rack, shelves)
+  claim if result {
+    every position in 0..shelves[level].boxes.size {
+      promises.can_be_lifted_out(store, rack, shelves, level, position)
     }
   }
+
+  boxes = shelves[level].boxes
+  top = ceiling(rack, shelves, level)
+  prove top <= rack.height
+  prove every above in level + 1..shelves.size { top <= promises.underside(rack, shelves[above]) }
+  var next_left: Int = rack.width
+  for position, box in reverse boxes {
+    invariant next_left <= rack.width
+    invariant every done in position..boxes.size { next_left <= boxes[done].left }
+    invariant every done in position..boxes.size {
+      promises.can_be_lifted_out(store, rack, shelves, level, done)
+    }
+
+    extent = store.objects[box.object].extent(box.pose)
+    if box.left < store.handling.gap or box.left + extent.width + store.handling.gap > next_left {
+      return false
+    }
+
+    if extent.depth > rack.depth { return false }
+    if rack.surface(shelves[level].peg) + extent.height + store.handling.clearance > top {
+      return false
+    }
+
+    next_left = box.left
+  }
+
+  true
 }
 
 pub fn shelf_load(objects: [Object], shelf: Shelf) -> Int {
+  claim result == promises.grams_on(objects, shelf)
+
   shelf.boxes.sum(box => objects[box.object].weight)
 }
 
 pub fn rack_load(objects: [Object], rack: Rack, shelves: [Shelf]) -> Int {
+  claim result == promises.grams_in(objects, rack, shelves)
+
   shelves.sum(shelf => rack.shelf_weight + shelf_load(objects, shelf))
 }
 
 fn is_within_load_limits(objects: [Object], rack: Rack, shelves: [Shelf]) -> Bool {
+  claim if result { promises.nothing_is_overloaded(objects, rack, shelves) }
+
   rack_load(objects, rack, shelves) <= rack.rack_limit
     and shelves.all(shelf => shelf_load(objects, shelf) <= rack.shelf_limit)
 }
@@ -112,26 +179,46 @@ fn has_right_climate(objects: [Object], rack: Rack, shelves: [Shelf]) -> Bool {
 
 // No box outweighs everything on the shelf below it, and no heavy box is above the set height.
 fn keeps_heavy_low(store: Store, rack: Rack, shelves: [Shelf]) -> Bool {
-  every level, shelf in shelves {
+  claim if result { promises.heavy_things_are_low(store, rack, shelves) }
+
+  var limit = Int.max_value()
+  for level, shelf in shelves {
+    invariant every below in 0..level { promises.has_box_of(store.objects, shelves[below], limit) }
+    invariant every below in 0..level { promises.shelf_is_low_enough(store, rack, shelves, below) }
+
     heaviest = heaviest_box(store.objects, shelf)
-    (level == 0 or heaviest <= heaviest_box(store.objects, shelves[level - 1]))
-      and (heaviest < store.handling.heavy_weight
-        or rack.surface(shelf.peg) <= store.handling.heavy_height)
+    is_high = rack.surface(shelf.peg) > store.handling.heavy_height
+    if heaviest > limit or (is_high and heaviest >= store.handling.heavy_weight) { return false }
+    limit = heaviest
   }
+
+  true
 }
 
 fn heaviest_box(objects: [Object], shelf: Shelf) -> Int {
+  claim every box in shelf.boxes { promises.grams(objects, box) <= result }
+  claim promises.has_box_of(objects, shelf, result)
+
   var heaviest = 0
   for box in shelf.boxes { heaviest = max(heaviest, objects[box.object].weight) }
   heaviest
 }
 
 fn keeps_sets_together(objects: [Object], plan: Plan) -> Bool {
-  var first_members = Map<Text, Size>()
+  proved require plan.locations.size == objects.size
+  claim if result { promises.no_set_is_split(objects, plan) }
+
+  var racks_of_sets = Map<Text, Size?>()
   for at, object in objects {
+    invariant every done in 0..at {
+      if objects[done].set is some(set) {
+        racks_of_sets.has(set) and racks_of_sets[set] == plan.locations[done].rack()
+      }
+    }
+
     set = object.set else continue
-    first = first_members.get_or_insert(set, at)
-    if plan.locations[first].rack() != plan.locations[at].rack() { return false }
+    rack = plan.locations[at].rack()
+    if racks_of_sets.get_or_insert(set, rack) != rack { return false }
   }
 
   true

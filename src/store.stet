@@ -63,6 +63,9 @@ pub data Extent { width: Positive, depth: Positive, height: Positive }
 pub fn Object.extent(self, pose: Pose) -> Extent {
   claim if pose.is_upright { result.height == @height }
 
+  claim if pose is :upright { result.width == @width and result.depth == @depth }
+  claim if pose is :turned { result.width == @depth and result.depth == @width }
+
   // No pose makes a box any smaller.
   claim result.width + result.depth + result.height == @width + @depth + @height
   claim result.width * result.depth * result.height == @width * @depth * @height

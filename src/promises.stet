@@ -1,0 +1,148 @@
+// What a checked plan is proved to mean for the people who install it. The check in rules.stet
+// looks only at neighbours, for speed. These speak of every pair, and use none of its helpers.
+import ./plan { Address, Placement, Plan, Shelf }
+import ./store { Object, Rack, Store }
+
+pub spec fn names_real_objects(objects: [Object], shelves: [Shelf]) -> Bool {
+  every shelf in shelves {
+    every box in shelf.boxes { box.object < objects.size }
+  }
+}
+
+spec fn stands_at(plan: Plan, object: Int, at: Address) -> Bool {
+  at.rack < plan.racks.size
+    and at.shelf < plan.racks[at.rack].size
+    and at.position < plan.racks[at.rack][at.shelf].boxes.size
+    and plan.racks[at.rack][at.shelf].boxes[at.position].object == object
+}
+
+pub spec fn boxes_are_listed(plan: Plan, rack: Size, shelf: Size) -> Bool {
+  rack < plan.racks.size
+    and shelf < plan.racks[rack].size
+    and every position, box in plan.racks[rack][shelf].boxes {
+      box.object < plan.locations.size
+        and plan.locations[box.object] is :shelved(at)
+        and at.rack == rack
+        and at.shelf == shelf
+        and at.position == position
+    }
+}
+
+// An object stands where it's listed and nowhere else, so one that's unplaced is on no shelf.
+pub spec fn each_object_is_where_listed(store: Store, plan: Plan) -> Bool {
+  plan.locations.size == store.objects.size and every object, location in plan.locations {
+    every at: Address { stands_at(plan, object, at) == (location == :shelved(at)) }
+  }
+}
+
+pub spec fn no_set_is_split(objects: [Object], plan: Plan) -> Bool {
+  plan.locations.size == objects.size and every a in 0..objects.size {
+    every b in 0..objects.size {
+      if objects[a].set is not none and objects[a].set == objects[b].set {
+        plan.locations[a].rack() == plan.locations[b].rack()
+      }
+    }
+  }
+}
+
+pub spec fn underside(rack: Rack, shelf: Shelf) -> Int {
+  rack.first_peg + (shelf.peg - 1) * rack.peg_spacing
+}
+
+pub spec fn shelves_are_on_real_pegs(rack: Rack, shelves: [Shelf]) -> Bool {
+  if rack.shelf_count is some(count) and shelves.size > count { return false }
+  every level, shelf in shelves {
+    underside(rack, shelf) < rack.height
+      and (if rack.peg_count is some(count) { shelf.peg <= count })
+      and every below in 0..level { shelves[below].peg < shelf.peg }
+  }
+}
+
+pub spec fn no_object_is_mistreated(objects: [Object], rack: Rack, shelves: [Shelf]) -> Bool {
+  every shelf in shelves {
+    every box in shelf.boxes {
+      box.object < objects.size
+        and (objects[box.object].may_lie or box.pose is :upright | :turned)
+        and (objects[box.object].climate is none or objects[box.object].climate == rack.climate)
+    }
+  }
+}
+
+// Nothing is in the clearance over a box or in the gaps beside it, and it doesn't stick out.
+pub spec fn can_be_lifted_out(
+  store: Store,
+  rack: Rack,
+  shelves: [Shelf],
+  level: Int,
+  position: Int,
+) -> Bool {
+  if not (0 <= level < shelves.size and 0 <= position < shelves[level].boxes.size) { return false }
+  boxes = shelves[level].boxes
+  box = boxes[position]
+  if box.object >= store.objects.size { return false }
+  extent = store.objects[box.object].extent(box.pose)
+  top = underside(rack, shelves[level])
+    + rack.shelf_thickness
+    + extent.height
+    + store.handling.clearance
+  right = box.left + extent.width + store.handling.gap
+  store.handling.gap <= box.left
+    and right <= rack.width
+    and top <= rack.height
+    and extent.depth <= rack.depth
+    and every above in level + 1..shelves.size { top <= underside(rack, shelves[above]) }
+    and every beside in position + 1..boxes.size { right <= boxes[beside].left }
+}
+
+pub spec fn every_box_can_be_lifted_out(store: Store, rack: Rack, shelves: [Shelf]) -> Bool {
+  every level, shelf in shelves {
+    every position in 0..shelf.boxes.size {
+      can_be_lifted_out(store, rack, shelves, level, position)
+    }
+  }
+}
+
+pub spec fn grams(objects: [Object], box: Placement) -> Int {
+  if box.object < objects.size { objects[box.object].weight } else { 0 }
+}
+
+pub spec fn grams_on(objects: [Object], shelf: Shelf) -> Int {
+  shelf.boxes.sum(box => grams(objects, box))
+}
+
+pub spec fn grams_in(objects: [Object], rack: Rack, shelves: [Shelf]) -> Int {
+  shelves.sum(shelf => rack.shelf_weight + grams_on(objects, shelf))
+}
+
+pub spec fn nothing_is_overloaded(objects: [Object], rack: Rack, shelves: [Shelf]) -> Bool {
+  grams_in(objects, rack, shelves) <= rack.rack_limit
+    and every shelf in shelves { grams_on(objects, shelf) <= rack.shelf_limit }
+}
+
+pub spec fn has_box_of(objects: [Object], shelf: Shelf, weight: Int) -> Bool {
+  weight <= 0 or any box in shelf.boxes { grams(objects, box) >= weight }
+}
+
+// Nobody lifts a heavy box from above the set height, and each shelf under a box has one that
+// weighs at least as much.
+pub spec fn shelf_is_low_enough(store: Store, rack: Rack, shelves: [Shelf], level: Int) -> Bool {
+  0 <= level < shelves.size and every box in shelves[level].boxes {
+    weight = grams(store.objects, box)
+    surface = underside(rack, shelves[level]) + rack.shelf_thickness
+    (weight < store.handling.heavy_weight or surface <= store.handling.heavy_height)
+      and every below in 0..level { has_box_of(store.objects, shelves[below], weight) }
+  }
+}
+
+pub spec fn heavy_things_are_low(store: Store, rack: Rack, shelves: [Shelf]) -> Bool {
+  every level in 0..shelves.size { shelf_is_low_enough(store, rack, shelves, level) }
+}
+
+pub spec fn rack_is_safe(store: Store, rack: Rack, shelves: [Shelf]) -> Bool {
+  names_real_objects(store.objects, shelves)
+    and shelves_are_on_real_pegs(rack, shelves)
+    and no_object_is_mistreated(store.objects, rack, shelves)
+    and every_box_can_be_lifted_out(store, rack, shelves)
+    and nothing_is_overloaded(store.objects, rack, shelves)
+    and heavy_things_are_low(store, rack, shelves)
+}
