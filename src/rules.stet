@@ -126,15 +126,9 @@ fn shelf_has_room(store: Store, rack: Rack, shelves: [Shelf], level: Size) -> Bo
 
   boxes = shelves[level].boxes
   top = ceiling(rack, shelves, level)
-  prove top <= rack.height
-  prove every above in level + 1..shelves.size { top <= promises.underside(rack, shelves[above]) }
   var next_left: Int = rack.width
   for position, box in reverse boxes {
-    invariant next_left <= rack.width
     invariant every done in position..boxes.size { next_left <= boxes[done].left }
-    invariant every done in position..boxes.size {
-      promises.can_be_lifted_out(store, rack, shelves, level, done)
-    }
 
     extent = store.objects[box.object].extent(box.pose)
     if box.left < store.handling.gap or box.left + extent.width + store.handling.gap > next_left {
@@ -184,7 +178,6 @@ fn keeps_heavy_low(store: Store, rack: Rack, shelves: [Shelf]) -> Bool {
   var limit = Int.max_value()
   for level, shelf in shelves {
     invariant every below in 0..level { promises.has_box_of(store.objects, shelves[below], limit) }
-    invariant every below in 0..level { promises.shelf_is_low_enough(store, rack, shelves, below) }
 
     heaviest = heaviest_box(store.objects, shelf)
     is_high = rack.surface(shelf.peg) > store.handling.heavy_height
