@@ -45,6 +45,8 @@ pub fn Spot.is_better_than(self, other: Spot) -> Bool {
 
 pub fn Layout.new(rack: Rack, handling: Handling) -> Layout { Layout { rack, handling } }
 
+pub fn Layout.is_empty(self) -> Bool { @rows.is_empty() }
+
 pub fn Layout.bulk_of(self, items: [Item]) -> Bulk {
   var bulk = no_bulk
   for item in items {

@@ -1,10 +1,11 @@
 // The search for a plan. It places the hardest things first and then goes from tall to short, so
 // each shelf is started by its tallest box and filled with those that are closest in height.
+import random
 import ./fit
 import ./layout { Item, Layout, Spot }
 import ./plan { Address, Location, Plan }
 import ./rules { CheckedPlan }
-import ./store { Extent, Object, Pose, Store }
+import ./store { Extent, Object, Pose, Rack, Store }
 
 // An object, with the poses to try for it, best first.
 type Member { object: Size, poses: List<Pose> }
@@ -152,7 +153,11 @@ fn place(store: Store, edit layouts: [Layout], group: Group, strategy: Strategy)
   if place_on_one_shelf(store, edit layouts, group, strategy) { return true }
 
   // One upright box has now been tried everywhere, in its narrowest pose.
-  (group.members.size > 1 or group.may_lie()) and place_in_one_rack(store, edit layouts, group)
+  if group.members.size == 1 {
+    return group.may_lie() and place_in_one_rack(store, edit layouts, group)
+  }
+
+  place_in_one_rack(store, edit layouts, group) or place_in_empty_rack(store, edit layouts, group)
 }
 
 // Returns none if the rack is too small for the object in this pose.
@@ -206,6 +211,45 @@ fn place_in_one_rack(store: Store, edit layouts: [Layout], group: Group) -> Bool
   }
 
   false
+}
+
+// How many other arrangements of a set to try before it's left out.
+const rearrangements = 500
+
+// A set that nearly fills a rack may fit only in another order or other poses. The seed is fixed,
+// so the same store always gets the same plan.
+fn place_in_empty_rack(store: Store, edit layouts: [Layout], group: Group) -> Bool {
+  var kinds = Set<Rack>()
+  var racks = List<Size>()
+  for rack in group.racks {
+    if layouts[rack].is_empty() and kinds.add(Rack { ..store.racks[rack], id: "" }) {
+      racks.push(rack)
+    }
+  }
+
+  if racks.is_empty() or group.members.any(member => member.poses.is_empty()) { return false }
+  var rng = random.new(1)
+  for attempt in 0..rearrangements {
+    rack = racks[attempt % racks.size]
+    layouts[rack] =
+      with_members(store, layouts[rack], rearranged(store, group.members, edit rng)) else continue
+    return true
+  }
+
+  false
+}
+
+// Has each member favour one of its heights at random, and puts them roughly from tall to short.
+fn rearranged(store: Store, members: [Member], edit rng: random.Rng) -> List<Member> {
+  var keyed = List<(Int, Member)>()
+  for member in members {
+    object = store.objects[member.object]
+    height = object.extent(member.poses[rng.below(member.poses.size)]).height
+    poses = member.poses.sorted_by(pose => object.extent(pose).height != height)
+    keyed.push((-height * (100 + rng.below(50)), Member { ..member, poses }))
+  }
+
+  keyed.sorted_by(pair => pair.0).map(pair => pair.1)
 }
 
 fn with_members(store: Store, layout: Layout, members: [Member]) -> Layout? {

@@ -56,6 +56,12 @@ test "a set that's too large for any one rack is left out, and takes no room" {
   expect make_plan(store_of(objects, [rack, rack])).plan.locations[0] == :unplaced(:set_no_room)
 }
 
+test "a set that exactly fills a rack is placed, though tall to short would leave gaps" {
+  rack = Rack { ..samples.rack(), width: 1020, shelf_count: 2 }
+  objects = [480, 380, 280, 280, 280, 180].map(width => Object { ..box(width, 100), set: "six" })
+  expect make_plan(store_of(objects, [rack])).plan.unplaced_count() == 0
+}
+
 test "a set with a member that fits nowhere is left out whole" {
   objects = [Object { ..box(200, 300), set: "pair" }, Object { ..box(2000, 100), set: "pair" }]
   expect make_plan(store_of(objects)).plan.locations
