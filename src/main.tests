@@ -1,6 +1,7 @@
 // These tests run the real main on a simulated machine.
 import csv
 import server/scenarios { CommandResult, run_command, start_command, write_file }
+import ./store { Object, Rack, max_amount }
 
 const racks = """
   id,climate,width_mm,depth_mm,height_mm,first_peg_mm,peg_spacing_mm,shelf_thickness_mm,shelf_weight_g,shelf_limit_g,rack_limit_g
@@ -124,4 +125,32 @@ test "a reader that goes away ends the tool with 141" with scenarios {
     process.close_output()
     expect process.wait_for_exit(1m) == 141
   })
+}
+
+test "any store at all can be planned and printed" (store: Store, part: Part) {
+  expect not report(planner.make_plan(store), part).is_empty()
+}
+
+test "the largest numbers don't overflow" {
+  most = max_amount
+  rack = Rack {
+    id: "A",
+    climate: "cool",
+    width: most,
+    depth: most,
+    height: most,
+    first_peg: 0,
+    peg_spacing: each(1, most),
+    shelf_thickness: 0,
+    shelf_weight: 0,
+    shelf_limit: most,
+    rack_limit: most,
+  }
+
+  largest = Object { id: "a", width: most, depth: most, height: most, weight: most, may_lie: true }
+  margin = each(0, most)
+  handling = Handling { clearance: margin, gap: margin, heavy_weight: most, heavy_height: most }
+  checked = planner.make_plan(Store { objects: [largest, largest], racks: [rack], handling })
+  expect checked.plan.unplaced_count() == if margin == 0 { 1 } else { 2 }
+  expect report(checked, :all).contains("UNPLACED")
 }
