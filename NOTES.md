@@ -24,3 +24,26 @@
 5. No object is put in a climate other than the one it needs.
 6. A set is never split between racks, or placed only in part.
 7. Heavy things are low.
+
+## Other rules
+
+- A set stands side by side on one shelf if any rack has room for that, and otherwise it's spread
+  over one rack.
+- Any box may be given a quarter turn on the shelf, so that it takes less of the front.
+- A box that may lie stays upright while there's room for it. If that leaves anything out, the
+  planner also tries laying down all that would take less room, and spreading the weight over all
+  the racks. It keeps the plan that places the most objects.
+- Objects with the fewest racks to choose from are placed first, then heavy ones, then tall ones. So
+  it's mostly small, light things that are left out of a full store.
+- An object whose climate is `any` may fill a gap in any rack, even a cold one.
+- Nothing stands on the floor. Empty racks get no shelves and no drawing.
+- The same files and options always give the same plan. Each run starts from empty racks, so adding
+  an object may move others.
+- Growing room is what could be added without moving a shelf or a box. Its weight is the total that
+  could be added, and a heavy box still has to go low.
+- Climates, set names and column headings ignore case, and ids don't. Extra spaces are ignored.
+- A blank climate is a mistake, and no rack's climate can be `any`.
+- Cells may be separated by commas, semicolons, tabs or bars. Unknown columns get a warning.
+- If either file has a mistake, nothing is planned, and each bad row's first mistake is reported.
+- No number may be over 1,000,000,000, and a box's sizes and weight can't be 0.
+- In the CSV of locations, a cell that a spreadsheet would run as a formula gets a `'` before it.
