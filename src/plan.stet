@@ -19,7 +19,7 @@ pub table Reason | text: Str {
   no_room        | "no room is left for it"
   set_member     | "another member of its set can't go in any rack"
   set_climates   | "its set's members need different climates"
-  set_no_room    | "no one rack has room for its whole set"
+  set_no_room    | "no rack was found with room for its whole set"
 }
 
 pub type Location = shelved(Address) | unplaced(Reason)
