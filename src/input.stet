@@ -1,5 +1,6 @@
 // Reads the manager's two CSV files. A file with mistakes is refused, with a list of all of them.
 import csv
+import system
 import unicode
 import ./store { Amount, Object, Positive, Rack, max_amount }
 
@@ -44,7 +45,7 @@ pub fn read_racks(text: Str) -> Sheet<Rack> {
   read_sheet(text, rack_columns, optional_rack_columns, read_rack)
 }
 
-fn read_object(row: csv.Reader) -> Object {
+fn read_object(row: Row) -> Object {
   climate = unicode.name_key(filled_cell(row, "climate"))
   set = cell(row, "set")
   Object {
@@ -64,7 +65,7 @@ fn read_object(row: csv.Reader) -> Object {
   }
 }
 
-fn read_rack(row: csv.Reader) -> Rack {
+fn read_rack(row: Row) -> Rack {
   rack = Rack {
     id: filled_cell(row, "id"),
     climate: unicode.name_key(filled_cell(row, "climate")),
@@ -96,63 +97,100 @@ fn read_sheet<T: Owned>(
   text: Str,
   required: [Text],
   optional: [Text],
-  read_item: fn(csv.Reader) -> T fails BadCell,
+  read_item: fn(Row) -> T fails BadCell,
 ) -> Sheet<T> {
-  var rows = open_sheet(text, required)
+  var rows = Rows(text)
+  columns = read_heading(edit rows, required) catch BadCell { message } {
+    fail BadFile { mistakes: [Mistake { line: rows.line(), message }] }
+  }
+
   var items = List<T>(), mistakes = List<Mistake>(), lines_by_id = Map<Text, Int>()
   loop {
-    // Nothing after a damaged row can be trusted, so that's the last mistake.
-    has_row = rows.next() catch e {
-      mistakes.push(syntax_mistake(e))
-      break
-    }
-
-    if not has_row { break }
-    if rows.row.all(each => each.is_blank()) { continue }
     _ = {
-      id = filled_cell(rows, "id")
-      first_line = lines_by_id.get_or_insert(id, rows.line)
-      if first_line != rows.line {
+      if not rows.next() { break }
+      row = Row { columns, cells: rows.reader.row }
+      if row.cells.all(each => each.is_blank()) { continue }
+      if row.cells.size != columns.size { fail syntax_mistake(:wrong_cell_count) }
+      id = filled_cell(row, "id")
+      first_line = lines_by_id.get_or_insert(id, rows.line())
+      if first_line != rows.line() {
         fail BadCell { message: "the id {id} is also on line {first_line}" }
       }
 
-      items.push(read_item(rows))
+      items.push(read_item(row))
     } catch BadCell { message } {
-      mistakes.push(Mistake { line: rows.line, message })
+      mistakes.push(Mistake { line: rows.line(), message })
     }
   }
 
   if not mistakes.is_empty() { fail BadFile { mistakes } }
   ignored_columns =
-    rows.names.filter(name => not (name.is_empty() or required.has(name) or optional.has(name)))
+    columns.filter(name => not (name.is_empty() or required.has(name) or optional.has(name)))
   Sheet { items, ignored_columns }
 }
 
-fn open_sheet(text: Str, required: [Text]) -> csv.Reader {
-  var rows = csv.named_reader(text, csv.guess_separator(text)) catch e {
-    fail BadFile { mistakes: [syntax_mistake(e)] }
+// Returns the names of the columns, in lower case.
+fn read_heading(edit rows: Rows, required: [Text]) -> List<Text> {
+  columns: List<Text> = if rows.next() {
+    rows.reader.row.map(name => unicode.name_key(name))
+  } else {
+    []
   }
 
-  rows.rename_columns(name => unicode.name_key(name)) catch e {
-    fail BadFile { mistakes: [syntax_mistake(e)] }
-  }
-
-  missing = required.filter(name => not rows.names.has(name))
+  named = columns.filter(name => not name.is_empty())
+  if Set.of(named).size < named.size { fail syntax_mistake(:duplicate_column) }
+  missing = required.filter(name => not columns.has(name))
   if not missing.is_empty() {
-    message = "the heading row lacks {missing.join(", ")}"
-    fail BadFile { mistakes: [Mistake { line: rows.line, message }] }
+    fail BadCell { message: "the heading row lacks {missing.join(", ")}" }
   }
 
-  rows
+  columns
 }
 
-fn syntax_mistake(e: csv.ParseError) -> Mistake {
-  Mistake { line: e.line, message: "{e.kind.message()}" }
+// The rows of a file. Unlike a csv.Reader, this can go on after one with a misplaced quote.
+type Rows { reader: csv.LineReader, lines: List<Str>, lines_read: Size = 0 }
+
+fn Rows.new(text: Str) -> Rows {
+  var reader = csv.line_reader(csv.guess_separator(text))
+  reader.reread_after_error = true
+  reader.max_row_bytes = system.no_limit
+  Rows { reader, lines: text.lines() }
 }
+
+// Returns the line on which the current row starts.
+fn Rows.line(self) -> Int { max(@reader.line, 1) }
+
+// Moves to the next row, or returns false at the end of the file.
+fn Rows.next(edit self) -> Bool {
+  loop {
+    step = if @reader.reread_next() is some(reread) {
+      reread
+    } else if @lines_read < @lines.size {
+      @lines_read += 1
+      @reader.add_line(@lines[@lines_read - 1])
+    } else if @reader.is_mid_row() {
+      @reader.end()
+    } else {
+      return false
+    }
+
+    match step {
+      :row => return true
+      :need_input => {}
+      :invalid(kind) => fail syntax_mistake(kind)
+    }
+  }
+}
+
+fn syntax_mistake(kind: csv.ErrorKind) -> BadCell { BadCell { message: "{kind.message()}" } }
+
+// A row that has a cell for each column.
+type Row { columns: [Text], cells: [Text] }
 
 // Returns the cell's words with single spaces between them. A column that's left out is blank.
-fn cell(row: csv.Reader, column: Str) -> Text {
-  text = unicode.words(row.get(column) else "").join(" ")
+fn cell(row: Row, column: Str) -> Text {
+  at = row.columns.find_where(name => name == column) else return ""
+  text = unicode.words(row.cells[at]).join(" ")
   if text.char_list().any(c => c.is_unsafe_to_print()) {
     fail BadCell { message: "{column} has a control character in it" }
   }
@@ -160,13 +198,13 @@ fn cell(row: csv.Reader, column: Str) -> Text {
   text
 }
 
-fn filled_cell(row: csv.Reader, column: Str) -> Text {
+fn filled_cell(row: Row, column: Str) -> Text {
   text = cell(row, column)
   if text.is_empty() { fail BadCell { message: "{column} is blank" } }
   text
 }
 
-fn amount(row: csv.Reader, column: Str, least: Amount = 0) -> Amount {
+fn amount(row: Row, column: Str, least: Amount = 0) -> Amount {
   claim if succeeds { result >= least }
 
   text = filled_cell(row, column)
@@ -177,4 +215,4 @@ fn amount(row: csv.Reader, column: Str, least: Amount = 0) -> Amount {
   }
 }
 
-fn positive(row: csv.Reader, column: Str) -> Positive { amount(row, column, least: 1) }
+fn positive(row: Row, column: Str) -> Positive { amount(row, column, least: 1) }

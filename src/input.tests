@@ -64,6 +64,65 @@ test "every row with a mistake is reported" {
   expect mistakes.size == 6 and mistakes[5].starts_with("7: ")
 }
 
+test "a row with too many or too few cells doesn't hide the mistakes after it" {
+  rows = "Jug, blue,1,1,1,1,any,,\nb,0,1,1,1,any,,\nc,1\nd,1,1,1,1,,,\n"
+  expect object_mistakes(objects_heading + rows) == [
+    "2: a row has a different number of cells than the header",
+    "3: width_mm is \"0\", but has to be a whole number from 1 to 1,000,000,000, in digits alone",
+    "4: a row has a different number of cells than the header",
+    "5: climate is blank",
+  ]
+}
+
+// The kinds of row in a generated file.
+table RowKind      | cells: Str                   | mistake: Str {
+  good             | "#,1,1,1,1,any,,"            | ""
+  good_in_quotes   | "#,1,1,1,1,any,\"a, b\","    | ""
+  on_two_lines     | "#,1,1,1,1,any,\"a\nb\","    | ""
+  empty            | ""                           | ""
+  only_spaces      | "  "                         | ""
+  only_separators  | ",,"                         | ""
+  too_few_cells    | "#,1,1,1,1,any,"             | "a row has a different number of cells than the header"
+  too_many_cells   | "#,1,1,1,1,any,a, b,"        | "a row has a different number of cells than the header"
+  inch_mark        | "#,1,1,1,1,any,12\" shells," | "an unquoted cell contains a quote"
+  text_after_quote | "#,1,1,1,1,any,\"Tea\" set," | "there's text after a cell's closing quote"
+  bad_cell         | "#,1,1,1,1,,,"               | "climate is blank"
+  two_bad_cells    | "#,,1,1,1,any,,maybe"        | "width_mm is blank"
+}
+
+type Separator = comma | semicolon | tab | bar
+
+test "each bad row is reported once, on its own line, whatever comes before it" (
+  kinds: List<RowKind>,
+  separator: Separator,
+  is_from_windows: Bool,
+) {
+  var text = copy objects_heading, expected = List<Text>()
+  for at, kind in kinds {
+    if kind.mistake != "" { expected.push("{text.count("\n") + 1}: {kind.mistake}") }
+    text.add(kind.cells.replace("#", "o{at}") + "\n")
+  }
+
+  text = text.replace(",", [",", ";", "\t", "|"][Int(separator)])
+  if is_from_windows { text = text.replace("\n", "\r\n") }
+  expect object_mistakes(text) == expected
+}
+
+test "a quote that's never closed doesn't hide the mistakes after it" {
+  rows = "\"a,1,1,1,1,any,,\nb,1,1,1,1,any,,\nc,1,1,1,1,,,\n"
+  expect object_mistakes(objects_heading + rows)
+    == ["2: a quote isn't closed", "4: climate is blank"]
+}
+
+test "a damaged heading row is the only mistake, since no other row can be read" {
+  for (heading, mistake) in [
+    (" ID," + objects_heading, "1: two columns have the same name"),
+    ("\nsize\"," + objects_heading, "2: an unquoted cell contains a quote"),
+  ] {
+    expect object_mistakes(heading + "a,1\n") == [mistake]
+  }
+}
+
 test "a weight is never rounded or guessed at" {
   weight = each("0", "-1", "1.5", "1,200", "1 200", "2kg", "1000000001", "99999999999999999999")
   expect object_mistakes(objects_heading + "a,1,1,1,\"{weight}\",any,,") == [
