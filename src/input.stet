@@ -15,6 +15,8 @@ type BadCell { message: Text }
 // What an object's climate cell says if the object has no needs. A blank may be an oversight.
 const any_climate = "any"
 
+const separators: List<csv.Separator> = [',', ';', '\t', '|']
+
 const object_columns: List<Text> = [
   "id", "width_mm", "depth_mm", "height_mm", "weight_g", "climate",
 ]
@@ -99,7 +101,7 @@ fn read_sheet<T: Owned>(
   optional: [Text],
   read_item: fn(Row) -> T fails BadCell,
 ) -> Sheet<T> {
-  var rows = Rows(text)
+  var rows = Rows(text, find_separator(text, required))
   columns = read_heading(edit rows, required) catch BadCell { message } {
     fail BadFile { mistakes: [Mistake { line: rows.line(), message }] }
   }
@@ -129,6 +131,19 @@ fn read_sheet<T: Owned>(
   Sheet { items, ignored_columns }
 }
 
+// The heading row decides, since a guess from the rows under it is misled by bad ones.
+fn find_separator(text: Str, required: [Text]) -> csv.Separator {
+  var best = csv.guess_separator(text), most_found = 0
+  for separator in separators {
+    var reader = csv.reader(text, separator)
+    _ = reader.next() catch _ { continue }
+    found = reader.row.count(name => required.has(unicode.name_key(name)))
+    if found > most_found { (best, most_found) = (separator, found) }
+  }
+
+  best
+}
+
 // Returns the names of the columns, in lower case.
 fn read_heading(edit rows: Rows, required: [Text]) -> List<Text> {
   columns: List<Text> = if rows.next() {
@@ -150,8 +165,8 @@ fn read_heading(edit rows: Rows, required: [Text]) -> List<Text> {
 // The rows of a file. Unlike a csv.Reader, this can go on after one with a misplaced quote.
 type Rows { reader: csv.LineReader, lines: List<Str>, lines_read: Size = 0 }
 
-fn Rows.new(text: Str) -> Rows {
-  var reader = csv.line_reader(csv.guess_separator(text))
+fn Rows.new(text: Str, separator: csv.Separator) -> Rows {
+  var reader = csv.line_reader(separator)
   reader.reread_after_error = true
   reader.max_row_bytes = system.no_limit
   Rows { reader, lines: text.lines() }

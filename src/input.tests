@@ -108,6 +108,12 @@ test "each bad row is reported once, on its own line, whatever comes before it" 
   expect object_mistakes(text) == expected
 }
 
+test "the heading row settles the separator, though the rows under it suggest another" {
+  rows = "a,1,1,1,1,any,Jug; blue,\nb,1,1,1,1,any,Jug; red, tall,\nc,1,1,1,1,any,Jug; red, low,\n"
+  expect object_mistakes(objects_heading + rows)
+    == [3, 4].map(line => "{line}: a row has a different number of cells than the header")
+}
+
 test "a quote that's never closed doesn't hide the mistakes after it" {
   rows = "\"a,1,1,1,1,any,,\nb,1,1,1,1,any,,\nc,1,1,1,1,,,\n"
   expect object_mistakes(objects_heading + rows)
