@@ -30,6 +30,8 @@
 - A set stands side by side on one shelf if any rack has room for that, and otherwise it's spread
   over one rack.
 - Any box may be given a quarter turn on the shelf, so that it takes less of the front.
+- On its side, a box's width points up, and on its back its depth does. "Turned" is a quarter turn
+  after that.
 - A box that may lie stays upright while there's room for it. If that leaves anything out, the
   planner also tries laying down all that would take less room, and spreading the weight over all
   the racks. It keeps the plan that places the most objects.

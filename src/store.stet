@@ -57,6 +57,15 @@ pub table Pose   | is_upright: Bool | text: Str {
   on_back_turned | false            | "on its back, turned"
 }
 
+// Installers go by these words, so a box that has to lie is never called upright, or the reverse.
+claim every pose: Pose {
+  pose.text.starts_with("upright") == (pose is :upright | :turned)
+}
+
+claim every a: Pose {
+  every b: Pose { a == b or a.text != b.text }
+}
+
 // The space that a box takes up, as seen from the front of the rack.
 pub data Extent { width: Positive, depth: Positive, height: Positive }
 
@@ -65,6 +74,16 @@ pub fn Object.extent(self, pose: Pose) -> Extent {
 
   claim if pose is :upright { result.width == @width and result.depth == @depth }
   claim if pose is :turned { result.width == @depth and result.depth == @width }
+
+  // On its side, a box's width points up, and on its back its depth does.
+  claim if pose.text.starts_with("on its side") { result.height == @width }
+  claim if pose.text.starts_with("on its back") { result.height == @depth }
+
+  // Until it's turned, it keeps the one size that tipping it over doesn't move.
+  claim if pose.text == "on its side" { result.depth == @depth }
+  claim if pose.text == "on its back" { result.width == @width }
+  claim if pose.text == "on its side, turned" { result.width == @depth }
+  claim if pose.text == "on its back, turned" { result.depth == @width }
 
   // No pose makes a box any smaller.
   claim result.width + result.depth + result.height == @width + @depth + @height

@@ -19,3 +19,20 @@ test "the poses are the six ways to stand a box, and two keep it upright" {
   expect Set.of(Pose.all.map(pose => object.extent(pose))).size == 6
   for pose in Pose.all { expect pose.is_upright == (object.extent(pose).height == 3) }
 }
+
+test "a pose's words, and its name in the CSV, say how the box stands" {
+  object = Object { id: "a", width: 1, depth: 2, height: 3, weight: 1 }
+  described = Pose.all.map(pose => {
+    extent = object.extent(pose)
+    "{pose.name}: {pose.text}: {extent.width} x {extent.depth} x {extent.height}"
+  })
+
+  expect described == [
+    "upright: upright: 1 x 2 x 3",
+    "turned: upright, turned: 2 x 1 x 3",
+    "on_side: on its side: 3 x 2 x 1",
+    "on_side_turned: on its side, turned: 2 x 3 x 1",
+    "on_back: on its back: 1 x 3 x 2",
+    "on_back_turned: on its back, turned: 3 x 1 x 2",
+  ]
+}
