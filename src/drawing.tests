@@ -1,6 +1,8 @@
+import ./plan { Placement }
 import ./planner
+import ./printed
 import ./samples { DrawnStore, box, store_of }
-import ./store { Object }
+import ./store { Object, Pose }
 
 test "a rack is drawn with its shelves and boxes, and an empty one isn't" {
   rack = Rack { ..samples.rack(), width: 1200, height: 1600 }
@@ -55,4 +57,148 @@ test "the drawings have each placed object once, at its location" (drawn: DrawnS
   }
 
   expect listed.sorted() == expected.sorted()
+}
+
+test "a box is drawn and listed as it stands, and a future shelf clears the tallest" {
+  expect report(samples.every_pose()).lines()[2..].join("\n") == """
+    Rack A (cool): 1000 wide x 500 deep x 1000 high, carrying 19,985 of 250,000 g
+
+    ╓┄┄┄┄┄┄┄┄┄┄┄┄┄┄┄┄┄┄┄┄┄┄┄┄┄┄┄┄┄┄┄┄┄┄┄┄┄┄┄┄┄┄┄┄┄┄┄┄┄┄┄┄┄┄┄┄┄┄┄┄╖
+    ║                                                            ║
+    ║                                                            ║
+    ║                                                            ║
+    ║                                                            ║
+    ║                                                            ║
+    ║                                                            ║
+    ║                                                            ║
+    ║                                                            ║
+    ║                    ┌────┐             ┌────────────────┐   ║
+    ║                    │    │             │                │   ║
+    ║                    │    │             │                │   ║
+    ║ ┌──────────┐       │ 2  │             │       3        │   ║
+    ║ │    1     │       │    │             │                │   ║
+    ║ │          │       │    │             │                │   ║
+    ╠════════════════════════════════════════════════════════════╣ shelf 2, peg 10
+    ║                                                            ║
+    ║                                                            ║
+    ║                                                            ║
+    ║                                                            ║
+    ║ ┌────┐             ┌──────────┐                            ║
+    ║ │    │             │          │                            ║
+    ║ │    │             │          │                            ║
+    ║ │    │             │          │                            ║
+    ║ │    │             │          │                            ║
+    ║ │ 1  │             │    2     │                            ║
+    ║ │    │             │          │                            ║
+    ║ │    │             │          │       ┌────────────────┐   ║
+    ║ │    │             │          │       │       3        │   ║
+    ║ │    │             │          │       │                │   ║
+    ╠════════════════════════════════════════════════════════════╣ shelf 1, peg 1
+    ╨                                                            ╨
+
+     Shelf  Peg  Peg height mm           Load g  Growing room
+    future   16            850                   960 wide x 75 high, 60,000 g
+         2   10            550  5,988 of 60,000  none
+         1    1            100  5,997 of 60,000  none
+
+    Location  Object  From left mm  W x D x H mm     Weight g  Pose                 Name
+    A/2/1     o3                20  200 x 300 x 100     1,997  on its side, turned
+    A/2/2     o4               340  100 x 300 x 200     1,996  on its back
+    A/2/3     o5               660  300 x 100 x 200     1,995  on its back, turned
+    A/1/1     o0                20  100 x 200 x 300     2,000  upright
+    A/1/2     o1               340  200 x 100 x 300     1,999  upright, turned
+    A/1/3     o2               660  300 x 200 x 100     1,998  on its side
+    """
+}
+
+// What an installer makes of the words for a pose.
+fn sizes_as_described(object: Object, words: Str) -> (Int, Int, Int) {
+  (across, into, upward) = match words.trim_suffix(", turned") {
+    "upright" => (object.width, object.depth, object.height)
+    "on its side" => (object.height, object.depth, object.width)
+    "on its back" => (object.width, object.height, object.depth)
+    else => panic("these aren't the words for a pose")
+  }
+
+  if words.ends_with(", turned") { (into, across, upward) } else { (across, into, upward) }
+}
+
+// Sets up a rack from its two tables alone, and checks each box's row against the manager's file.
+fn install(
+  store: Store,
+  rack: Rack,
+  shelf_rows: [List<Text>],
+  box_rows: [List<Text>],
+) -> List<Shelf> {
+  var shelves = List<Shelf>()
+  for row in reverse shelf_rows {
+    peg = printed.number(row[1])
+    expect printed.number(row[2]) == rack.first_peg + (peg - 1) * rack.peg_spacing
+    if row[0] == "future" { continue }
+    expect printed.number(row[0]) == shelves.size + 1
+    shelves.push(Shelf { peg, boxes: [] })
+  }
+
+  for row in box_rows {
+    [location, id, left, sizes, weight, words, name] = row else panic("a box has seven cells")
+    at = store.objects.find_where(object => object.id == id) else panic("the id is unknown")
+    object = store.objects[at]
+    (width, depth, height) = sizes_as_described(object, words)
+    expect sizes == "{width} x {depth} x {height}"
+    expect printed.number(weight) == object.weight and name == object.name
+
+    level = printed.number(location.split('/').list()[1])
+    edit boxes = shelves[level - 1].boxes
+    expect location == "{rack.id}/{level}/{boxes.size + 1}"
+    pose = Pose.all.first_where(each => each.text == words) else panic("the pose is unknown")
+    boxes.push(Placement { object: at, pose, left: printed.number(left) })
+  }
+
+  shelves
+}
+
+fn room_in_words(free: Room?) -> Text {
+  free.map(it => "{it.width} wide x {it.height} high, {it.load.with_commas()} g") else "none"
+}
+
+// room.tests checks that the room is really there, so this only compares what's printed with it.
+fn expect_loads_and_room(store: Store, rack: Rack, shelves: [Shelf], shelf_rows: [List<Text>]) {
+  var expected = List<List<Text>>()
+  if room.on_new_shelf(store, rack, shelves) is some((peg, free)) {
+    expected.push(["future", "{peg}", room_in_words(free)])
+  }
+
+  for level, shelf in reverse shelves {
+    load = shelf.boxes.sum(each => store.objects[each.object].weight)
+    free = room_in_words(room.on_shelf(store, rack, shelves, level))
+    expected.push(["{level + 1}", "{shelf.peg}", "{load} of {rack.shelf_limit}", free])
+  }
+
+  expect shelf_rows.map(row => row[..2] + row[3..]) == expected
+}
+
+test "installers who follow the tables build exactly the plan" (drawn: DrawnStore) {
+  checked = planner.make_plan(drawn.store())
+  store = checked.store
+  text = report(checked)
+  headings = text.lines().filter(line => line.starts_with("Rack "))
+  shelf_tables = printed.tables(text, "Shelf")
+  box_tables = printed.tables(text, "Location")
+
+  var built = List<List<Shelf>>.filled(store.racks.size, [])
+  var bars = List<Text>()
+  for sheet, line in headings {
+    at = store.racks.find_where(rack => line.starts_with("Rack {rack.id} (")) else panic("no rack")
+    rack = store.racks[at]
+    built[at] = install(store, rack, shelf_tables[sheet], box_tables[sheet])
+    expect_loads_and_room(store, rack, built[at], shelf_tables[sheet])
+
+    load = built[at].size * rack.shelf_weight + box_tables[sheet].sum(row => printed.number(row[4]))
+    expect line
+      == "Rack {rack.id} ({rack.climate}): {rack.width} wide x {rack.depth} deep x {rack.height} high, carrying {load} of {rack.rack_limit} g"
+    for level, shelf in reverse built[at] { bars.push("shelf {level + 1}, peg {shelf.peg}") }
+  }
+
+  expect built == checked.plan.racks
+  expect text.lines().filter_map(line => line.cut_text("╣ ").1.map(label => copy label)) == bars
 }

@@ -1,5 +1,7 @@
 // Small stores for the tests to start from.
-import ./store { Handling, Object, Positive, Rack, Store }
+import ./plan { Address, Placement, Plan, Shelf }
+import ./rules { CheckedPlan }
+import ./store { Handling, Object, Pose, Positive, Rack, Store }
 
 pub const handling = Handling { clearance: 50, gap: 20, heavy_weight: 15_000, heavy_height: 1200 }
 
@@ -27,6 +29,21 @@ pub fn box(width: Positive, height: Positive, weight: Positive = 1000) -> Object
 
 pub fn store_of(objects: [Object], racks: [Rack] = [rack()]) -> Store {
   Store { objects, racks, handling }
+}
+
+// Six boxes of one size stand in the six poses, three to a shelf, and there's room for a shelf
+// more.
+pub fn every_pose() -> CheckedPlan {
+  var objects = List<Object>(), plan = Plan { racks: [[]], locations: [] }
+  for peg in [1, 10] { plan.racks[0].push(Shelf { peg, boxes: [] }) }
+  for at, pose in Pose.all {
+    objects.push(Object { ..box(100, 300, 2000 - at), id: "o{at}", depth: 200, may_lie: true })
+    plan.racks[0][at / 3].boxes.push(Placement { object: at, pose, left: 20 + at % 3 * 320 })
+    plan.locations.push(:shelved(Address { rack: 0, shelf: at / 3, position: at % 3 }))
+  }
+
+  store = store_of(objects, [Rack { ..rack(), height: 1000 }])
+  rules.check(store, plan) catch rule { panic("the sample breaks the rule {rule}") }
 }
 
 // Generated stores have tiny numbers, so that boxes often tie and limits are often met exactly.
@@ -65,6 +82,7 @@ pub fn DrawnStore.store(self) -> Store {
     for _ in 0..drawn.copies {
       objects.push(Object {
         id: "o{objects.size}",
+        name: "name {objects.size}",
         width,
         depth,
         height,
