@@ -43,3 +43,16 @@ test "the members of a set are told which of them is the trouble" {
     == [:set_climates, :set_climates]
   expect reasons([small, Object { ..small, climate: none }], racks) == [:set_no_room, :set_no_room]
 }
+
+test "each reason is put in its own words" {
+  expect Reason.all.map(reason => "{reason.name}: {reason.text}") == [
+    "no_climate: no rack has its climate",
+    "too_large: too large for every rack in its climate",
+    "must_lie: fits only lying down, which isn't permitted",
+    "too_heavy: too heavy for every rack that it fits in",
+    "no_room: no room is left for it",
+    "set_member: another member of its set can't go in any rack",
+    "set_climates: its set's members need different climates",
+    "set_no_room: no rack was found with room for its whole set",
+  ]
+}
