@@ -1,4 +1,5 @@
 import ./plan { Placement, Shelf }
+import ./room
 import ./samples { DrawnStore, box, store_of }
 import ./store { Rack }
 
@@ -11,6 +12,85 @@ fn outline(objects: [Object], racks: [Rack] = [samples.rack()]) -> Text {
 test "boxes of similar height share a shelf" {
   expect outline([box(400, 100), box(400, 500), box(400, 110), box(400, 480)])
     == "[[[1, 3], [2, 0]]]"
+}
+
+test "a box joins the shelf that's closest to its height, whichever rack that's in" {
+  rack = Rack { ..samples.rack(), shelf_count: 1 }
+  racks = ["a", "b", "c"].map(climate => Rack { ..rack, climate })
+
+  // The climates put one box in each rack, and the last box may go anywhere.
+  for (heights, expected) in [
+    ([300, 600, 900], "[[[0, 3]], [[1]], [[2]]]"),
+    ([900, 300, 600], "[[[0]], [[1, 3]], [[2]]]"),
+    ([600, 900, 300], "[[[0]], [[1]], [[2, 3]]]"),
+    ([900, 100, 600], "[[[0]], [[1]], [[2, 3]]]"),  // No shelf is raised while another has room.
+    ([100, 150, 50], "[[[0]], [[1, 3]], [[2]]]"),   // If one has to be, it's raised the least.
+    ([600, 600, 600], "[[[0, 3]], [[1]], [[2]]]"),  // The earlier rack wins a tie.
+  ] {
+    firsts = List.filled_by(3, at => Object { ..box(500, heights[at]), climate: racks[at].climate })
+    expect outline(firsts + [Object { ..box(100, 250), climate: none }], racks) == expected
+  }
+}
+
+test "tall and short boxes aren't mixed when they fill several racks" {
+  rack = Rack { ..samples.rack(), shelf_count: 1 }
+  objects = [box(600, 900), box(600, 200), box(300, 190), box(300, 890)]
+  expect outline(objects, [rack, rack]) == "[[[0, 3]], [[1, 2]]]"
+  expect outline(objects[..3], [rack, rack]) == "[[[0]], [[1, 2]]]"
+}
+
+// The height from a shelf's peg to the lowest peg that clears a box of this height.
+fn opening_for(store: Store, rack: Rack, height: Int) -> Int {
+  var opening = 0
+  while opening < rack.shelf_thickness + height + store.handling.clearance {
+    opening += rack.peg_spacing
+  }
+
+  opening
+}
+
+// Returns the opening that a shelf has to spare over a box of this height.
+fn spare_height(store: Store, rack: Rack, shelf: Shelf, height: Int) -> Int {
+  tallest = shelf.boxes.map(each => store.objects[each.object].extent(each.pose).height).max()
+  opening_for(store, rack, tallest else 0) - opening_for(store, rack, height)
+}
+
+type Height = Int where 1 <= it <= 6
+
+test "no shelf in any rack would have wasted less height than the one that's chosen" (
+  drawn: DrawnStore,
+  height: Height,
+  strategy: Strategy,
+) {
+  var store = drawn.store()
+  groups = find_groups(store).filter(group => not group.racks.is_empty())
+  var layouts = search(store, groups, strategy).layouts
+  before = layouts.map(layout => layout.shelves())
+
+  // This box is so narrow and light that most shelves can take it, and it moves none of them.
+  newcomer = store.objects.size
+  store.objects.push(Object { id: "new", width: 1, depth: 1, height, weight: 1 })
+  var wastes = List<Int>()
+  for at, rack in store.racks {
+    for level, shelf in before[at] {
+      if room.on_shelf(store, rack, before[at], level) is some(free) and free.height >= height {
+        spare = spare_height(store, rack, shelf, height)
+        if spare >= 0 { wastes.push(spare) }
+      }
+    }
+  }
+
+  least = wastes.min() else return
+  group = find_groups(store).last() else panic("the new box is a group")
+  expect place(store, edit layouts, group, strategy)
+  for at, layout in layouts {
+    for level, shelf in layout.shelves() {
+      if shelf.boxes.any(each => each.object == newcomer) {
+        expect shelf.boxes[..shelf.boxes.size - 1] == before[at][level].boxes
+        expect spare_height(store, store.racks[at], before[at][level], height) == least
+      }
+    }
+  }
 }
 
 test "heavy boxes get the low shelves, even if they're short" {
