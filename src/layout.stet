@@ -43,6 +43,13 @@ pub fn Spot.is_better_than(self, other: Spot) -> Bool {
   (Int(@move), @waste) < (Int(other.move), other.waste)
 }
 
+// What it means to group boxes by height. Joining a shelf beats adding one, which beats raising
+// one, and then the less height that's wasted the better.
+pub spec fn Spot.is_as_good_as(self, other: Spot) -> Bool {
+  if @move == other.move { return @waste <= other.waste }
+  @move is :join_shelf or other.move is :raise_shelf
+}
+
 pub fn Layout.new(rack: Rack, handling: Handling) -> Layout { Layout { rack, handling } }
 
 pub fn Layout.is_empty(self) -> Bool { @rows.is_empty() }
@@ -64,6 +71,19 @@ pub fn Layout.bulk_of(self, items: [Item]) -> Bulk {
 
 // Returns the best shelf for boxes that are to stand side by side, which may be a new one.
 pub fn Layout.best_spot(self, bulk: Bulk) -> Spot? {
+  claim if result is some(chosen) {
+    chosen.level <= @rows.size
+      and chosen == @spot_at(chosen.level, bulk)
+      and @has_width_and_strength(chosen.level, bulk)
+      and @has_height(chosen.level, bulk)
+  }
+
+  claim every level in 0..=@rows.size {
+    if @has_width_and_strength(level, bulk) and @has_height(level, bulk) {
+      result is some(chosen) and chosen.is_as_good_as(@spot_at(level, bulk))
+    }
+  }
+
   var best: Spot? = none
   for level in 0..=@rows.size {
     if not @has_width_and_strength(level, bulk) { continue }

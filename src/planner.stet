@@ -184,21 +184,52 @@ fn place_on_one_shelf(
   group: Group,
   strategy: Strategy,
 ) -> Bool {
+  choice = best_choice(store, layouts, group, strategy) else return false
+  layouts[choice.rack].add(choice.spot, choice.items)
+  true
+}
+
+fn best_choice(store: Store, layouts: [Layout], group: Group, strategy: Strategy) -> Choice? {
+  // No rack is passed over for one that wastes more height, whatever the strategy.
+  claim every rack in group.racks {
+    if side_by_side(store, layouts[rack], group) is some((spot, _)) {
+      result is some(chosen) and chosen.spot.is_as_good_as(spot)
+    }
+  }
+
+  claim if result is some(chosen) {
+    group.racks.has(chosen.rack)
+      and side_by_side(store, layouts[chosen.rack], group) == (chosen.spot, chosen.items)
+  }
+
   var best: Choice? = none
-  for rack in group.racks {
+  for at, rack in group.racks {
+    invariant if best is some(chosen) {
+      chosen.rank.0 == Int(chosen.spot.move) and chosen.rank.1 == chosen.spot.waste
+    }
+
+    invariant every done in 0..at {
+      if side_by_side(store, layouts[group.racks[done]], group) is some((spot, _)) {
+        best is some(chosen) and chosen.spot.is_as_good_as(spot)
+      }
+    }
+
     layout = layouts[rack]
-    items = group.members.filter_map(member => best_posed(store, layout, member))
-    if items.size < group.members.size { continue }
-    spot = layout.best_spot(layout.bulk_of(items)) else continue
+    (spot, items) = side_by_side(store, layout, group) else continue
     spare_load = if strategy.spreads_weight { layout.rack.rack_limit - layout.load } else { 0 }
     rank = (Int(spot.move), spot.waste, -spare_load)
     if best is some(other) and other.rank <= rank { continue }
     best = Choice { rank, rack, spot, items }
   }
 
-  choice = best else return false
-  layouts[choice.rack].add(choice.spot, choice.items)
-  true
+  best
+}
+
+// Returns this rack's best shelf for the whole group, and the poses that it would have there.
+fn side_by_side(store: Store, layout: Layout, group: Group) -> (Spot, List<Item>)? {
+  items = group.members.filter_map(member => best_posed(store, layout, member))
+  if items.size < group.members.size { return none }
+  (try layout.best_spot(layout.bulk_of(items)), items)
 }
 
 // Finds each member a spot of its own, in the first rack that has one for them all.
