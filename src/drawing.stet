@@ -3,6 +3,7 @@
 import unicode
 import ./listing
 import ./plan { Address, Shelf }
+import ./promises
 import ./room { Room }
 import ./rules { CheckedPlan, rack_load, shelf_load }
 import ./store { Rack, Store }
@@ -77,6 +78,8 @@ fn outline(columns: Int, rows: Int, label: Str) -> List<Text> {
 
 // The shelves are listed from the top, as they're drawn.
 fn shelf_table(store: Store, rack: Rack, shelves: [Shelf]) -> Text {
+  proved require promises.rack_is_safe(store, rack, shelves)
+
   var rows: List<List<Text>> = [["Shelf", "Peg", "Peg height mm", "Load g", "Growing room"]]
   if room.on_new_shelf(store, rack, shelves) is some((peg, free)) {
     rows.push(["future", "{peg}", "{rack.peg_height(peg)}", "", describe(free)])

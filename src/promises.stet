@@ -1,6 +1,7 @@
 // What a checked plan is proved to mean for the people who install it. The check in rules.stet
 // looks only at neighbours, for speed. These speak of every pair, and use none of its helpers.
 import ./plan { Address, Placement, Plan, Shelf }
+import ./room { Room }
 import ./store { Object, Rack, Store }
 
 pub spec fn names_real_objects(objects: [Object], shelves: [Shelf]) -> Bool {
@@ -145,4 +146,59 @@ pub spec fn rack_is_safe(store: Store, rack: Rack, shelves: [Shelf]) -> Bool {
     and every_box_can_be_lifted_out(store, rack, shelves)
     and nothing_is_overloaded(store.objects, rack, shelves)
     and heavy_things_are_low(store, rack, shelves)
+}
+
+// Whether a new box could stand at the right-hand end of a shelf, with nothing moved. The rule on
+// heavy boxes is left out, since the weight may be that of several light ones.
+pub spec fn shelf_could_take(
+  store: Store,
+  rack: Rack,
+  shelves: [Shelf],
+  level: Int,
+  extra: Room,
+) -> Bool {
+  if not 0 <= level < shelves.size { return false }
+  shelf = shelves[level]
+  left = rack.width - store.handling.gap - extra.width
+  top = underside(rack, shelf) + rack.shelf_thickness + extra.height + store.handling.clearance
+  store.handling.gap <= left
+    and top <= rack.height
+    and grams_on(store.objects, shelf) + extra.load <= rack.shelf_limit
+    and grams_in(store.objects, rack, shelves) + extra.load <= rack.rack_limit
+    and every above in level + 1..shelves.size { top <= underside(rack, shelves[above]) }
+    and every box in shelf.boxes {
+      box.object < store.objects.size
+        and box.left + store.objects[box.object].extent(box.pose).width + store.handling.gap <= left
+    }
+}
+
+// Whether a shelf at this height would be above this one, and outside its boxes' clearance.
+pub spec fn is_clear_of(store: Store, rack: Rack, shelf: Shelf, height: Int) -> Bool {
+  underside(rack, shelf) < height and every box in shelf.boxes {
+    box.object < store.objects.size
+      and underside(rack, shelf)
+          + rack.shelf_thickness
+          + store.objects[box.object].extent(box.pose).height
+          + store.handling.clearance
+        <= height
+  }
+}
+
+// Whether another shelf could go on this peg, over all the others, with a new box on it.
+pub spec fn new_shelf_could_take(
+  store: Store,
+  rack: Rack,
+  shelves: [Shelf],
+  peg: Int,
+  extra: Room,
+) -> Bool {
+  height = rack.first_peg + (peg - 1) * rack.peg_spacing
+  peg >= 1
+    and (if rack.peg_count is some(count) { peg <= count })
+    and (if rack.shelf_count is some(count) { shelves.size < count })
+    and extra.width + 2 * store.handling.gap <= rack.width
+    and height + rack.shelf_thickness + extra.height + store.handling.clearance <= rack.height
+    and extra.load <= rack.shelf_limit
+    and grams_in(store.objects, rack, shelves) + rack.shelf_weight + extra.load <= rack.rack_limit
+    and every shelf in shelves { is_clear_of(store, rack, shelf, height) }
 }

@@ -1,12 +1,17 @@
 // The growing room in a plan, which is what could be added without moving any shelf or box.
 import unicode
 import ./plan { Shelf }
+import ./promises
 import ./rules { CheckedPlan, rack_load, shelf_load }
 import ./store { Positive, Rack, Store }
 
 // The widest and the tallest box that could be added, with its gaps and clearance already allowed
 // for, and the most grams.
 pub data Room { width: Positive, height: Positive, load: Positive }
+
+spec fn Room.holds(self, other: Room) -> Bool {
+  other.width <= @width and other.height <= @height and other.load <= @load
+}
 
 fn room_of(width: Int, height: Int, load: Int) -> Room? {
   if width <= 0 or height <= 0 or load <= 0 { return none }
@@ -15,6 +20,14 @@ fn room_of(width: Int, height: Int, load: Int) -> Room? {
 
 // Returns the room to the right of a shelf's last box.
 pub fn on_shelf(store: Store, rack: Rack, shelves: [Shelf], level: Size) -> Room? {
+  proved require promises.rack_is_safe(store, rack, shelves)
+
+  // The room is really there, and there's no more.
+  claim every extra: Room {
+    promises.shelf_could_take(store, rack, shelves, level, extra)
+      == (result is some(room) and room.holds(extra))
+  }
+
   shelf = shelves[level]
   right_edge = if shelf.boxes.last() is some(box) {
     box.left + store.objects[box.object].extent(box.pose).width
@@ -37,6 +50,20 @@ pub fn on_shelf(store: Store, rack: Rack, shelves: [Shelf], level: Size) -> Room
 
 // Returns the lowest peg for another shelf on top, and the room that it would have.
 pub fn on_new_shelf(store: Store, rack: Rack, shelves: [Shelf]) -> (Positive, Room)? {
+  proved require promises.rack_is_safe(store, rack, shelves)
+  claim if result is some((peg, room)) {
+    promises.new_shelf_could_take(store, rack, shelves, peg, room)
+  }
+
+  // No lower peg would do, and none has more room.
+  claim every other: Positive {
+    every extra: Room {
+      if promises.new_shelf_could_take(store, rack, shelves, other, extra) {
+        result is some((peg, room)) and peg <= other and room.holds(extra)
+      }
+    }
+  }
+
   if rack.shelf_count is some(count) and shelves.size >= count { return none }
   var peg = 1
   if shelves.last() is some(top) {
@@ -70,6 +97,8 @@ data Tally {
 }
 
 fn Tally.add(edit self, store: Store, rack: Rack, shelves: [Shelf]) {
+  proved require promises.rack_is_safe(store, rack, shelves)
+
   @racks += 1
   if shelves.is_empty() { @empty_racks += 1 }
   for level in 0..shelves.size {
