@@ -1,5 +1,6 @@
 // Which racks an object or a set could go in if they were empty, and why not if there are none.
 import ./plan { Reason }
+import ./promises
 import ./store { Extent, Handling, Object, Pose, Rack, Store }
 
 pub fn permitted_poses(object: Object) -> List<Pose> {
@@ -32,6 +33,8 @@ fn can_carry(rack: Rack, handling: Handling, object: Object) -> Bool {
 }
 
 fn suits(rack: Rack, handling: Handling, object: Object) -> Bool {
+  claim result == promises.could_hold_alone(handling, rack, object)
+
   has_climate_for(rack, object)
     and can_carry(rack, handling, object)
     and fits_some_way(rack, handling, object, object.may_lie)
@@ -39,6 +42,14 @@ fn suits(rack: Rack, handling: Handling, object: Object) -> Bool {
 
 // Returns the racks that could hold each one of these objects, though perhaps not all at once.
 pub fn suitable_racks(store: Store, members: [Size]) -> List<Size> {
+  // No rack that could hold them is overlooked.
+  claim every at, rack in store.racks {
+    result.has(at) == every member in members {
+      member < store.objects.size
+        and promises.could_hold_alone(store.handling, rack, store.objects[member])
+    }
+  }
+
   var suitable = List<Size>()
   for at, rack in store.racks {
     if members.all(member => suits(rack, store.handling, store.objects[member])) {
@@ -51,6 +62,9 @@ pub fn suitable_racks(store: Store, members: [Size]) -> List<Size> {
 
 // Returns what keeps the object out of every rack, whatever else is stored.
 fn obstacle(store: Store, object: Object) -> Reason? {
+  claim (result is not none) == promises.suits_no_rack(store, object)
+  claim if result is some(reason) { promises.is_true_obstacle(store, object, reason) }
+
   if store.racks.any(rack => suits(rack, store.handling, object)) { return none }
   if store.racks.is_empty() { return :no_room }
   racks = store.racks.filter(rack => has_climate_for(rack, object))
@@ -68,6 +82,9 @@ fn obstacle(store: Store, object: Object) -> Reason? {
 
 // Returns a reason for each member of a set that wasn't placed, or for one object by itself.
 pub fn explain(store: Store, members: [Size]) -> List<Reason> {
+  claim result.size == members.size
+    and every at, member in members { promises.is_fair_reason(store, members, member, result[at]) }
+
   obstacles = members.map(member => obstacle(store, store.objects[member]))
   climates = Set.of(members.filter_map(member => store.objects[member].climate))
   shared_reason: Reason = if members.size == 1 {

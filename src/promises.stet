@@ -1,8 +1,9 @@
 // What a checked plan is proved to mean for the people who install it. The check in rules.stet
 // looks only at neighbours, for speed. These speak of every pair, and use none of its helpers.
-import ./plan { Address, Placement, Plan, Shelf }
+// After them comes what the growing room and the reasons for unplaced objects are proved to mean.
+import ./plan { Address, Placement, Plan, Reason, Shelf }
 import ./room { Room }
-import ./store { Object, Rack, Store }
+import ./store { Handling, Object, Pose, Rack, Store }
 
 pub spec fn names_real_objects(objects: [Object], shelves: [Shelf]) -> Bool {
   every shelf in shelves {
@@ -201,4 +202,92 @@ pub spec fn new_shelf_could_take(
     and extra.load <= rack.shelf_limit
     and grams_in(store.objects, rack, shelves) + rack.shelf_weight + extra.load <= rack.rack_limit
     and every shelf in shelves { is_clear_of(store, rack, shelf, height) }
+}
+
+pub spec fn offers_climate(rack: Rack, object: Object) -> Bool {
+  object.climate is none or object.climate == rack.climate
+}
+
+// Whether the box could be lifted in and out of the empty rack, on a shelf at its lowest peg.
+pub spec fn fits_alone(handling: Handling, rack: Rack, object: Object, pose: Pose) -> Bool {
+  extent = object.extent(pose)
+  handling.gap + extent.width + handling.gap <= rack.width
+    and extent.depth <= rack.depth
+    and rack.first_peg + rack.shelf_thickness + extent.height + handling.clearance <= rack.height
+}
+
+pub spec fn fits_standing(handling: Handling, rack: Rack, object: Object) -> Bool {
+  fits_alone(handling, rack, object, :upright) or fits_alone(handling, rack, object, :turned)
+}
+
+pub spec fn fits_lying(handling: Handling, rack: Rack, object: Object) -> Bool {
+  fits_alone(handling, rack, object, :on_side)
+    or fits_alone(handling, rack, object, :on_side_turned)
+    or fits_alone(handling, rack, object, :on_back)
+    or fits_alone(handling, rack, object, :on_back_turned)
+}
+
+pub spec fn fits_as_permitted(handling: Handling, rack: Rack, object: Object) -> Bool {
+  offers_climate(rack, object)
+    and (fits_standing(handling, rack, object)
+      or (object.may_lie and fits_lying(handling, rack, object)))
+}
+
+// Whether the rack has the climate, the size and the strength for this object by itself.
+pub spec fn could_hold_alone(handling: Handling, rack: Rack, object: Object) -> Bool {
+  is_too_high = rack.first_peg + rack.shelf_thickness > handling.heavy_height
+  fits_as_permitted(handling, rack, object)
+    and object.weight <= min(rack.shelf_limit, rack.rack_limit - rack.shelf_weight)
+    and not (object.weight >= handling.heavy_weight and is_too_high)
+}
+
+pub spec fn suits_no_rack(store: Store, object: Object) -> Bool {
+  every rack in store.racks { not could_hold_alone(store.handling, rack, object) }
+}
+
+// Whether this reason is true of an object, whatever else is stored.
+pub spec fn is_true_obstacle(store: Store, object: Object, reason: Reason) -> Bool {
+  handling = store.handling
+  match reason {
+    :no_climate => object.climate is not none
+      and every rack in store.racks { not offers_climate(rack, object) }
+    :too_large => every rack in store.racks {
+      not offers_climate(rack, object)
+        or not (fits_standing(handling, rack, object) or fits_lying(handling, rack, object))
+    }
+    :must_lie => not object.may_lie
+      and (every rack in store.racks { not fits_as_permitted(handling, rack, object) })
+      and any rack in store.racks {
+        offers_climate(rack, object) and fits_lying(handling, rack, object)
+      }
+    :too_heavy => suits_no_rack(store, object)
+      and any rack in store.racks { fits_as_permitted(handling, rack, object) }
+    :no_room => store.racks.size == 0
+    :set_member | :set_climates | :set_no_room => false
+  }
+}
+
+// Whether this is a fair reason to give one of these objects, which were left out together. It
+// doesn't say that they couldn't have been fitted in.
+pub spec fn is_fair_reason(store: Store, members: [Size], member: Size, reason: Reason) -> Bool {
+  objects = store.objects
+  if member >= objects.size or any each in members { each >= objects.size } { return false }
+  if suits_no_rack(store, objects[member]) {
+    return is_true_obstacle(store, objects[member], reason)
+  }
+
+  match reason {
+    :no_room => members.size == 1
+    :set_member => any other in members { suits_no_rack(store, objects[other]) }
+    :set_climates => any a in members {
+      any b in members {
+        objects[a].climate is not none
+          and objects[b].climate is not none
+          and objects[a].climate != objects[b].climate
+      }
+    }
+    :set_no_room => members.size > 1
+      and every other in members { not suits_no_rack(store, objects[other]) }
+    :no_climate | :too_large | :must_lie | :too_heavy => false
+  }
 }
