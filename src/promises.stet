@@ -11,7 +11,7 @@ pub spec fn names_real_objects(objects: [Object], shelves: [Shelf]) -> Bool {
   }
 }
 
-spec fn stands_at(plan: Plan, object: Int, at: Address) -> Bool {
+pub spec fn stands_at(plan: Plan, object: Int, at: Address) -> Bool {
   at.rack < plan.racks.size
     and at.shelf < plan.racks[at.rack].size
     and at.position < plan.racks[at.rack][at.shelf].boxes.size
@@ -147,6 +147,13 @@ pub spec fn rack_is_safe(store: Store, rack: Rack, shelves: [Shelf]) -> Bool {
     and every_box_can_be_lifted_out(store, rack, shelves)
     and nothing_is_overloaded(store.objects, rack, shelves)
     and heavy_things_are_low(store, rack, shelves)
+}
+
+pub spec fn keeps_every_rule(store: Store, plan: Plan) -> Bool {
+  each_object_is_where_listed(store, plan)
+    and no_set_is_split(store.objects, plan)
+    and plan.racks.size == store.racks.size
+    and every at, rack in store.racks { rack_is_safe(store, rack, plan.racks[at]) }
 }
 
 // Whether a new box could stand at the right-hand end of a shelf, with nothing moved. The rule on

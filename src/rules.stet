@@ -24,6 +24,9 @@ pub type CheckedPlan { pub readonly store: Store, pub readonly plan: Plan }
 pub fn check(take store: Store, take plan: Plan) -> CheckedPlan {
   claim if succeeds { result.store == old store and result.plan == old plan }
 
+  // The check is no stricter than the rules, so it never stops a plan that keeps them.
+  claim if promises.keeps_every_rule(old store, old plan) { succeeds }
+
   // This has to be first, since the others look up the objects that the plan names.
   if not has_one_location_each(store, plan) { fail Rule.one_location }
   for at, rack in store.racks {
@@ -36,7 +39,7 @@ pub fn check(take store: Store, take plan: Plan) -> CheckedPlan {
 
 fn broken_rule(store: Store, rack: Rack, shelves: [Shelf]) -> Rule? {
   proved require promises.names_real_objects(store.objects, shelves)
-  claim if result is none { promises.rack_is_safe(store, rack, shelves) }
+  claim (result is none) == promises.rack_is_safe(store, rack, shelves)
 
   if not lies_only_with_permission(store.objects, shelves) { return :permission_to_lie }
   if not sits_on_pegs(rack, shelves) { return :on_pegs }
@@ -49,12 +52,26 @@ fn broken_rule(store: Store, rack: Rack, shelves: [Shelf]) -> Rule? {
 
 // The list of locations and the shelves have to agree, in both directions.
 fn has_one_location_each(store: Store, plan: Plan) -> Bool {
-  claim if result {
-    promises.each_object_is_where_listed(store, plan) and plan.racks.size == store.racks.size
+  claim result
+    == (promises.each_object_is_where_listed(store, plan)
+      and plan.racks.size == store.racks.size
+      and every shelves in plan.racks { promises.names_real_objects(store.objects, shelves) })
+
+  prove if promises.each_object_is_where_listed(store, plan) {
+    every object, location in plan.locations {
+      if location is :shelved(address) { promises.stands_at(plan, object, address) }
+    }
   }
 
-  claim if result {
-    every shelves in plan.racks { promises.names_real_objects(store.objects, shelves) }
+  prove every rack in 0..plan.racks.size {
+    every shelf in 0..plan.racks[rack].size {
+      if promises.each_object_is_where_listed(store, plan)
+          and promises.names_real_objects(store.objects, plan.racks[rack]) {
+        promises.boxes_are_listed(plan, rack, shelf)
+      }
+    }
+  } by {
+    shelf_is_listed(store, plan, rack, shelf)
   }
 
   plan.locations.size == store.objects.size
@@ -65,18 +82,29 @@ fn has_one_location_each(store: Store, plan: Plan) -> Bool {
     and every rack in 0..plan.racks.size { is_rack_listed(plan, rack) }
 }
 
+proof fn shelf_is_listed(store: Store, plan: Plan, rack: Size, shelf: Size) {
+  require rack < plan.racks.size and shelf < plan.racks[rack].size
+  claim if promises.each_object_is_where_listed(store, plan)
+      and promises.names_real_objects(store.objects, plan.racks[rack]) {
+    promises.boxes_are_listed(plan, rack, shelf)
+  }
+
+  prove every position, box in plan.racks[rack][shelf].boxes {
+    promises.stands_at(plan, box.object, Address { rack, shelf, position })
+  }
+}
+
 fn is_rack_listed(plan: Plan, rack: Size) -> Bool {
   require rack < plan.racks.size
-  claim if result {
-    every shelf in 0..plan.racks[rack].size { promises.boxes_are_listed(plan, rack, shelf) }
-  }
+  claim result
+    == every shelf in 0..plan.racks[rack].size { promises.boxes_are_listed(plan, rack, shelf) }
 
   every shelf in 0..plan.racks[rack].size { is_shelf_listed(plan, rack, shelf) }
 }
 
 fn is_shelf_listed(plan: Plan, rack: Size, shelf: Size) -> Bool {
   require rack < plan.racks.size and shelf < plan.racks[rack].size
-  claim if result { promises.boxes_are_listed(plan, rack, shelf) }
+  claim result == promises.boxes_are_listed(plan, rack, shelf)
 
   every position, box in plan.racks[rack][shelf].boxes {
     box.object < plan.locations.size
@@ -91,7 +119,7 @@ fn lies_only_with_permission(objects: [Object], shelves: [Shelf]) -> Bool {
 }
 
 fn sits_on_pegs(rack: Rack, shelves: [Shelf]) -> Bool {
-  claim if result { promises.shelves_are_on_real_pegs(rack, shelves) }
+  claim result == promises.shelves_are_on_real_pegs(rack, shelves)
 
   if rack.shelf_count is some(count) and shelves.size > count { return false }
   every level, shelf in shelves {
@@ -101,7 +129,7 @@ fn sits_on_pegs(rack: Rack, shelves: [Shelf]) -> Bool {
 
 fn has_room_to_lift(store: Store, rack: Rack, shelves: [Shelf]) -> Bool {
   proved require promises.shelves_are_on_real_pegs(rack, shelves)
-  claim if result { promises.every_box_can_be_lifted_out(store, rack, shelves) }
+  claim result == promises.every_box_can_be_lifted_out(store, rack, shelves)
 
   for level in 0..shelves.size {
     if not shelf_has_room(store, rack, shelves, level) { return false }
@@ -118,10 +146,8 @@ fn ceiling(rack: Rack, shelves: [Shelf], level: Size) -> Int {
 fn shelf_has_room(store: Store, rack: Rack, shelves: [Shelf], level: Size) -> Bool {
   require level < shelves.size
   proved require promises.shelves_are_on_real_pegs(rack, shelves)
-  claim if result {
-    every position in 0..shelves[level].boxes.size {
-      promises.can_be_lifted_out(store, rack, shelves, level, position)
-    }
+  claim result == every position in 0..shelves[level].boxes.size {
+    promises.can_be_lifted_out(store, rack, shelves, level, position)
   }
 
   boxes = shelves[level].boxes
@@ -159,7 +185,7 @@ pub fn rack_load(objects: [Object], rack: Rack, shelves: [Shelf]) -> Int {
 }
 
 fn is_within_load_limits(objects: [Object], rack: Rack, shelves: [Shelf]) -> Bool {
-  claim if result { promises.nothing_is_overloaded(objects, rack, shelves) }
+  claim result == promises.nothing_is_overloaded(objects, rack, shelves)
 
   rack_load(objects, rack, shelves) <= rack.rack_limit
     and shelves.all(shelf => shelf_load(objects, shelf) <= rack.shelf_limit)
@@ -173,7 +199,7 @@ fn has_right_climate(objects: [Object], rack: Rack, shelves: [Shelf]) -> Bool {
 
 // No box outweighs everything on the shelf below it, and no heavy box is above the set height.
 fn keeps_heavy_low(store: Store, rack: Rack, shelves: [Shelf]) -> Bool {
-  claim if result { promises.heavy_things_are_low(store, rack, shelves) }
+  claim result == promises.heavy_things_are_low(store, rack, shelves)
 
   var limit = Int.max_value()
   for level, shelf in shelves {
@@ -199,13 +225,19 @@ fn heaviest_box(objects: [Object], shelf: Shelf) -> Int {
 
 fn keeps_sets_together(objects: [Object], plan: Plan) -> Bool {
   proved require plan.locations.size == objects.size
-  claim if result { promises.no_set_is_split(objects, plan) }
+  claim result == promises.no_set_is_split(objects, plan)
 
   var racks_of_sets = Map<Text, Size?>()
   for at, object in objects {
     invariant every done in 0..at {
       if objects[done].set is some(set) {
         racks_of_sets.has(set) and racks_of_sets[set] == plan.locations[done].rack()
+      }
+    }
+
+    invariant every set, rack in racks_of_sets {
+      any done in 0..at {
+        objects[done].set == set and plan.locations[done].rack() == rack
       }
     }
 
