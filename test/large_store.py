@@ -1,17 +1,9 @@
 #!/usr/bin/env python3
-"""Plans large made-up stores with $PROGRAM, and checks the printed CSV against the rules.
-
-The check is written from NOTES.md, and shares nothing with the program.
-"""
-import csv
-import io
-import os
+"""Plans large made-up stores with $PROGRAM, and checks each plan with plan_check.py."""
 import random
-import subprocess
 import time
-from collections import defaultdict
 
-CLEARANCE, GAP, HEAVY_WEIGHT, HEAVY_HEIGHT = 50, 20, 15_000, 1200
+import plan_check
 
 RACK_COLUMNS = (
     "climate width_mm depth_mm height_mm first_peg_mm peg_spacing_mm "
@@ -24,16 +16,6 @@ RACK_KINDS = [
     ("dry", 1200, 800, 2400, 100, 50, 40, 9000, 120_000, 500_000),
     ("cold", 900, 600, 1800, 60, 40, 20, 4000, 50_000, 200_000),
 ]
-
-# Which of a box's own sizes runs across the shelf, into it and upward.
-POSES = {
-    "upright": "width depth height",
-    "turned": "depth width height",
-    "on_side": "height depth width",
-    "on_side_turned": "depth height width",
-    "on_back": "width height depth",
-    "on_back_turned": "height width depth",
-}
 
 
 def make_racks(count):
@@ -58,68 +40,15 @@ def make_objects(count, grams_per_litre):
     return objects
 
 
-def save(path, rows):
-    with open(path, "w", newline="") as file:
-        writer = csv.DictWriter(file, rows[0].keys())
-        writer.writeheader()
-        writer.writerows(rows)
-
-
-def check_rack(rack, boxes_by_peg):
-    def peg_height(peg):
-        return rack["first_peg_mm"] + (peg - 1) * rack["peg_spacing_mm"]
-
-    pegs, rack_load, heaviest_below = sorted(boxes_by_peg), 0, float("inf")
-    ceilings = [peg_height(peg) for peg in pegs[1:]] + [rack["height_mm"]]
-    for level, (peg, ceiling) in enumerate(zip(pegs, ceilings), 1):
-        assert peg >= 1
-        surface, right = peg_height(peg) + rack["shelf_thickness_mm"], 0
-        boxes = sorted(boxes_by_peg[peg], key=lambda pair: int(pair[0]["from_left_mm"]))
-        for position, (row, box) in enumerate(boxes, 1):
-            across, into, upward = (box[f"{size}_mm"] for size in POSES[row["pose"]].split())
-            assert row["location"] == f"{rack['id']}/{level}/{position}", row
-            assert row["pose"] in ("upright", "turned") or box["may_lie"] == "yes", row
-            assert box["climate"] in ("any", rack["climate"]), row
-            assert int(row["from_left_mm"]) >= right + GAP, row
-            right = int(row["from_left_mm"]) + across
-            assert right + GAP <= rack["width_mm"] and into <= rack["depth_mm"], row
-            assert surface + upward + CLEARANCE <= ceiling, row
-            assert box["weight_g"] < HEAVY_WEIGHT or surface <= HEAVY_HEIGHT, row
-        weights = [box["weight_g"] for _, box in boxes]
-        assert sum(weights) <= rack["shelf_limit_g"] and max(weights) <= heaviest_below, rack
-        heaviest_below = max(weights)
-        rack_load += sum(weights) + rack["shelf_weight_g"]
-    assert rack_load <= rack["rack_limit_g"], rack
-
-
 def plan_and_check(object_count, rack_count, grams_per_litre):
     """Returns the rows of the objects that were left unplaced."""
     objects, racks = make_objects(object_count, grams_per_litre), make_racks(rack_count)
-    save("objects.csv", objects)
-    save("racks.csv", racks)
     started = time.monotonic()
-    command = [os.environ["PROGRAM"], "objects.csv", "racks.csv", "--print", "csv"]
-    run = subprocess.run(command, capture_output=True, text=True)
-    seconds = time.monotonic() - started
-
-    rows = list(csv.DictReader(io.StringIO(run.stdout)))
-    assert [row["id"] for row in rows] == [box["id"] for box in objects], run.stderr
-    contents, racks_of_set = defaultdict(lambda: defaultdict(list)), defaultdict(set)
-    for row, box in zip(rows, objects):
-        assert (row["location"] == "UNPLACED") == bool(row["unplaced_because"]) == (not row["rack"])
-        if row["rack"]:
-            contents[row["rack"]][int(row["peg"])].append((row, box))
-        if box["set"]:
-            racks_of_set[box["set"]].add(row["rack"])
-    assert all(len(names) == 1 for names in racks_of_set.values())
-    racks_by_id = {rack["id"]: rack for rack in racks}
-    for name, boxes_by_peg in contents.items():
-        check_rack(racks_by_id[name], boxes_by_peg)
-
+    rows = plan_check.plan_and_check(objects, racks, {})
     unplaced = [row for row in rows if not row["rack"]]
-    assert run.returncode == (1 if unplaced else 0), run.stderr
-    print(f"{object_count} objects in {len(contents)} of {rack_count} racks, "
-          f"{len(unplaced)} unplaced, in {seconds:.1f} s")
+    racks_used = {row["rack"] for row in rows if row["rack"]}
+    print(f"{object_count} objects in {len(racks_used)} of {rack_count} racks, "
+          f"{len(unplaced)} unplaced, planned and checked in {time.monotonic() - started:.1f} s")
     return unplaced
 
 
