@@ -1,10 +1,11 @@
-"""Runs $PROGRAM on a store, and checks what it prints against the rules.
+"""Runs $PROGRAM on a store, checks its CSV against the rules, and its drawings against the CSV.
 
 The check is written from README.md and NOTES.md, and shares nothing with the program.
 """
 import csv
 import io
 import os
+import re
 import subprocess
 from collections import defaultdict
 
@@ -18,6 +19,14 @@ POSES = {
     "on_side_turned": "depth height width",
     "on_back": "width height depth",
     "on_back_turned": "height width depth",
+}
+POSE_WORDS = {
+    "upright": "upright",
+    "turned": "upright, turned",
+    "on_side": "on its side",
+    "on_side_turned": "on its side, turned",
+    "on_back": "on its back",
+    "on_back_turned": "on its back, turned",
 }
 
 
@@ -41,6 +50,10 @@ def has_shelves(rack, count):
     return rack.get("shelves", "") == "" or count <= rack["shelves"]
 
 
+def posed_sizes(row, box):
+    return [box[f"{size}_mm"] for size in POSES[row["pose"]].split()]
+
+
 def check_rack(rack, boxes_by_peg, options):
     pegs, rack_load, heaviest_below = sorted(boxes_by_peg), 0, float("inf")
     ceilings = [peg_height(rack, peg) for peg in pegs[1:]] + [rack["height_mm"]]
@@ -49,7 +62,7 @@ def check_rack(rack, boxes_by_peg, options):
         surface, right = peg_height(rack, peg) + rack["shelf_thickness_mm"], 0
         boxes = sorted(boxes_by_peg[peg], key=lambda pair: int(pair[0]["from_left_mm"]))
         for position, (row, box) in enumerate(boxes, 1):
-            across, into, upward = (box[f"{size}_mm"] for size in POSES[row["pose"]].split())
+            across, into, upward = posed_sizes(row, box)
             assert row["location"] == f"{rack['id']}/{level}/{position}", row
             assert (row["shelf"], row["position"]) == (str(level), str(position)), row
             assert row["pose"] in ("upright", "turned") or box["may_lie"] == "yes", row
@@ -65,6 +78,58 @@ def check_rack(rack, boxes_by_peg, options):
         heaviest_below = max(weights)
         rack_load += sum(weights) + rack["shelf_weight_g"]
     assert rack_load <= rack["rack_limit_g"], rack
+
+
+def room_in_words(width, height, load):
+    return f"{width} wide x {height} high, {load:,} g" if min(width, height, load) > 0 else "none"
+
+
+def expected_tables(rack, boxes_by_peg, options):
+    """Returns the heading of a rack's drawing, and then the cells of its shelves and its boxes."""
+    gap, clearance, pegs = options["gap"], options["clearance"], sorted(boxes_by_peg)
+    loads = {peg: sum(box["weight_g"] for _, box in boxes_by_peg[peg]) for peg in pegs}
+    rack_load = sum(loads.values()) + len(pegs) * rack["shelf_weight_g"]
+    spare_load = rack["rack_limit_g"] - rack_load
+    heading = (f"Rack {rack['id']} ({rack['climate']}): {rack['width_mm']} wide x "
+               f"{rack['depth_mm']} deep x {rack['height_mm']} high, "
+               f"carrying {rack_load:,} of {rack['rack_limit_g']:,} g")
+
+    def surface(peg):
+        return peg_height(rack, peg) + rack["shelf_thickness_mm"]
+
+    shelf_rows, box_rows, ceiling = [], [], rack["height_mm"]
+    top = surface(pegs[-1]) + max(posed_sizes(*pair)[2] for pair in boxes_by_peg[pegs[-1]])
+    future = pegs[-1]
+    while peg_height(rack, future) < top + clearance:
+        future += 1
+    room = room_in_words(rack["width_mm"] - 2 * gap, ceiling - surface(future) - clearance,
+                         min(rack["shelf_limit_g"], spare_load - rack["shelf_weight_g"]))
+    if room != "none" and has_peg(rack, future) and has_shelves(rack, len(pegs) + 1):
+        shelf_rows.append(["future", str(future), str(peg_height(rack, future)), room])
+
+    for level, peg in reversed(list(enumerate(pegs, 1))):
+        for row, box in sorted(boxes_by_peg[peg], key=lambda pair: int(pair[0]["position"])):
+            sizes = posed_sizes(row, box)
+            right = int(row["from_left_mm"]) + sizes[0]
+            box_rows.append([row["location"], box["id"], row["from_left_mm"],
+                             " x ".join(map(str, sizes)), f"{box['weight_g']:,}",
+                             POSE_WORDS[row["pose"]]])
+        room = room_in_words(rack["width_mm"] - right - 2 * gap, ceiling - surface(peg) - clearance,
+                             min(rack["shelf_limit_g"] - loads[peg], spare_load))
+        ceiling = peg_height(rack, peg)
+        shelf_rows.append([str(level), str(peg), str(ceiling),
+                           f"{loads[peg]:,} of {rack['shelf_limit_g']:,}", room])
+    return heading, shelf_rows, box_rows
+
+
+def printed_tables(text):
+    """Returns the same three things for each drawing in the text."""
+    def cells(table):
+        return [re.split("  +", line.strip()) for line in table.splitlines()[1:]]
+
+    parts = text.split("\n\n")
+    return [(part, cells(parts[at + 2]), cells(parts[at + 3]))
+            for at, part in enumerate(parts) if part.startswith("Rack ")]
 
 
 def run_program(part, given_options):
@@ -93,6 +158,13 @@ def plan_and_check(objects, racks, given_options):
     racks_by_id = {rack["id"]: rack for rack in racks}
     for name, boxes_by_peg in contents.items():
         check_rack(racks_by_id[name], boxes_by_peg, options)
+
+    drawings = printed_tables(run_program("drawings", given_options).stdout)
+    racks_used = [rack for rack in racks if rack["id"] in contents]
+    assert len(drawings) == len(racks_used)
+    for rack, printed in zip(racks_used, drawings):
+        expected = expected_tables(rack, contents[rack["id"]], options)
+        assert printed == expected, f"printed {printed}, but expected {expected}"
 
     assert run.returncode == (0 if all(row["rack"] for row in rows) else 1), run.stderr
     return rows
