@@ -51,6 +51,40 @@ test "racks are read, with or without a count of pegs and shelves" {
     == [samples.rack(), Rack { ..samples.rack(), id: "B", peg_count: 30, shelf_count: 4 }]
 }
 
+test "only a yes is permission to lay a box down" {
+  for (answer, may_lie) in [
+    ("yes", true),
+    (" Yes ", true),
+    ("no", false),
+    ("NO", false),
+    ("", false),
+  ] {
+    expect read_objects(objects_heading + "a,1,1,1,1,any,,{answer}").items[0].may_lie == may_lie
+  }
+
+  without_column = objects_heading.replace(",may_lie", "") + "a,1,1,1,1,any,"
+  expect not read_objects(without_column).items[0].may_lie
+}
+
+test "ids that differ only in case are different objects" {
+  sheet = read_objects(objects_heading + "1934.1a,1,1,1,1,any,,\n1934.1A,1,1,1,1,any,,")
+  expect sheet.items.map(object => object.id) == ["1934.1a", "1934.1A"]
+}
+
+fn or_blank(count: Int?) -> Text { count.map(number => "{number}") else "" }
+
+test "every figure of a rack is read as it was written" (drawn: Rack) {
+  rack = Rack { ..drawn, id: "A", climate: "cool", first_peg: drawn.first_peg % drawn.height }
+  row = "A,cool,{rack.width},{rack.depth},{rack.height},{rack.first_peg},{rack.peg_spacing},"
+    + "{rack.shelf_thickness},{rack.shelf_weight},{rack.shelf_limit},{rack.rack_limit},"
+    + "{or_blank(rack.peg_count)},{or_blank(rack.shelf_count)}"
+  expect read_racks(racks_heading + row).items == [rack]
+}
+
+test "the largest number is accepted" {
+  expect read_objects(objects_heading + "a,1,1,1,1000000000,any,,").items[0].weight == 1_000_000_000
+}
+
 test "every row with a mistake is reported" {
   rows = "a,1,1,1,1,,,\nb,1,1,1,1,any,,maybe\na,1,1,1,1,any,,\n,1,1,1,1,any,,\nc\u{1b},1,1,1,1,any,,\nd,1\n"
   mistakes = object_mistakes(objects_heading + rows)

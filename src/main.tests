@@ -90,6 +90,16 @@ test "each handling option is heeded" with scenarios {
   })
 }
 
+test "unless the manager says otherwise, 15,000 g is heavy and 1,200 mm is low" with scenarios {
+  with_tool(() => {
+    for (weight, surface, exit_code) in [(14_999, 1201, 0), (15_000, 1200, 0), (15_000, 1201, 1)] {
+      write_file("objects", objects.replace("40000", "{weight}"))
+      write_file("racks", racks.replace("2000,100", "4000,{surface - 25}"))
+      expect run_command("objects racks").exit_code == exit_code
+    }
+  })
+}
+
 test "mistakes in both files are reported, and nothing is planned" with scenarios {
   with_tool(() => {
     write_file("objects", objects.replace("40000", "40kg"))

@@ -23,6 +23,11 @@ test "the room is listed by rack and by climate" {
     """
 }
 
+test "every empty rack is counted" {
+  racks = ["A", "B", "C"].map(id => Rack { ..samples.rack(), id })
+  expect report(planner.make_plan(store_of([box(600, 400)], racks))).contains("\ncool     2 of 3 ")
+}
+
 // Whether a box of this size and weight could go at the end of a shelf, or on a new one at `peg`.
 // The room's load may be made up of many light boxes, so the rule on heavy ones doesn't count.
 fn could_take(checked: CheckedPlan, rack: Size, level: Size, peg: Positive, room: Room) -> Bool {
