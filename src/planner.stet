@@ -40,8 +40,9 @@ type Attempt { layouts: List<Layout>, left_out: List<Group> }
 
 fn Attempt.unplaced_count(self) -> Int { @left_out.sum(group => group.members.size) }
 
-// Returns the plan that places the most objects. The earlier strategy wins a tie.
-pub fn make_plan(take store: Store) -> CheckedPlan {
+// Returns the plan that places the most objects. The earlier strategy wins a tie. With no clock and
+// no fresh random numbers, the same store always gets the same plan.
+pub fn make_plan(take store: Store) -> CheckedPlan uses nothing {
   claim result.store == old store
 
   var groups = find_groups(store)

@@ -176,6 +176,56 @@ test "boxes that could stand are laid down if that gets more of them in" {
   expect outline([tube, tube, tube], [rack]) == "[[[0], [1], [2]]]"
 }
 
+// Returns the words for how each object stands.
+fn stances(objects: [Object], racks: [Rack]) -> List<Text> {
+  plan = make_plan(store_of(objects, racks)).plan
+  plan.locations.map(location => {
+    :shelved(address) = location else return "unplaced"
+    placed = plan.box_at(address) else panic("a checked plan has a box at each location")
+    if placed.pose.is_upright { "stands" } else { "lies" }
+  })
+}
+
+test "no box is laid down for nothing" {
+  low = Rack { ..samples.rack(), height: 700 }
+  slab = Object { ..box(300, 450), depth: 100, may_lie: true }  // It takes less room lying down.
+  column = Object { ..box(200, 900), may_lie: true }            // It can't stand in the low rack.
+  tube = Object { ..box(900, 500), depth: 100, may_lie: true }  // Three fit only if they lie.
+  cube = Object { ..box(30, 30), depth: 30, may_lie: true }
+
+  // Laying it down would place no more.
+  expect stances([slab, box(960, 100)], [Rack { ..low, shelf_count: 1 }]) == ["stands", "unplaced"]
+
+  // Others have to lie, in its set or outside it.
+  mixed = [column, slab].map(each => Object { ..each, set: "pair" })
+  expect stances(mixed, [Rack { ..low, width: 1300 }]) == ["lies", "stands"]
+  expect stances([tube, tube, tube, cube], [low]) == ["lies", "lies", "lies", "stands"]
+
+  // Its set could stand in a later rack.
+  pair = [column, box(100, 100)].map(each => Object { ..each, set: "pair" })
+  expect stances(pair, [low, samples.rack()]) == ["stands", "stands"]
+}
+
+test "a box lies in whichever pose fits the room that's left" {
+  pillar = Object { ..box(100, 500), may_lie: true }
+  expect stances([box(960, 500, 20_000), pillar], [Rack { ..samples.rack(), height: 900 }])
+    == ["stands", "lies"]
+}
+
+test "a box that didn't fit is tried again once the shelves have changed order" {
+  // Box 2 would push box 1's shelf past the last peg, until box 3 brings that shelf down.
+  objects = [box(960, 300, 2000), box(800, 100, 1000), box(900, 25, 2500), box(100, 20, 3000)]
+  rack = Rack { ..samples.rack(), peg_count: 10 }
+  expect outline(objects[..3], [rack]) == "[[[0], [1]]]"
+  expect outline(objects, [rack]) == "[[[1, 3], [2], [0]]]"
+}
+
+test "a full store leaves out light things before heavy ones, and short before tall" {
+  rack = Rack { ..samples.rack(), shelf_count: 1 }
+  expect outline([box(900, 500, 14_999), box(900, 100, 15_000)], [rack]) == "[[[1]]]"
+  expect outline([box(900, 100, 14_999), box(900, 500, 1000)], [rack]) == "[[[1]]]"
+}
+
 test "a store with no objects or no racks still has a plan" {
   expect outline([]) == "[[]]"
   expect make_plan(store_of([box(1, 1)], [])).plan.locations == [:unplaced(:no_room)]
