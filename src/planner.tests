@@ -197,13 +197,14 @@ test "no box is laid down for nothing" {
   expect stances([slab, box(960, 100)], [Rack { ..low, shelf_count: 1 }]) == ["stands", "unplaced"]
 
   // Others have to lie, in its set or outside it.
+  wide = Rack { ..low, width: 1300 }
   mixed = [column, slab].map(each => Object { ..each, set: "pair" })
-  expect stances(mixed, [Rack { ..low, width: 1300 }]) == ["lies", "stands"]
+  expect stances(mixed, [wide]) == ["lies", "stands"]
   expect stances([tube, tube, tube, cube], [low]) == ["lies", "lies", "lies", "stands"]
 
   // Its set could stand in a later rack.
   pair = [column, box(100, 100)].map(each => Object { ..each, set: "pair" })
-  expect stances(pair, [low, samples.rack()]) == ["stands", "stands"]
+  expect stances(pair, [wide, samples.rack()]) == ["stands", "stands"]
 }
 
 test "a box lies in whichever pose fits the room that's left" {
