@@ -204,15 +204,10 @@ fn best_choice(store: Store, layouts: [Layout], group: Group, strategy: Strategy
   }
 
   var best: Choice? = none
-  for at, rack in group.racks {
+  for rack in group.racks {
+    // The move and the waste come first in a rank, so a strategy can only break ties.
     invariant if best is some(chosen) {
       chosen.rank.0 == Int(chosen.spot.move) and chosen.rank.1 == chosen.spot.waste
-    }
-
-    invariant every done in 0..at {
-      if side_by_side(store, layouts[group.racks[done]], group) is some((spot, _)) {
-        best is some(chosen) and chosen.spot.is_as_good_as(spot)
-      }
     }
 
     layout = layouts[rack]

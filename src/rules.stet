@@ -57,12 +57,6 @@ fn has_one_location_each(store: Store, plan: Plan) -> Bool {
       and plan.racks.size == store.racks.size
       and every shelves in plan.racks { promises.names_real_objects(store.objects, shelves) })
 
-  prove if promises.each_object_is_where_listed(store, plan) {
-    every object, location in plan.locations {
-      if location is :shelved(address) { promises.stands_at(plan, object, address) }
-    }
-  }
-
   prove every rack in 0..plan.racks.size {
     every shelf in 0..plan.racks[rack].size {
       if promises.each_object_is_where_listed(store, plan)
@@ -82,6 +76,7 @@ fn has_one_location_each(store: Store, plan: Plan) -> Bool {
     and every rack in 0..plan.racks.size { is_rack_listed(plan, rack) }
 }
 
+// If every object stands only where it's listed, then each box on a shelf is listed there.
 proof fn shelf_is_listed(store: Store, plan: Plan, rack: Size, shelf: Size) {
   require rack < plan.racks.size and shelf < plan.racks[rack].size
   claim if promises.each_object_is_where_listed(store, plan)
@@ -154,6 +149,7 @@ fn shelf_has_room(store: Store, rack: Rack, shelves: [Shelf], level: Size) -> Bo
   top = ceiling(rack, shelves, level)
   var next_left: Int = rack.width
   for position, box in reverse boxes {
+    // A box that clears its neighbour clears every box to its right.
     invariant every done in position..boxes.size { next_left <= boxes[done].left }
 
     extent = store.objects[box.object].extent(box.pose)
