@@ -29,6 +29,8 @@
 
 - A set stands side by side on one shelf if any rack has room for that, and otherwise it's spread
   over one rack.
+- A box joins the shelf, in any rack, that has the least height to spare over it. If none has room,
+  a shelf is added, and only failing that is one raised.
 - Any box may be given a quarter turn on the shelf, so that it takes less of the front.
 - On its side, a box's width points up, and on its back its depth does. "Turned" is a quarter turn
   after that.
@@ -45,7 +47,10 @@
   could be added, and a heavy box still has to go low.
 - Climates, set names and column headings ignore case, and ids don't. Extra spaces are ignored.
 - A blank climate is a mistake, and no rack's climate can be `any`.
-- Cells may be separated by commas, semicolons, tabs or bars. Unknown columns get a warning.
-- If either file has a mistake, nothing is planned, and each bad row's first mistake is reported.
+- Cells may be separated by commas, semicolons, tabs or bars, as the heading row is. Unknown columns
+  get a warning, and rows with only blank cells are skipped.
+- If either file has a mistake, nothing is planned, and each bad row's first mistake is reported. A
+  mistake in the heading row is reported alone. After a misplaced quote, reading goes on at the next
+  line, so the rest of a cell that had line breaks may be reported too.
 - No number may be over 1,000,000,000, and a box's sizes and weight can't be 0.
 - In the CSV of locations, a cell that a spreadsheet would run as a formula gets a `'` before it.

@@ -66,7 +66,28 @@ printing one that fails. It's **proved** that in a plan which passes that check:
 - The members of a set are all in one rack, or all unplaced.
 - No heavy box is above the set height, and each shelf under a box has one that's at least as heavy.
 
-These are **only tested**: reading the files, printing the plan, the reasons for unplaced objects,
-the growing room, and that the search passes the check and packs well. The search is a heuristic,
-so when a store is nearly full, a better plan may exist. A store of 20,000 objects and 800 racks
-takes a few seconds, and one of 100,000 and 4,000 about a minute.
+It's also proved that the check refuses no plan that keeps these rules. Four more things are
+**proved**, and each stops somewhere:
+
+| Proved | Only tested |
+|-|-|
+| The growing room on each shelf is really there, and there's no more. A future shelf is on the lowest real peg that clears the boxes under it. The limit on a heavy box's height isn't counted. | The totals for racks and climates, and printing the figures |
+| A reason about an object's climate, size or weight, or about another member of its set, is true. "No room" is said only of what would fit an empty rack piece by piece, or when there are no racks. | That each reason is listed against its own object, and in the right words. "No room" doesn't rule out a better plan. |
+| The words for a pose say which of a box's sizes points up, and which runs along the shelf. A box that lies is never called upright. | That each box is printed with the words and sizes of its own pose |
+| When a box, or a set side by side, is given a shelf, no suitable rack had a better one at that moment. Joining a shelf beats adding one, which beats raising one, and then the least wasted height wins. | Working out which shelves have room and how much height each would waste, and the order in which boxes are placed |
+
+The compiler checks that the search uses no clock and no fresh random numbers, so a store always
+gets the same plan.
+
+Everything else is **only tested**:
+
+- Reading the files, and reporting each bad row.
+- Printing. Tests rebuild each rack from its printed tables, and compare that and the lists with the
+  plan. The pictures are compared with two examples.
+- That the search passes the check and packs well. It's a heuristic, so when a store is nearly full,
+  a better plan may exist.
+
+A separate check in Python runs the built program on 400 small stores with varied options, pegs and
+shelves, and on three large ones. It holds the CSV to the rules, and the drawings' tables to the
+CSV. A store of 20,000 objects and 800 racks takes a few seconds, and one of 100,000 and 4,000 up to
+a minute.
