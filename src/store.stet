@@ -62,6 +62,12 @@ claim every pose: Pose {
   pose.text.starts_with("upright") == (pose is :upright | :turned)
 }
 
+// `Object.extent` claims what each of these means.
+claim every pose: Pose {
+  pose.text is "upright" | "on its side" | "on its back"
+    or pose.text is "upright, turned" | "on its side, turned" | "on its back, turned"
+}
+
 claim every a: Pose {
   every b: Pose { a == b or a.text != b.text }
 }
@@ -74,6 +80,9 @@ pub fn Object.extent(self, pose: Pose) -> Extent {
 
   claim if pose is :upright { result.width == @width and result.depth == @depth }
   claim if pose is :turned { result.width == @depth and result.depth == @width }
+
+  claim if pose.text == "upright" { result.width == @width }
+  claim if pose.text == "upright, turned" { result.width == @depth }
 
   // On its side, a box's width points up, and on its back its depth does.
   claim if pose.text.starts_with("on its side") { result.height == @width }
