@@ -154,6 +154,21 @@ test "a quote that's never closed doesn't hide the mistakes after it" {
     == ["2: a quote isn't closed", "4: climate is blank"]
 }
 
+test "two stray quotes don't make one object out of several" {
+  ditto_marks = "a,1,1,1,1,any,Tea,\nb,9,9,9,40000,cold,\",no\nc,1,1,1,1,any,\",yes\n"
+  expect object_mistakes(objects_heading + ditto_marks)
+    == ["3: a quote isn't closed until line 4, so several rows are read as one"]
+
+  inch_mark = "a,1,1,1,1,any,\"Tea,\nb,1,1,1,1,any,,\nc,1,1,1,1,any,Shells 12\",\nd,1,1,1,1,,,\n"
+  expect object_mistakes(objects_heading + inch_mark) == [
+    "2: a quote isn't closed until line 4, so several rows are read as one",
+    "5: climate is blank",
+  ]
+
+  expect rack_mistakes("A,\",1,1,9,0,1,0,0,5,5,,\nB,\",1,1,9,0,1,0,0,90,90,,")
+    == ["2: a quote isn't closed until line 3, so several rows are read as one"]
+}
+
 test "a damaged heading row is the only mistake, since no other row can be read" {
   for (heading, mistake) in [
     (" ID," + objects_heading, "1: two columns have the same name"),
