@@ -169,6 +169,48 @@ test "two stray quotes don't make one object out of several" {
     == ["2: a quote isn't closed until line 3, so several rows are read as one"]
 }
 
+// What may be written in a column of free text.
+table Note   | cell: Str                             | is_well_quoted: Bool {
+  plain      | "Jug"                                 | true
+  commas     | "\"Jug, 12\"\", blue\""               | true
+  two_lines  | "\"Jug\nblue, tall\""                 | true
+  prose      | "\"Tea set\ncup, jug, pot, lid, tray, a, b\"" | true
+  years      | "\"Shown\n1951,1962,1970,1984,1990\"" | true
+  ditto_mark | "\""                                  | false
+  unclosed   | "\"Jug"                               | false
+  inch_mark  | "Ruler 12\""                          | false
+}
+
+type NoteColumn = Int where 0 <= it <= 6
+
+test "a file that's accepted has an object for each row, with that row's figures" (
+  notes: (Note, Note, Note),
+  column: NoteColumn,
+  separator: Separator,
+  is_from_windows: Bool,
+) {
+  written = [notes.0, notes.1, notes.2]
+  var heading = copy object_columns, expected = List<Object>()
+  heading.insert(column, "notes")
+  var text = heading.join(",") + "\n"
+  for at, note in written {
+    size = at + 1
+    expected.push(Object { id: "o{at}", width: size, depth: size, height: size, weight: size })
+    var cells: List<Text> = ["o{at}", "{size}", "{size}", "{size}", "{size}", "any"]
+    cells.insert(column, note.cell)
+    text.add(cells.join(",") + "\n")
+  }
+
+  text = text.replace(",", [",", ";", "\t", "|"][Int(separator)])
+  if is_from_windows { text = text.replace("\n", "\r\n") }
+  sheet = read_objects(text) catch _ {
+    expect written.any(note => not note.is_well_quoted)
+    return
+  }
+
+  expect sheet.items == expected
+}
+
 test "a damaged heading row is the only mistake, since no other row can be read" {
   for (heading, mistake) in [
     (" ID," + objects_heading, "1: two columns have the same name"),
