@@ -52,5 +52,8 @@
 - If either file has a mistake, nothing is planned, and each bad row's first mistake is reported. A
   mistake in the heading row is reported alone. After a misplaced quote, reading goes on at the next
   line, so the rest of a cell that had line breaks may be reported too.
+- A quoted cell may have line breaks. But if two of its row's lines each have a cell for every
+  column and a number for a size, that's a mistake: stray quotes, such as ditto marks, have joined
+  several rows. Other mistakes in those rows are reported once the quotes are mended.
 - No number may be over 1,000,000,000, and a box's sizes and weight can't be 0.
 - In the CSV of locations, a cell that a spreadsheet would run as a formula gets a `'` before it.

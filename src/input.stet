@@ -30,6 +30,9 @@ const rack_columns: List<Text> = [
 
 const optional_rack_columns: List<Text> = ["pegs", "shelves"]
 
+// Both files have these.
+const size_columns: List<Text> = ["width_mm", "depth_mm", "height_mm"]
+
 pub fn read_objects(text: Str) -> Sheet<Object> {
   // A set goes by the first spelling of its name.
   var set_names = Map<Text, Text>()
@@ -101,7 +104,8 @@ fn read_sheet<T: Owned>(
   optional: [Text],
   read_item: fn(Row) -> T fails BadCell,
 ) -> Sheet<T> {
-  var rows = Rows(text, find_separator(text, required))
+  separator = find_separator(text, required)
+  var rows = Rows(text, separator)
   columns = read_heading(edit rows, required) catch BadCell { message } {
     fail BadFile { mistakes: [Mistake { line: rows.line(), message }] }
   }
@@ -113,6 +117,7 @@ fn read_sheet<T: Owned>(
       row = Row { columns, cells: rows.reader.row }
       if row.cells.all(each => each.is_blank()) { continue }
       if row.cells.size != columns.size { fail syntax_mistake(:wrong_cell_count) }
+      refuse_merged_rows(row, separator, rows.line())
       id = filled_cell(row, "id")
       first_line = lines_by_id.get_or_insert(id, rows.line())
       if first_line != rows.line() {
@@ -201,6 +206,41 @@ fn syntax_mistake(kind: csv.ErrorKind) -> BadCell { BadCell { message: "{kind.me
 
 // A row that has a cell for each column.
 type Row { columns: [Text], cells: [Text] }
+
+// Two stray quotes, such as ditto marks, are valid CSV for one cell with the rows between inside
+// it. Unlike a note with line breaks, that leaves several lines that would each be a row alone.
+fn refuse_merged_rows(row: Row, separator: csv.Separator, first_line: Int) {
+  lines = cells_by_line(row, separator)
+  if lines.count(cells => looks_like_row(row.columns, cells)) <= 1 { return }
+  last_line = first_line + lines.size - 1
+  fail BadCell {
+    message: "a quote isn't closed until line {last_line}, so several rows are read as one",
+  }
+}
+
+// Returns the cells that each of a row's lines would have, if no quotes joined it to another.
+fn cells_by_line(row: Row, separator: csv.Separator) -> List<List<Text>> {
+  var lines: List<List<Text>> = [[]]
+  for text in row.cells {
+    if not text.has('\n') {
+      lines[lines.size - 1].push(text)
+      continue
+    }
+
+    for at, line in text.split('\n').list() {
+      if at > 0 { lines.push([]) }
+      for part in line.split(separator) { lines[lines.size - 1].push(part) }
+    }
+  }
+
+  lines
+}
+
+fn looks_like_row(columns: [Text], cells: [Text]) -> Bool {
+  cells.size == columns.size and any at, column in columns {
+    size_columns.has(column) and cells[at].trim().to_int() is not none
+  }
+}
 
 // Returns the cell's words with single spaces between them. A column that's left out is blank.
 fn cell(row: Row, column: Str) -> Text {
