@@ -112,6 +112,21 @@ test "the only cold rack is kept for the object that needs it" {
   expect outline(objects, [Rack { ..rack, climate: "cold" }, rack]) == "[[[1]], [[0]]]"
 }
 
+test "racks without shelves don't cost an object the only rack that it can have" {
+  rack = Rack { ..samples.rack(), shelf_count: 1 }
+  bare = Rack { ..rack, height: 1100, shelf_count: 0 }
+  objects = [box(900, 900), Object { ..box(900, 1000), climate: none }]
+  expect outline(objects, [rack, Rack { ..rack, climate: "dry" }, bare, bare])
+    == "[[[0]], [[1]], [], []]"
+}
+
+test "an object that fits only a rack without shelves isn't told that the store is full" {
+  racks = [Rack { ..samples.rack(), shelf_count: 0 }, Rack { ..samples.rack(), height: 700 }]
+  plan = make_plan(store_of([box(100, 900)], racks)).plan
+  :unplaced(reason) = plan.locations[0] else panic("the box has no shelf to stand on")
+  expect reason.text == "the racks that suit it have no shelves"
+}
+
 test "a set stands side by side" {
   objects = [
     Object { ..box(200, 300), set: "pair" },
