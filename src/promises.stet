@@ -248,6 +248,18 @@ pub spec fn could_hold_alone(handling: Handling, rack: Rack, object: Object) -> 
     and not (object.weight >= handling.heavy_weight and is_too_high)
 }
 
+// One shelf on the lowest peg, with one box on it.
+spec fn lone_box(store: Store, object: Size, pose: Pose) -> List<Shelf> {
+  [Shelf { peg: 1, boxes: [Placement { object, pose, left: store.handling.gap }] }]
+}
+
+// `could_hold_alone` overlooks none of the rules for a rack, and adds none.
+proof fn holding_alone_keeps_the_rules(store: Store, rack: Rack, object: Size) {
+  require object < store.objects.size
+  claim could_hold_alone(store.handling, rack, store.objects[object])
+    == any pose: Pose { rack_is_safe(store, rack, lone_box(store, object, pose)) }
+}
+
 pub spec fn suits_no_rack(store: Store, object: Object) -> Bool {
   every rack in store.racks { not could_hold_alone(store.handling, rack, object) }
 }
