@@ -32,12 +32,18 @@ fn can_carry(rack: Rack, handling: Handling, object: Object) -> Bool {
     and (object.weight < handling.heavy_weight or rack.surface(1) <= handling.heavy_height)
 }
 
-fn suits(rack: Rack, handling: Handling, object: Object) -> Bool {
-  claim result == promises.could_hold_alone(handling, rack, object)
+fn suits_given_a_shelf(rack: Rack, handling: Handling, object: Object) -> Bool {
+  claim result == promises.could_hold_given_a_shelf(handling, rack, object)
 
   has_climate_for(rack, object)
     and can_carry(rack, handling, object)
     and fits_some_way(rack, handling, object, object.may_lie)
+}
+
+fn suits(rack: Rack, handling: Handling, object: Object) -> Bool {
+  claim result == promises.could_hold_alone(handling, rack, object)
+
+  rack.shelf_count != 0 and suits_given_a_shelf(rack, handling, object)
 }
 
 // Returns the racks that could hold each one of these objects, though perhaps not all at once.
@@ -69,6 +75,7 @@ fn obstacle(store: Store, object: Object) -> Reason? {
   if store.racks.is_empty() { return :no_room }
   racks = store.racks.filter(rack => has_climate_for(rack, object))
   if racks.is_empty() { return :no_climate }
+  if racks.any(rack => suits_given_a_shelf(rack, store.handling, object)) { return :no_shelves }
   if racks.any(rack => fits_some_way(rack, store.handling, object, object.may_lie)) {
     return :too_heavy
   }

@@ -50,6 +50,7 @@ test "each reason is put in its own words" {
     "too_large: too large for every rack in its climate",
     "must_lie: fits only lying down, which isn't permitted",
     "too_heavy: too heavy for every rack that it fits in",
+    "no_shelves: the racks that suit it have no shelves",
     "no_room: no room is left for it",
     "set_member: another member of its set can't go in any rack",
     "set_climates: its set's members need different climates",

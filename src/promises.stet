@@ -241,23 +241,43 @@ pub spec fn fits_as_permitted(handling: Handling, rack: Rack, object: Object) ->
 }
 
 // Whether the rack has the climate, the size and the strength for this object by itself.
-pub spec fn could_hold_alone(handling: Handling, rack: Rack, object: Object) -> Bool {
+pub spec fn could_hold_given_a_shelf(handling: Handling, rack: Rack, object: Object) -> Bool {
   is_too_high = rack.first_peg + rack.shelf_thickness > handling.heavy_height
   fits_as_permitted(handling, rack, object)
     and object.weight <= min(rack.shelf_limit, rack.rack_limit - rack.shelf_weight)
     and not (object.weight >= handling.heavy_weight and is_too_high)
 }
 
+pub spec fn could_hold_alone(handling: Handling, rack: Rack, object: Object) -> Bool {
+  could_hold_given_a_shelf(handling, rack, object) and rack.shelf_count != 0
+}
+
 // One shelf on the lowest peg, with one box on it.
-spec fn lone_box(store: Store, object: Size, pose: Pose) -> List<Shelf> {
+pub spec fn lone_box(store: Store, object: Size, pose: Pose) -> List<Shelf> {
   [Shelf { peg: 1, boxes: [Placement { object, pose, left: store.handling.gap }] }]
 }
 
 // `could_hold_alone` overlooks none of the rules for a rack, and adds none.
-proof fn holding_alone_keeps_the_rules(store: Store, rack: Rack, object: Size) {
+pub proof fn holding_alone_keeps_the_rules(store: Store, rack: Rack, object: Size) {
   require object < store.objects.size
   claim could_hold_alone(store.handling, rack, store.objects[object])
     == any pose: Pose { rack_is_safe(store, rack, lone_box(store, object, pose)) }
+
+  lone_box_is_safe(store, rack, object, :upright)
+  lone_box_is_safe(store, rack, object, :turned)
+  lone_box_is_safe(store, rack, object, :on_side)
+  lone_box_is_safe(store, rack, object, :on_side_turned)
+  lone_box_is_safe(store, rack, object, :on_back)
+  lone_box_is_safe(store, rack, object, :on_back_turned)
+}
+
+proof fn lone_box_is_safe(store: Store, rack: Rack, object: Size, pose: Pose) {
+  require object < store.objects.size
+  claim if could_hold_alone(store.handling, rack, store.objects[object])
+      and fits_alone(store.handling, rack, store.objects[object], pose)
+      and (pose.is_upright or store.objects[object].may_lie) {
+    rack_is_safe(store, rack, lone_box(store, object, pose))
+  }
 }
 
 pub spec fn suits_no_rack(store: Store, object: Object) -> Bool {
@@ -279,8 +299,11 @@ pub spec fn is_true_obstacle(store: Store, object: Object, reason: Reason) -> Bo
       and any rack in store.racks {
         offers_climate(rack, object) and fits_lying(handling, rack, object)
       }
-    :too_heavy => suits_no_rack(store, object)
-      and any rack in store.racks { fits_as_permitted(handling, rack, object) }
+    :too_heavy => (every rack in store.racks {
+      not could_hold_given_a_shelf(handling, rack, object)
+    }) and any rack in store.racks { fits_as_permitted(handling, rack, object) }
+    :no_shelves => suits_no_rack(store, object)
+      and any rack in store.racks { could_hold_given_a_shelf(handling, rack, object) }
     :no_room => store.racks.size == 0
     :set_member | :set_climates | :set_no_room => false
   }
@@ -307,6 +330,6 @@ pub spec fn is_fair_reason(store: Store, members: [Size], member: Size, reason: 
     }
     :set_no_room => members.size > 1
       and every other in members { not suits_no_rack(store, objects[other]) }
-    :no_climate | :too_large | :must_lie | :too_heavy => false
+    :no_climate | :too_large | :must_lie | :too_heavy | :no_shelves => false
   }
 }
