@@ -45,6 +45,17 @@ test "a set is the same one however its name is typed" {
   expect sheet.items.map(object => object.set else "-") == ["Tea set", "Tea set", "-"]
 }
 
+test "a zero-width space doesn't split a set, or make one" {
+  rows = "a,1,1,1,1,any,Tea,\nb,1,1,1,1,any,Tea\u{200b},\nc,1,1,1,1,any,\u{200b},"
+  expect read_objects(objects_heading + rows).items.map(object => object.set else "-")
+    == ["Tea", "Tea", "-"]
+}
+
+test "an id isn't accepted twice because its accent was typed another way" {
+  expect object_mistakes(objects_heading + "\u{e9}1,1,1,1,1,any,,\ne\u{301}1,1,1,1,1,any,,")
+    == ["3: the id e\u{301}1 is also on line 2"]
+}
+
 test "racks are read, with or without a count of pegs and shelves" {
   rows = "A,Cool,1000,500,2000,100,50,25,4000,60000,250000,,\nB,cool,1000,500,2000,100,50,25,4000,60000,250000,30,4"
   expect read_racks(racks_heading + rows).items
