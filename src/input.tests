@@ -56,6 +56,30 @@ test "an id isn't accepted twice because its accent was typed another way" {
     == ["3: the id e\u{301}1 is also on line 2"]
 }
 
+// A zero-width space, a soft hyphen, a joiner, a word joiner and a byte-order mark.
+const unseen: List<Text> = ["\u{200b}", "\u{ad}", "\u{200d}", "\u{2060}", "\u{feff}"]
+
+test "a character that can't be seen changes no name, wherever it's put" {
+  mark = unseen[each(0..unseen.size)]
+  typed = "Cafe set"
+  at = each(0..=typed.size)
+  name = (typed[..at] + mark + typed[at..]).replace("a", each("\u{e1}", "a\u{301}"))
+  plain = "C\u{e1}fe set"
+
+  heading = objects_heading.replace("set", "set{mark}").replace("id,", "{mark}id,")
+  rows = "a,1,1,1,1,any{mark},{plain},\n{mark}\n{name},1,1,1,1,{name},{name},\n"
+  [first, second] = read_objects(heading + rows).items else panic("the file has two objects")
+  expect first.set == plain and second.set == plain
+  expect first.climate is none and second.id == name
+  for climate in [name, plain] {
+    racks = read_racks(racks_heading + "A,{climate},1,1,9,0,1,0,0,0,0,,").items
+    expect second.climate == racks[0].climate
+  }
+
+  expect object_mistakes(heading + rows + "{plain},1,1,1,1,any,,\n{mark},1,1,1,1,any,,")
+    == ["5: the id {plain} is also on line 4", "6: id is blank"]
+}
+
 test "racks are read, with or without a count of pegs and shelves" {
   rows = "A,Cool,1000,500,2000,100,50,25,4000,60000,250000,,\nB,cool,1000,500,2000,100,50,25,4000,60000,250000,30,4"
   expect read_racks(racks_heading + rows).items
