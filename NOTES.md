@@ -45,7 +45,9 @@
   an object may move others.
 - Growing room is what could be added without moving a shelf or a box. Its weight is the total that
   could be added, and a heavy box still has to go low.
-- Climates, set names and column headings ignore case, and ids don't. Extra spaces are ignored.
+- Climates, set names and column headings ignore case, and ids don't. All of them ignore extra
+  spaces, zero-width characters and how an accent was typed, so two ids can't differ only by those.
+- A control character in a cell is a mistake, and so is a mark that changes the direction of text.
 - A blank climate is a mistake, and no rack's climate can be `any`.
 - Cells may be separated by commas, semicolons, tabs or bars, as the heading row is. Unknown columns
   get a warning, and rows with only blank cells are skipped.

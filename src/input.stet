@@ -38,9 +38,7 @@ pub fn read_objects(text: Str) -> Sheet<Object> {
   var set_names = Map<Text, Text>()
   read_sheet(text, object_columns, optional_object_columns, row => {
     var object = read_object(row)
-    if object.set is some(name) {
-      object.set = set_names.get_or_insert(unicode.name_key(name), name)
-    }
+    if object.set is some(name) { object.set = set_names.get_or_insert(name_key(name), name) }
 
     object
   })
@@ -51,7 +49,7 @@ pub fn read_racks(text: Str) -> Sheet<Rack> {
 }
 
 fn read_object(row: Row) -> Object {
-  climate = unicode.name_key(filled_cell(row, "climate"))
+  climate = name_key(filled_cell(row, "climate"))
   set = cell(row, "set")
   Object {
     id: filled_cell(row, "id"),
@@ -61,7 +59,7 @@ fn read_object(row: Row) -> Object {
     height: positive(row, "height_mm"),
     weight: positive(row, "weight_g"),
     climate: if climate == any_climate { none } else { climate },
-    set: if set.is_empty() { none } else { set },
+    set: if visible(set).is_empty() { none } else { set },
     may_lie: match cell(row, "may_lie").lower_ascii() {
       "yes" => true
       "no" | "" => false
@@ -73,7 +71,7 @@ fn read_object(row: Row) -> Object {
 fn read_rack(row: Row) -> Rack {
   rack = Rack {
     id: filled_cell(row, "id"),
-    climate: unicode.name_key(filled_cell(row, "climate")),
+    climate: name_key(filled_cell(row, "climate")),
     width: positive(row, "width_mm"),
     depth: positive(row, "depth_mm"),
     height: positive(row, "height_mm"),
@@ -115,11 +113,11 @@ fn read_sheet<T: Owned>(
     _ = {
       if not rows.next() { break }
       row = Row { columns, cells: rows.reader.row }
-      if row.cells.all(each => each.is_blank()) { continue }
+      if row.cells.all(each => visible(each).is_empty()) { continue }
       if row.cells.size != columns.size { fail syntax_mistake(:wrong_cell_count) }
       refuse_merged_rows(row, separator, rows.line())
       id = filled_cell(row, "id")
-      first_line = lines_by_id.get_or_insert(id, rows.line())
+      first_line = lines_by_id.get_or_insert(visible(id), rows.line())
       if first_line != rows.line() {
         fail BadCell { message: "the id {id} is also on line {first_line}" }
       }
@@ -142,7 +140,7 @@ fn find_separator(text: Str, required: [Text]) -> csv.Separator {
   for separator in separators {
     var reader = csv.reader(text, separator)
     _ = reader.next() catch _ { continue }
-    found = reader.row.count(name => required.has(unicode.name_key(name)))
+    found = reader.row.count(name => required.has(name_key(name)))
     if found > most_found { (best, most_found) = (separator, found) }
   }
 
@@ -151,11 +149,7 @@ fn find_separator(text: Str, required: [Text]) -> csv.Separator {
 
 // Returns the names of the columns, in lower case.
 fn read_heading(edit rows: Rows, required: [Text]) -> List<Text> {
-  columns: List<Text> = if rows.next() {
-    rows.reader.row.map(name => unicode.name_key(name))
-  } else {
-    []
-  }
+  columns: List<Text> = if rows.next() { rows.reader.row.map(name => name_key(name)) } else { [] }
 
   named = columns.filter(name => not name.is_empty())
   if Set.of(named).size < named.size { fail syntax_mistake(:duplicate_column) }
@@ -242,6 +236,19 @@ fn looks_like_row(columns: [Text], cells: [Text]) -> Bool {
   }
 }
 
+// What a person sees of a text, for comparing it. Pasted text may have zero-width characters, and
+// an accented letter can be typed as one character or two.
+fn visible(text: Str) -> Text {
+  var seen = ""
+  for c in text.chars {
+    if not unicode.is_default_ignorable(c) { seen.push_char(c) }
+  }
+
+  unicode.nfc(unicode.words(seen).join(" "))
+}
+
+fn name_key(name: Str) -> Text { unicode.name_key(visible(name)) }
+
 // Returns the cell's words with single spaces between them. A column that's left out is blank.
 fn cell(row: Row, column: Str) -> Text {
   at = row.columns.find_where(name => name == column) else return ""
@@ -255,7 +262,7 @@ fn cell(row: Row, column: Str) -> Text {
 
 fn filled_cell(row: Row, column: Str) -> Text {
   text = cell(row, column)
-  if text.is_empty() { fail BadCell { message: "{column} is blank" } }
+  if visible(text).is_empty() { fail BadCell { message: "{column} is blank" } }
   text
 }
 
