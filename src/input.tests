@@ -177,6 +177,10 @@ test "each bad row is reported once, on its own line, whatever comes before it" 
   expect object_mistakes(text) == expected
 }
 
+test "a blank row above the headings is skipped" {
+  expect read_objects(",,,,,,,\n" + objects_heading + "a,1,1,1,1,any,,").items.size == 1
+}
+
 test "the heading row settles the separator, though the rows under it suggest another" {
   rows = "a,1,1,1,1,any,Jug; blue,\nb,1,1,1,1,any,Jug; red, tall,\nc,1,1,1,1,any,Jug; red, low,\n"
   expect object_mistakes(objects_heading + rows)
