@@ -159,14 +159,17 @@ table RowKind      | cells: Str                   | mistake: Str {
   two_bad_cells    | "#,,1,1,1,any,,maybe"        | "width_mm is blank"
 }
 
+type BlankRow = RowKind where it is :empty | :only_spaces | :only_separators
 type Separator = comma | semicolon | tab | bar
 
 test "each bad row is reported once, on its own line, whatever comes before it" (
+  above_heading: List<BlankRow>,
   kinds: List<RowKind>,
   separator: Separator,
   is_from_windows: Bool,
 ) {
-  var text = copy objects_heading, expected = List<Text>()
+  var text = above_heading.map(kind => "{kind.cells}\n").join("") + objects_heading
+  var expected = List<Text>()
   for at, kind in kinds {
     if kind.mistake != "" { expected.push("{text.count("\n") + 1}: {kind.mistake}") }
     text.add(kind.cells.replace("#", "o{at}") + "\n")
