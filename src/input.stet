@@ -59,7 +59,7 @@ fn read_object(row: Row) -> Object {
     height: positive(row, "height_mm"),
     weight: positive(row, "weight_g"),
     climate: if climate == any_climate { none } else { climate },
-    set: if visible(set).is_empty() { none } else { set },
+    set: if looks_blank(set) { none } else { set },
     may_lie: match cell(row, "may_lie").lower_ascii() {
       "yes" => true
       "no" | "" => false
@@ -113,7 +113,6 @@ fn read_sheet<T: Owned>(
     _ = {
       if not rows.next() { break }
       row = Row { columns, cells: rows.reader.row }
-      if row.cells.all(each => visible(each).is_empty()) { continue }
       if row.cells.size != columns.size { fail syntax_mistake(:wrong_cell_count) }
       refuse_merged_rows(row, separator, rows.line())
       id = filled_cell(row, "id")
@@ -138,9 +137,9 @@ fn read_sheet<T: Owned>(
 fn find_separator(text: Str, required: [Text]) -> csv.Separator {
   var best = csv.guess_separator(text), most_found = 0
   for separator in separators {
-    var reader = csv.reader(text, separator)
-    _ = reader.next() catch _ { continue }
-    found = reader.row.count(name => required.has(name_key(name)))
+    var rows = Rows(text, separator)
+    _ = rows.next() catch _ { continue }
+    found = rows.reader.row.count(name => required.has(name_key(name)))
     if found > most_found { (best, most_found) = (separator, found) }
   }
 
@@ -174,7 +173,7 @@ fn Rows.new(text: Str, separator: csv.Separator) -> Rows {
 // Returns the line on which the current row starts.
 fn Rows.line(self) -> Int { max(@reader.line, 1) }
 
-// Moves to the next row, or returns false at the end of the file.
+// Moves to the next row that isn't blank, or returns false at the end of the file.
 fn Rows.next(edit self) -> Bool {
   loop {
     step = if @reader.reread_next() is some(reread) {
@@ -189,7 +188,7 @@ fn Rows.next(edit self) -> Bool {
     }
 
     match step {
-      :row => return true
+      :row => if not @reader.row.all(each => looks_blank(each)) { return true }
       :need_input => {}
       :invalid(kind) => fail syntax_mistake(kind)
     }
@@ -247,6 +246,8 @@ fn visible(text: Str) -> Text {
   unicode.nfc(unicode.words(seen).join(" "))
 }
 
+fn looks_blank(text: Str) -> Bool { visible(text).is_empty() }
+
 fn name_key(name: Str) -> Text { unicode.name_key(visible(name)) }
 
 // Returns the cell's words with single spaces between them. A column that's left out is blank.
@@ -262,7 +263,7 @@ fn cell(row: Row, column: Str) -> Text {
 
 fn filled_cell(row: Row, column: Str) -> Text {
   text = cell(row, column)
-  if visible(text).is_empty() { fail BadCell { message: "{column} is blank" } }
+  if looks_blank(text) { fail BadCell { message: "{column} is blank" } }
   text
 }
 
