@@ -120,6 +120,15 @@ test "a misspelled column gets a warning" with scenarios {
   })
 }
 
+test "a column of sets that has lost its heading gets a warning" with scenarios {
+  with_tool(() => {
+    write_file("objects", objects.replace(",set,", ",,").replace("cool,,", "cool,Pair,"))
+    result = run_command("objects racks")
+    expect result.exit_code == 0
+    expect result.stderr == "shelve: objects: ignoring these columns: column 8 (no heading)\n"
+  })
+}
+
 test "a wrong command line is refused" with scenarios {
   with_tool(() => {
     for arguments in ["objects", "objects racks --clearance=-1", "objects racks --heavy-weight 0"] {
