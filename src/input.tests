@@ -38,6 +38,30 @@ test "objects are read as a spreadsheet saves them" {
   expect sheet.ignored_columns == ["donor"]
 }
 
+test "an unread column is named, wherever it is, unless it's wholly blank" {
+  at = each(0..=object_columns.size)
+  title = each("donor", "", " ")
+  entries = [each("", " ", "Ann"), each("", "Bob")]
+  var heading = copy object_columns
+  heading.insert(at, title)
+  var text = heading.join(",")
+  for row, entry in entries {
+    var cells: List<Text> = ["o{row}", "1", "1", "1", "1", "any"]
+    cells.insert(at, entry)
+    text.add("\n" + cells.join(","))
+  }
+
+  expected: List<Text> = if title == "donor" {
+    ["donor"]
+  } else if entries.all(entry => entry.is_blank()) {
+    []
+  } else {
+    ["column {at + 1} (no heading)"]
+  }
+
+  expect read_objects(text).ignored_columns == expected
+}
+
 test "a set is the same one however its name is typed" {
   sheet = read_objects(
     objects_heading + "a,1,1,1,1,any,Tea set,\nb,1,1,1,1,any, tea  SET,\nc,1,1,1,1,any, ,"
