@@ -50,7 +50,7 @@
 - A control character in a cell is a mistake, and so is a mark that changes the direction of text.
 - A blank climate is a mistake, and no rack's climate can be `any`.
 - Cells may be separated by commas, semicolons, tabs or bars, as the heading row is. Unknown columns
-  get a warning, and rows with only blank cells are skipped.
+  get a warning, as do those with entries but no heading. Rows with only blank cells are skipped.
 - If either file has a mistake, nothing is planned, and each bad row's first mistake is reported. A
   mistake in the heading row is reported alone. After a misplaced quote, reading goes on at the next
   line, so the rest of a cell that had line breaks may be reported too.

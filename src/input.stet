@@ -109,6 +109,8 @@ fn read_sheet<T: Owned>(
   }
 
   var items = List<T>(), mistakes = List<Mistake>(), lines_by_id = Map<Text, Int>()
+  var ignored_columns =
+    columns.filter(name => not (name.is_empty() or required.has(name) or optional.has(name)))
   loop {
     _ = {
       if not rows.next() { break }
@@ -122,14 +124,17 @@ fn read_sheet<T: Owned>(
       }
 
       items.push(read_item(row))
+      for at, name in columns {
+        if name.is_empty() and not looks_blank(row.cells[at]) {
+          ignored_columns.push_unique("column {at + 1} (no heading)")
+        }
+      }
     } catch BadCell { message } {
       mistakes.push(Mistake { line: rows.line(), message })
     }
   }
 
   if not mistakes.is_empty() { fail BadFile { mistakes } }
-  ignored_columns =
-    columns.filter(name => not (name.is_empty() or required.has(name) or optional.has(name)))
   Sheet { items, ignored_columns }
 }
 
