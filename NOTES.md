@@ -13,6 +13,12 @@
   otherwise. That leaves depth unused behind small boxes.
 - **What is a climate need?** Here it's a name, such as `cold`, which has to be the rack's too. The
   program doesn't compare temperatures or humidities.
+- **Is the CSV for a catalogue or for a spreadsheet?** Here it's for a catalogue, so an id such as
+  1990.10 and a location such as 1/2/3 are written as they are. A spreadsheet that opens it may turn
+  them into 1990.1 and a date. A `'` before each would stop that, but a catalogue would keep the `'`.
+- **Is lying down a last resort for each box?** Here it's one for the store as a whole. If laying
+  boxes down gets more in, any box with permission may be laid down, even in a climate with room to
+  spare. The alternative is to stand each one up again wherever it can.
 
 ## Rules that must always hold
 
@@ -40,11 +46,13 @@
 - Objects with the fewest racks to choose from are placed first, then heavy ones, then tall ones. So
   it's mostly small, light things that are left out of a full store.
 - An object whose climate is `any` may fill a gap in any rack, even a cold one.
+- A rack whose `shelves` is 0 holds nothing. An object that suits only such racks is told so.
 - Nothing stands on the floor. Empty racks get no shelves and no drawing.
 - The same files and options always give the same plan. Each run starts from empty racks, so adding
   an object may move others.
 - Growing room is what could be added without moving a shelf or a box. Its weight is the total that
-  could be added, and a heavy box still has to go low.
+  could be added, and a heavy box still has to go low. The spare load of a rack or a climate is
+  just what's left of the racks' limits, even where no shelf could take it.
 - Climates, set names and column headings ignore case, and ids don't. All of them ignore extra
   spaces, zero-width characters and how an accent was typed, so two ids can't differ only by those.
 - A control character in a cell is a mistake, and so is a mark that changes the direction of text.

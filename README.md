@@ -27,7 +27,11 @@ A1, the fourth shelf from the bottom, and the second box from the left.
 | `--heavy-height MM` | 1200 | The highest shelf surface for a heavy box |
 
 It exits with 0 if everything was placed, and 1 if the plan lists some objects as unplaced, each
-with a reason. 2 means a mistake in the files or options, and 3 that the output was lost.
+with a reason. 2 means a mistake in the files or options, and 3 that the output was lost. A closed
+pipe, as after `| head`, gives 141.
+
+To see the CSV in a spreadsheet, import it as UTF-8 with its columns as text. If it's just opened,
+the id 1990.10 may become 1990.1, and the location 1/2/3 a date.
 
 ## The two files
 
@@ -72,7 +76,7 @@ It's also proved that the check refuses no plan that keeps these rules. Four mor
 | Proved | Only tested |
 |-|-|
 | The growing room on each shelf is really there, and there's no more. A future shelf is on the lowest real peg that clears the boxes under it. The limit on a heavy box's height isn't counted. | The totals for racks and climates, and printing the figures |
-| A reason about an object's climate, size or weight, or about another member of its set, is true. "No room" is said only of what would fit an empty rack piece by piece, or when there are no racks. | That each reason is listed against its own object, and in the right words. "No room" doesn't rule out a better plan. |
+| A reason about an object's climate, size or weight, about racks without shelves, or about another member of its set, is true. "No room" is said only of what could stand in an empty rack piece by piece, keeping the rules above, or when there are no racks. | That each reason is listed against its own object, and in the right words. "No room" doesn't rule out a better plan. |
 | The words for a pose say which of a box's sizes points up, and which runs along the shelf. A box that lies is never called upright. | That each box is printed with the words and sizes of its own pose |
 | When a box, or a set side by side, is given a shelf, no suitable rack had a better one at that moment. Joining a shelf beats adding one, which beats raising one, and then the least wasted height wins. | Working out which shelves have room and how much height each would waste, and the order in which boxes are placed |
 
@@ -81,13 +85,14 @@ gets the same plan.
 
 Everything else is **only tested**:
 
-- Reading the files, and reporting each bad row.
+- Reading the files, and reporting each bad row. The proofs begin with what was read, so it's only
+  tested that each row becomes one object, and that the spellings of a set's name make one set.
 - Printing. Tests rebuild each rack from its printed tables, and compare that and the lists with the
   plan. The pictures are compared with two examples.
 - That the search passes the check and packs well. It's a heuristic, so when a store is nearly full,
-  a better plan may exist.
+  or a set nearly fills a rack, a better plan may exist.
 
 A separate check in Python runs the built program on 400 small stores with varied options, pegs and
 shelves, and on three large ones. It holds the CSV to the rules, and the drawings' tables to the
 CSV. A store of 20,000 objects and 800 racks takes a few seconds, and one of 100,000 and 4,000 up to
-a minute.
+a minute. Sets that fit no rack are slower: 1,600 of them and 800 racks take half a minute.
