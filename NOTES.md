@@ -2,20 +2,6 @@
 
 ## Open questions about the spec
 
-- **How close is "together"?** Here a set is in one rack, or all of it is unplaced. So a set that's
-  too large for any one rack, or whose members need different climates, is left for the manager to
-  divide.
-- **How heavy is "heavy", and how low is "low"?** Here a box of 15,000 g or more is on a shelf no
-  higher than 1,200 mm, and the manager can change both. Apart from that, a rack's shelves are in
-  the order of their heaviest boxes.
-- **What does it take to lift an object out?** Here boxes stand in one row, with none behind or on
-  top of another. Each has 50 mm above it and 20 mm on either side, unless the manager says
-  otherwise. That leaves depth unused behind small boxes.
-- **What is a climate need?** Here it's a name, such as `cold`, which has to be the rack's too. The
-  program doesn't compare temperatures or humidities.
-- **Is the CSV for a catalogue or for a spreadsheet?** Here it's for a catalogue, so an id such as
-  1990.10 and a location such as 1/2/3 are written as they are. A spreadsheet that opens it may turn
-  them into 1990.1 and a date. A `'` before each would stop that, but a catalogue would keep the `'`.
 - **Is lying down a last resort for each box?** Here it's one for the store as a whole. If laying
   boxes down gets more in, any box with permission may be laid down, even in a climate with room to
   spare. The alternative is to stand each one up again wherever it can.
@@ -33,6 +19,10 @@
 
 ## Other rules
 
+- A set that's too large for any one rack, or whose members need different climates, is unplaced,
+  for the manager to divide.
+- Boxes stand in one row, with none behind or on top of another.
+- A climate is a name, which has to be the rack's too. Temperatures and humidities aren't compared.
 - A set stands side by side on one shelf if any rack has room for that, and otherwise it's spread
   over one rack.
 - A box joins the shelf, in any rack, that has the least height to spare over it. If none has room,
