@@ -129,6 +129,51 @@ test "a column of sets that has lost its heading gets a warning" with scenarios 
   })
 }
 
+const general_rack = "G,general,1000,500,2000,100,50,20,5000,40000,300000"
+
+// Asks for the CSV. The objects come with their heading row, and the racks without.
+fn run_csv(object_lines: [Text], rack_rows: [Text] = [general_rack]) -> CommandResult {
+  write_file("objects.csv", object_lines.join("\n") + "\n")
+  write_file("racks.csv", "{racks.lines()[0]}\n{rack_rows.join("\n")}\n")
+  run_command("objects.csv racks.csv --print csv")
+}
+
+fn csv_of(rows: [Text]) -> Text {
+  "id,name,set,location,rack,shelf,position,peg,from_left_mm,pose,unplaced_because\n"
+    + "{rows.join("\n")}\n"
+}
+
+const named_heading = "id,name,width_mm,depth_mm,height_mm,weight_g,climate"
+
+test "ditto marks that join an unmeasured row to the next get a warning" with scenarios {
+  with_tool(() => {
+    result = run_csv([named_heading, `b,",,,,,general`, `c,",300,300,300,9000,general`])
+    expect result == CommandResult {
+      stdout: csv_of([`"b",",,,,,general c,","","G/1/1","G","1","1","1","20","upright",""`]),
+      stderr: "shelve: objects.csv: lines 2-3 are read as one row, since quotes join them\n",
+    }
+  })
+}
+
+test "a cell with a line break gets a warning in either file, and is still planned" with scenarios {
+  with_tool(() => {
+    lines: List<Text> = [
+      "{named_heading},notes",
+      "a,Jar,300,300,300,2000,general,",
+      "b,Jug,200,200,200,1000,general,\"Cracked.\nLift from below.\"",
+    ]
+
+    stdout = csv_of(["a,Jar,,G/1/1,G,1,1,1,20,upright,", "b,Jug,,G/1/2,G,1,2,1,340,upright,"])
+    stderr = "shelve: objects.csv: ignoring these columns: notes\n"
+      + "shelve: objects.csv: lines 3-4 are read as one row, since quotes join them\n"
+    expect run_csv(lines) == CommandResult { stdout, stderr }
+    expect run_csv(lines, [general_rack.replace("G", "\"G\n\n\"")]) == CommandResult {
+      stdout,
+      stderr: stderr + "shelve: racks.csv: lines 2-4 are read as one row, since quotes join them\n",
+    }
+  })
+}
+
 test "a wrong command line is refused" with scenarios {
   with_tool(() => {
     for arguments in ["objects", "objects racks --clearance=-1", "objects racks --heavy-weight 0"] {
