@@ -174,6 +174,55 @@ test "a cell with a line break gets a warning in either file, and is still plann
   })
 }
 
+// The kinds of row that quotes might join, by design or by accident.
+table QuotedRow    | text: Str {
+  plain            | "#,Jug,1,1,1,1,any"
+  quoted           | "#,\"Jug, 12\"\"\",1,1,1,1,any"
+  on_three_lines   | "#,\"Jug\n\nblue\",1,1,1,1,any"
+  two_broken_cells | "#,\"Jug\nblue\",1,1,1,1,\"any\n\""
+  ditto            | "#,\",1,1,1,1,any"
+  unmeasured_ditto | "#,\",,,,,any"
+  short_ditto      | "#,\",1,1"
+  empty            | ""
+  blank_on_two     | "\"\n\""
+}
+
+type QuotedRows = List<QuotedRow> where it.size <= 5
+
+test "each run of lines that's read as one row is named, and no other" (
+  rows: QuotedRows,
+  is_heading_broken: Bool,
+  is_from_windows: Bool,
+) with scenarios {
+  heading = named_heading.replace("name", if is_heading_broken { "\"name\n\"" } else { "name" })
+  text =
+    ([heading] + List.filled_by(rows.size, at => rows[at].text.replace("#", "o{at}"))).join("\n")
+
+  // A row goes on to the next line for as long as it has an odd number of quotes.
+  var expected = "", first = 1, quotes = 0
+  for at, line in text.lines() {
+    last = at + 1
+    quotes += line.count("\"")
+    if quotes % 2 == 1 { continue }
+    if first < last {
+      expected.add("shelve: objects.csv: lines {first}-{last} are read as one row, ")
+      expected.add("since quotes join them\n")
+    }
+
+    first = last + 1
+  }
+
+  with_tool(() => {
+    result = run_csv([text.replace("\n", if is_from_windows { "\r\n" } else { "\n" })])
+    if result.exit_code == 2 {
+      expect rows.any(row => row is :ditto | :unmeasured_ditto | :short_ditto)
+    } else {
+      expect result.stderr == expected
+      expect result.exit_code == 0
+    }
+  })
+}
+
 test "a wrong command line is refused" with scenarios {
   with_tool(() => {
     for arguments in ["objects", "objects racks --clearance=-1", "objects racks --heavy-weight 0"] {
