@@ -16,6 +16,7 @@
 5. No object is put in a climate other than the one it needs.
 6. A set is never split between racks, or placed only in part.
 7. Heavy things are low.
+8. Several lines of a file are never read as one row without the manager being told.
 
 ## Other rules
 
@@ -55,5 +56,6 @@
 - A quoted cell may have line breaks. But if two of its row's lines each have a cell for every
   column and a number for a size, that's a mistake: stray quotes, such as ditto marks, have joined
   several rows. Other mistakes in those rows are reported once the quotes are mended.
+- The warning of a row on several lines is also given for the heading row, and for a blank row.
 - No number may be over 1,000,000,000, and a box's sizes and weight can't be 0.
 - In the CSV of locations, a cell that a spreadsheet would run as a formula gets a `'` before it.

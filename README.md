@@ -37,6 +37,12 @@ the id 1990.10 may become 1990.1, and the location 1/2/3 a date.
 
 Both are CSV in UTF-8, with a heading row. Numbers are whole millimetres and grams.
 
+A cell in quotes may have line breaks, so two stray quotes, such as ditto marks, can join several
+rows into one, and the file can't always show which was meant. If two of the lines look like whole
+rows, it's refused. Otherwise they're planned as one row, and a warning on standard error names the
+file and the lines, as in `lines 3-4`. Look at those, since an object or a rack may be missing from
+the plan. The warning doesn't change the exit code.
+
 | Objects | |
 |-|-|
 | `id` | Different for each object |

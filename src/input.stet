@@ -7,8 +7,11 @@ import ./store { Amount, Object, Positive, Rack, max_amount }
 pub data Mistake { line: Int, message: Text }
 pub data BadFile { mistakes: List<Mistake> }
 
-// `ignored_columns` is for a warning, since a misspelled optional column would be among them.
-pub data Sheet<T> { items: List<T>, ignored_columns: List<Text> }
+pub data LineRange { first: Int, last: Int }
+
+// The last two are for warnings. A misspelled optional column would be among `ignored_columns`, and
+// rows that stray quotes have joined would be among `multiline_rows`.
+pub data Sheet<T> { items: List<T>, ignored_columns: List<Text>, multiline_rows: List<LineRange> }
 
 type BadCell { message: Text }
 
@@ -135,7 +138,7 @@ fn read_sheet<T: Owned>(
   }
 
   if not mistakes.is_empty() { fail BadFile { mistakes } }
-  Sheet { items, ignored_columns }
+  Sheet { items, ignored_columns, multiline_rows: rows.multiline }
 }
 
 // The heading row decides, since a guess from the rows under it is misled by bad ones.
@@ -166,7 +169,13 @@ fn read_heading(edit rows: Rows, required: [Text]) -> List<Text> {
 }
 
 // The rows of a file. Unlike a csv.Reader, this can go on after one with a misplaced quote.
-type Rows { reader: csv.LineReader, lines: List<Str>, lines_read: Size = 0 }
+type Rows {
+  reader: csv.LineReader,
+  lines: List<Str>,
+  lines_read: Size = 0,
+  // Each row so far that ran over several lines, even a blank one.
+  multiline: List<LineRange> = [],
+}
 
 fn Rows.new(text: Str, separator: csv.Separator) -> Rows {
   var reader = csv.line_reader(separator)
@@ -193,7 +202,12 @@ fn Rows.next(edit self) -> Bool {
     }
 
     match step {
-      :row => if not @reader.row.all(each => looks_blank(each)) { return true }
+      :row => {
+        first = @line()
+        last = first + @reader.row.sum(each => each.count("\n"))
+        if first < last { @multiline.push(LineRange { first, last }) }
+        if not @reader.row.all(each => looks_blank(each)) { return true }
+      }
       :need_input => {}
       :invalid(kind) => fail syntax_mistake(kind)
     }

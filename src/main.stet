@@ -62,6 +62,11 @@ fn load<T: Owned>(
     complain("{file.text()}: ignoring these columns: {sheet.ignored_columns.join(", ")}")
   }
 
+  for row in sheet.multiline_rows {
+    lines = "lines {row.first}-{row.last}"
+    complain("{file.text()}: {lines} are read as one row, since quotes join them")
+  }
+
   take sheet.items
 }
 
