@@ -223,6 +223,26 @@ test "each run of lines that's read as one row is named, and no other" (
   })
 }
 
+test "direction marks are dropped, and other control characters are refused" with scenarios {
+  with_tool(() => {
+    marked = "\u{202a}1990.1\u{202c},\u{5db}\u{5d3}\u{200f},\u{200e}200,200,200,1000,general"
+    expect run_csv([named_heading, marked], [general_rack.replace("G", "\u{2066}G\u{2069}")])
+      == CommandResult { stdout: csv_of(["1990.1,\u{5db}\u{5d3},,G/1/1,G,1,1,1,20,upright,"]) }
+
+    jar = "a,Jar,200,200,200,1000,general"
+    expect run_csv([named_heading, jar, "a\u{200f},Jug,200,200,200,1000,general"])
+      == CommandResult {
+        exit_code: 2,
+        stderr: "shelve: objects.csv:3: the id a is also on line 2\n",
+      }
+
+    expect run_csv([named_heading, jar.replace("Jar", "Jar\u{1b}")]) == CommandResult {
+      exit_code: 2,
+      stderr: "shelve: objects.csv:2: name has a control character in it\n",
+    }
+  })
+}
+
 test "a wrong command line is refused" with scenarios {
   with_tool(() => {
     for arguments in ["objects", "objects racks --clearance=-1", "objects racks --heavy-weight 0"] {
