@@ -104,6 +104,29 @@ test "a character that can't be seen changes no name, wherever it's put" {
     == ["5: the id {plain} is also on line 4", "6: id is blank"]
 }
 
+// All that comes of reading a text, as either file.
+fn readings(text: Str) -> (Text, Text) {
+  objects = { "{read_objects(text)}" } catch file { "{file}" }
+  racks = { "{read_racks(text)}" } catch file { "{file}" }
+  (objects, racks)
+}
+
+test "a direction mark changes nothing that's read, wherever in a file it's put" {
+  files: List<Text> = [
+    objects_heading + "a,10,1,1,1,any,\"Tea \"\"A\"\"\r\nset\",yes\r\n\r\nb,1,1,1,1,cool,,\r\n",
+    objects_heading + "a,1,1,1,2kg,any,,\na,1,1,1,1,any,,\nc\u{1b},1,1,1,1,any,,",
+    racks_heading + "A,cool,10,1,9,0,1,0,0,0,0,,",
+  ]
+
+  text = files[each(0..files.size)]
+  expected = readings(text)
+  marks = "\u{61c}\u{200e}\u{200f}\u{202a}\u{202b}\u{202c}\u{202d}\u{202e}\u{2066}\u{2067}\u{2068}\u{2069}"
+  mark = marks.char_list()[each(0..marks.char_count())]
+  for at in 0..=text.size {
+    expect readings("{text[..at]}{mark}{text[at..]}") == expected
+  }
+}
+
 test "racks are read, with or without a count of pegs and shelves" {
   rows = "A,Cool,1000,500,2000,100,50,25,4000,60000,250000,,\nB,cool,1000,500,2000,100,50,25,4000,60000,250000,30,4"
   expect read_racks(racks_heading + rows).items
