@@ -46,7 +46,8 @@
   just what's left of the racks' limits, even where no shelf could take it.
 - Climates, set names and column headings ignore case, and ids don't. All of them ignore extra
   spaces, zero-width characters and how an accent was typed, so two ids can't differ only by those.
-- A control character in a cell is a mistake, and so is a mark that changes the direction of text.
+- The marks that set the direction of text (U+061C, U+200E, U+200F, U+202A to U+202E, U+2066 to
+  U+2069) are dropped from every cell. Any other control character in a cell is a mistake.
 - A blank climate is a mistake, and no rack's climate can be `any`.
 - Cells may be separated by commas, semicolons, tabs or bars, as the heading row is. Unknown columns
   get a warning, as do those with entries but no heading. Rows with only blank cells are skipped.

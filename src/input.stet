@@ -100,11 +100,12 @@ fn read_rack(row: Row) -> Rack {
 }
 
 fn read_sheet<T: Owned>(
-  text: Str,
+  contents: Str,
   required: [Text],
   optional: [Text],
   read_item: fn(Row) -> T fails BadCell,
 ) -> Sheet<T> {
+  text = without_direction_marks(contents)
   separator = find_separator(text, required)
   var rows = Rows(text, separator)
   columns = read_heading(edit rows, required) catch BadCell { message } {
@@ -139,6 +140,21 @@ fn read_sheet<T: Owned>(
 
   if not mistakes.is_empty() { fail BadFile { mistakes } }
   Sheet { items, ignored_columns, multiline_rows: rows.multiline }
+}
+
+// Hebrew and Arabic text comes with these unseen marks. They go before the file is split into
+// cells, since one may be outside its cell's quotes.
+fn without_direction_marks(text: Str) -> Text {
+  var kept = ""
+  for c in text.chars {
+    if not is_direction_mark(c) { kept.push_char(c) }
+  }
+
+  kept
+}
+
+fn is_direction_mark(c: Char) -> Bool {
+  c is '\u{61c}' | '\u{200e}' | '\u{200f}' | '\u{202a}'..='\u{202e}' | '\u{2066}'..='\u{2069}'
 }
 
 // The heading row decides, since a guess from the rows under it is misled by bad ones.
