@@ -243,6 +243,18 @@ test "direction marks are dropped, and other control characters are refused" wit
   })
 }
 
+const not_utf8 = "this line isn't UTF-8 text, so save the file as \"CSV UTF-8\""
+
+test "a name that's saved in a Windows encoding is reported with its line" with scenarios {
+  with_tool(() => {
+    var contents = copy objects.replace("Anvil", "S?vres").bytes
+    contents[contents.find('?') else panic("the name has one")] = 0xe8
+    write_file("objects", contents)
+    expect run_command("objects racks")
+      == CommandResult { exit_code: 2, stderr: "shelve: objects:3: {not_utf8}\n" }
+  })
+}
+
 test "a wrong command line is refused" with scenarios {
   with_tool(() => {
     for arguments in ["objects", "objects racks --clearance=-1", "objects racks --heavy-weight 0"] {
