@@ -255,6 +255,33 @@ test "a name that's saved in a Windows encoding is reported with its line" with 
   })
 }
 
+// A Windows letter, half a character, a stray end of one, a surrogate and UTF-16's first bytes.
+const bad_bytes: List<List<u8>> = [[0xe8, 'v'], [0xc3], [0xa8], [0xed, 0xa0, 0x80], [0xff, 0xfe]]
+
+table GoodLine | text: Str {
+  empty        | "\n"
+  from_windows | "a,b\r\n"
+  accented     | "\u{feff}S\u{e8}vres \u{fffd}\n"
+  open_quote   | "a,\"b\n"
+}
+
+test "the first line that isn't UTF-8 is the one that's reported, in either file" (
+  above: List<GoodLine>,
+  kind: u8,
+  is_repeated: Bool,
+) with scenarios {
+  bad = bad_bytes[Int(kind) % bad_bytes.size]
+  var contents = concat([above.map(line => line.text).join(""), bad])
+  if is_repeated { contents += concat(["\n", bad, "\n"]) }
+  mistake = "{above.size + 1}: {not_utf8}\n"
+  with_tool(() => {
+    write_file("objects", contents)
+    write_file("racks", contents)
+    expect run_command("objects racks")
+      == CommandResult { exit_code: 2, stderr: "shelve: objects:{mistake}shelve: racks:{mistake}" }
+  })
+}
+
 test "a wrong command line is refused" with scenarios {
   with_tool(() => {
     for arguments in ["objects", "objects racks --clearance=-1", "objects racks --heavy-weight 0"] {
