@@ -54,6 +54,7 @@
 - If either file has a mistake, nothing is planned, and each bad row's first mistake is reported. A
   mistake in the heading row is reported alone. After a misplaced quote, reading goes on at the next
   line, so the rest of a cell that had line breaks may be reported too.
+- In a file that isn't UTF-8, the first line that isn't is the only mistake that's reported.
 - A quoted cell may have line breaks. But if two of its row's lines each have a cell for every
   column and a number for a size, that's a mistake: stray quotes, such as ditto marks, have joined
   several rows. Other mistakes in those rows are reported once the quotes are mended.

@@ -36,6 +36,15 @@ const optional_rack_columns: List<Text> = ["pegs", "shelves"]
 // Both files have these.
 const size_columns: List<Text> = ["width_mm", "depth_mm", "height_mm"]
 
+// Fails with the first line that isn't UTF-8.
+pub fn decode(contents: [u8]) -> Str {
+  if contents.utf8() is some(text) { return text }
+  lines = contents.split('\n').list()
+  at = lines.find_where(line => line.utf8() is none) else panic("UTF-8 lines make a UTF-8 file")
+  message = "this line isn't UTF-8 text, so save the file as \"CSV UTF-8\""
+  fail BadFile { mistakes: [Mistake { line: at + 1, message }] }
+}
+
 pub fn read_objects(text: Str) -> Sheet<Object> {
   // A set goes by the first spelling of its name.
   var set_names = Map<Text, Text>()

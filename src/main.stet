@@ -48,12 +48,12 @@ fn load<T: Owned>(
   file: cli.File,
   parse: fn(Str) -> input.Sheet<T> fails input.BadFile,
 ) -> List<T>? {
-  text = io.read_text(file.path()) catch e {
+  contents = io.read(file.path()) catch e {
     complain(e.unquoted())
     return none
   }
 
-  sheet = parse(text) catch bad_file {
+  sheet = parse(input.decode(contents)) catch bad_file {
     for mistake in bad_file.mistakes { complain("{file.text()}:{mistake.line}: {mistake.message}") }
     return none
   }
