@@ -282,6 +282,62 @@ test "the first line that isn't UTF-8 is the one that's reported, in either file
   })
 }
 
+const lying_heading = "id,width_mm,depth_mm,height_mm,weight_g,climate,may_lie"
+
+// Expects that a vase stands in this rack, while two films have to lie to share a small cold one.
+fn expect_vase_to_stand(climate: Str, rack_row: Str) {
+  lines: List<Text> = [
+    lying_heading,
+    "vase,200,220,400,1000,{climate},yes",
+    "f1,100,110,400,3000,cold,yes",
+    "f2,100,110,400,2000,cold,yes",
+  ]
+
+  (rack, _) = rack_row.cut(',')
+  stdout = csv_of([
+    "vase,,,{rack}/1/1,{rack},1,1,1,20,upright,",
+    "f1,,,C/1/1,C,1,1,1,20,on_back,",
+    "f2,,,C/2/1,C,2,1,5,20,on_back,",
+  ])
+
+  expect run_csv(lines, [rack_row, "C,cold,140,450,600,100,50,20,5000,40000,300000"])
+    == CommandResult { stdout }
+}
+
+test "a full cold room lays down nothing in another climate" with scenarios {
+  with_tool(() => expect_vase_to_stand("general", general_rack))
+}
+
+test "a cold room that's short of strength scatters nothing in another climate" with scenarios {
+  lines: List<Text> = [
+    lying_heading,
+    "clock,300,300,300,4000,general,no",
+    "hat,300,300,200,1000,general,no",
+    "a,300,300,330,4000,cold,no",
+    "b,300,300,280,4000,cold,no",
+    "c,300,300,230,6000,cold,no",
+    "d,300,300,180,6000,cold,no",
+  ]
+
+  rack_rows: List<Text> = [
+    "G1,general,400,400,2000,100,50,20,5000,40000,300000",
+    "G2,general,400,400,2000,100,50,20,5000,40000,300000",
+    "C1,cold,400,400,2000,100,50,20,0,10000,10000",
+    "C2,cold,400,400,2000,100,50,20,0,10000,10000",
+  ]
+
+  stdout = csv_of([
+    "clock,,,G1/1/1,G1,1,1,1,20,upright,",
+    "hat,,,G1/2/1,G1,2,1,9,20,upright,",
+    "a,,,C1/2/1,C1,2,1,7,20,upright,",
+    "b,,,C2/2/1,C2,2,1,6,20,upright,",
+    "c,,,C1/1/1,C1,1,1,1,20,upright,",
+    "d,,,C2/1/1,C2,1,1,1,20,upright,",
+  ])
+
+  with_tool(() => { expect run_csv(lines, rack_rows) == CommandResult { stdout } })
+}
+
 test "a wrong command line is refused" with scenarios {
   with_tool(() => {
     for arguments in ["objects", "objects racks --clearance=-1", "objects racks --heavy-weight 0"] {
