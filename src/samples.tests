@@ -1,4 +1,5 @@
 // Small stores for the tests to start from.
+import random
 import ./plan { Address, Placement, Plan, Shelf }
 import ./rules { CheckedPlan }
 import ./store { Handling, Object, Pose, Positive, Rack, Store }
@@ -122,5 +123,52 @@ pub fn DrawnStore.store(self) -> Store {
     objects,
     racks,
     handling: Handling { clearance, gap, heavy_weight, heavy_height: height - 6 },
+  }
+}
+
+// A store with three climates, where one is often short of room while another has plenty. Most of
+// its boxes may lie, and few are in sets.
+pub fn crowded_store(seed: u32) -> Store {
+  var rng = random.new(seed)
+  climates: List<Text> = ["cool", "cold", "dry"]
+  racks = List.filled_by(2 + rng.below(5), at => Rack {
+    id: "R{at}",
+    climate: climates[at % 3],
+    width: 7 + rng.below(12),
+    depth: 4 + rng.below(4),
+    height: 7 + rng.below(14),
+    first_peg: rng.below(2),
+    peg_spacing: 1 + rng.below(3),
+    peg_count: if rng.below(5) == 0 { 1 + rng.below(8) } else { none },
+    shelf_count: if rng.below(4) == 0 { rng.below(4) } else { none },
+    shelf_thickness: rng.below(2),
+    shelf_weight: rng.below(3),
+    shelf_limit: 4 + rng.below(20),
+    rack_limit: 10 + rng.below(50),
+  })
+
+  objects = List.filled_by(1 + rng.below(8 * racks.size), at => {
+    need = rng.below(4)
+    Object {
+      id: "o{at}",
+      width: 1 + rng.below(6),
+      depth: 1 + rng.below(5),
+      height: 1 + rng.below(7),
+      weight: 1 + rng.below(6),
+      climate: if need < 3 { climates[need] } else { none },
+      set: if rng.below(6) == 0 { "set {need + rng.below(5) / 4}" } else { none },
+      may_lie: rng.below(4) > 0,
+    }
+  })
+
+  Store {
+    objects,
+    racks,
+    handling: Handling {
+      clearance: rng.below(2),
+      gap: rng.below(2),
+      heavy_weight: 4 + rng.below(4),
+      heavy_height: 2 + rng.below(12),
+    },
   }
 }
