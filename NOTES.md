@@ -17,6 +17,7 @@
 6. A set is never split between racks, or placed only in part.
 7. Heavy things are low.
 8. Several lines of a file are never read as one row without the manager being told.
+9. No store has fewer objects placed than any one way of searching would place in the whole of it.
 
 ## Other rules
 
@@ -34,6 +35,14 @@
 - A box that may lie stays upright while there's room for it. If that leaves anything out, the
   planner also tries laying down all that would take less room, and spreading the weight over all
   the racks. It keeps the plan that places the most objects.
+- Each climate is planned by itself in that way. If no object is `any`, it gets the plan that it
+  would get in a run with only its own objects and racks.
+- `any` objects are shared out by first searching the whole store. Each climate is then planned with
+  those that it was given, and keeps its part of the first search only if that's better: more objects
+  placed, then fewer lying, then racks filled in order. A store that the first search places wholly
+  upright and in order keeps that plan.
+- A climate whose objects, with the `any` ones that it was given, all fit upright with its racks
+  filled in order is planned that way.
 - Objects with the fewest racks to choose from are placed first, then heavy ones, then tall ones. So
   it's mostly small, light things that are left out of a full store.
 - An object whose climate is `any` may fill a gap in any rack, even a cold one.

@@ -54,6 +54,8 @@ pub fn Layout.new(rack: Rack, handling: Handling) -> Layout { Layout { rack, han
 
 pub fn Layout.is_empty(self) -> Bool { @rows.is_empty() }
 
+pub fn Layout.items(self) -> List<Item> { @rows.flat_map(row => row.items) }
+
 pub fn Layout.bulk_of(self, items: [Item]) -> Bulk {
   var bulk = no_bulk
   for item in items {

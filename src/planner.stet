@@ -1,5 +1,7 @@
 // The search for a plan. It places the hardest things first and then goes from tall to short, so
 // each shelf is started by its tallest box and filled with those that are closest in height.
+part climates
+
 import random
 import ./fit
 import ./layout { Item, Layout, Spot }
@@ -14,6 +16,17 @@ fn Member.extent(self, store: Store) -> Extent { store.objects[@object].extent(@
 
 // A set, or an object that isn't in one. It's placed whole or not at all.
 type Group { members: List<Member>, racks: Frozen<List<Size>> }
+
+fn Group.objects(self) -> List<Size> { @members.map(member => member.object) }
+
+// Returns none if any climate will do. A group that needs several has no racks.
+fn Group.climate(self, store: Store) -> Str? {
+  for member in @members {
+    if store.objects[member.object].climate is some(climate) { return climate }
+  }
+
+  none
+}
 
 fn Group.may_lie(self) -> Bool {
   @members.any(member => member.poses.any(pose => not pose.is_upright))
@@ -36,19 +49,22 @@ table Strategy    | spreads_weight: Bool | lays_freely: Bool {
   laid_and_spread | true                 | true
 }
 
-type Attempt { layouts: List<Layout>, left_out: List<Group> }
+type Attempt { strategy: Strategy, layouts: List<Layout>, left_out: List<Group> }
 
 fn Attempt.unplaced_count(self) -> Int { @left_out.sum(group => group.members.size) }
 
-// Returns the plan that places the most objects. The earlier strategy wins a tie. With no clock and
-// no fresh random numbers, the same store always gets the same plan.
+// With no clock and no fresh random numbers, the same store always gets the same plan.
 pub fn make_plan(take store: Store) -> CheckedPlan uses nothing {
   claim result.store == old store
 
-  var groups = find_groups(store)
-  hopeless = groups.filter(group => group.racks.is_empty())
-  groups.retain(group => not group.racks.is_empty())
+  groups = find_groups(store)
+  layouts = arrange(store, groups.filter(group => not group.racks.is_empty()))
+  plan = finish(store, layouts, left_out_of(layouts, groups))
+  rules.check(store, plan) catch rule { panic("the planner broke the rule {rule}") }
+}
 
+// Returns the attempt that places the most objects. The earlier strategy wins a tie.
+fn best_search(store: Store, groups: [Group]) -> Attempt {
   var best = search(store, groups, Strategy.all[0])
   for strategy in Strategy.all[1..] {
     if best.left_out.is_empty() { break }
@@ -56,26 +72,45 @@ pub fn make_plan(take store: Store) -> CheckedPlan uses nothing {
     if attempt.unplaced_count() < best.unplaced_count() { best = attempt }
   }
 
-  plan = finish(store, best.layouts, best.left_out + hopeless)
-  rules.check(store, plan) catch rule { panic("the planner broke the rule {rule}") }
+  best
 }
 
 fn search(store: Store, take groups: List<Group>, strategy: Strategy) -> Attempt {
+  var layouts = empty_layouts(store)
+  left_out = fill(store, edit layouts, groups, strategy)
+  Attempt { strategy, layouts, left_out }
+}
+
+fn empty_layouts(store: Store) -> List<Layout> {
+  store.racks.map(rack => Layout(rack, store.handling))
+}
+
+// Returns the groups that there's no room for.
+fn fill(
+  store: Store,
+  edit layouts: [Layout],
+  take groups: List<Group>,
+  strategy: Strategy,
+) -> List<Group> {
   for edit group in groups {
     for edit member in group.members { rank_poses(store, edit member, strategy) }
     group.members.sort_by(member => bulk_order(store, [member]))
   }
 
   groups.sort_by(group => priority(store, group))
-  var layouts = store.racks.map(rack => Layout(rack, store.handling))
 
   // A box can change the order of a rack's shelves, and so make room for one that didn't fit
   // before.
   loop {
     waiting = groups.size
     groups.retain(group => not place(store, edit layouts, group, strategy))
-    if groups.size == waiting { return Attempt { layouts, left_out: groups } }
+    if groups.size == waiting { return groups }
   }
+}
+
+fn left_out_of(layouts: [Layout], groups: [Group]) -> List<Group> {
+  placed = Set.of(layouts.flat_map(layout => layout.items().map(item => item.object)))
+  groups.filter(group => not placed.has(group.members[0].object))
 }
 
 fn find_groups(store: Store) -> List<Group> {
@@ -91,13 +126,23 @@ fn find_groups(store: Store) -> List<Group> {
     lists[list].push(at)
   }
 
-  // Thousands of groups can have the same racks, so they share one list of them.
-  var shared_racks = Map<List<Size>, Frozen<List<Size>>>()
-  lists.map(objects => {
-    racks = fit.suitable_racks(store, objects)
-    members = objects.map(object => Member { object, poses: usable_poses(store, object, racks) })
-    Group { members, racks: shared_racks.get_or_insert_by(racks, () => Frozen.of(racks)) }
-  })
+  var shared_racks = SharedRacks()
+  lists.map(
+    objects => make_group(store, objects, fit.suitable_racks(store, objects), edit shared_racks)
+  )
+}
+
+// Thousands of groups can have the same racks, so they share one list of them.
+type SharedRacks = Map<List<Size>, Frozen<List<Size>>>
+
+fn make_group(
+  store: Store,
+  objects: [Size],
+  racks: List<Size>,
+  edit shared_racks: SharedRacks,
+) -> Group {
+  members = objects.map(object => Member { object, poses: usable_poses(store, object, racks) })
+  Group { members, racks: shared_racks.get_or_insert_by(racks, () => Frozen.of(racks)) }
 }
 
 fn usable_poses(store: Store, at: Size, racks: [Size]) -> List<Pose> {
@@ -313,7 +358,7 @@ fn finish(store: Store, layouts: [Layout], unplaced: [Group]) -> Plan {
   }
 
   for group in unplaced {
-    objects = group.members.map(member => member.object)
+    objects = group.objects()
     for at, reason in fit.explain(store, objects) { locations[objects[at]] = :unplaced(reason) }
   }
 
