@@ -305,7 +305,13 @@ fn expect_vase_to_stand(climate: Str, rack_row: Str) {
 }
 
 test "a full cold room lays down nothing in another climate" with scenarios {
-  with_tool(() => expect_vase_to_stand("general", general_rack))
+  with_tool(() => {
+    for climate in ["general", "any"] { expect_vase_to_stand(climate, general_rack) }
+  })
+}
+
+test "a box with room to stand isn't laid down with the rest of its climate" with scenarios {
+  with_tool(() => expect_vase_to_stand("cold", "W,cold,1000,500,2000,100,50,20,5000,1500,300000"))
 }
 
 test "a cold room that's short of strength scatters nothing in another climate" with scenarios {
