@@ -304,6 +304,59 @@ test "an object by itself isn't left out while there's a place for it" (
   }
 }
 
+// Whether the plan would keep every rule if its racks had these shelves. A bare one is taken out.
+fn passes_with(checked: CheckedPlan, take racks: List<List<Shelf>>) -> Bool {
+  var locations = copy checked.plan.locations
+  for edit shelves in racks { shelves.retain(shelf => not shelf.boxes.is_empty()) }
+  for rack, shelves in racks {
+    for shelf in 0..shelves.size {
+      for position, each in shelves[shelf].boxes {
+        locations[each.object] = :shelved(Address { rack, shelf, position })
+      }
+    }
+  }
+
+  passes(checked.store, Plan { racks, locations })
+}
+
+// Tries the box in its own place, at the end of every shelf, and on a new top shelf at every peg.
+fn could_stand(checked: CheckedPlan, from: Address, pose: Pose) -> Bool {
+  store = checked.store
+  var racks = copy checked.plan.racks
+  racks[from.rack][from.shelf].boxes[from.position].pose = pose
+  if passes_with(checked, racks) { return true }
+
+  object = racks[from.rack][from.shelf].boxes.remove(from.position).object
+  for at, rack in store.racks {
+    left = rack.width - store.handling.gap - store.objects[object].extent(pose).width
+    if left < 0 { continue }
+    for shelf in 0..racks[at].size {
+      var trial = copy racks
+      trial[at][shelf].boxes.push(Placement { object, pose, left })
+      if passes_with(checked, trial) { return true }
+    }
+
+    for peg in 1..=rack.height {
+      var trial = copy racks
+      trial[at].push(Shelf { peg, boxes: [Placement { object, pose, left }] })
+      if passes_with(checked, trial) { return true }
+    }
+  }
+
+  false
+}
+
+test "no box lies that could stand with every other box left where it is" (seed: u32) {
+  checked = make_plan(samples.crowded_store(seed))
+  for location in checked.plan.locations {
+    :shelved(address) = location else continue
+    if checked.plan.box_at(address) is some(placed) and not placed.pose.is_upright {
+      expect not could_stand(checked, address, :upright)
+      expect not could_stand(checked, address, :turned)
+    }
+  }
+}
+
 // Returns the climates that an object and the rest of its set need.
 fn needs(store: Store, object: Object) -> Set<Text> {
   members = store.objects.filter(other => object.set is not none and other.set == object.set)
