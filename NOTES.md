@@ -1,11 +1,5 @@
 # Notes
 
-## Open questions about the spec
-
-- **Is lying down a last resort for each box?** Here it's one for the store as a whole. If laying
-  boxes down gets more in, any box with permission may be laid down, even in a climate with room to
-  spare. The alternative is to stand each one up again wherever it can.
-
 ## Rules that must always hold
 
 1. Each object has exactly one location, or is listed as unplaced.
@@ -18,6 +12,9 @@
 7. Heavy things are low.
 8. Several lines of a file are never read as one row without the manager being told.
 9. No store has fewer objects placed than any one way of searching would place in the whole of it.
+10. No box lies that could stand upright, keeping these rules, with every other box left where it
+    is: in its own place, or in the growing room of any rack, even an empty one. This outranks the
+    rules below on how a climate is planned, and on a set standing side by side.
 
 ## Other rules
 
@@ -43,6 +40,10 @@
   upright and in order keeps that plan.
 - A climate whose objects, with the `any` ones that it was given, all fit upright with its racks
   filled in order is planned that way.
+- A box that's stood up stays on its shelf if it can. Otherwise it goes to the growing room with the
+  least height to spare, and last to a new shelf in the first rack with room. A member of a set stays
+  in its rack. The gap that it leaves is closed up, and what was left out is tried again.
+- A box stays lying if taking it away would leave its shelf with only lighter boxes than one above.
 - Objects with the fewest racks to choose from are placed first, then heavy ones, then tall ones. So
   it's mostly small, light things that are left out of a full store.
 - An object whose climate is `any` may fill a gap in any rack, even a cold one.

@@ -31,12 +31,14 @@ fn arrange(store: Store, groups: [Group]) -> List<Layout> {
     }
   }
 
-  // A climate's own plan may have room for what another left out.
+  // Each of these steps can make room for the others. They come to an end, since every round but
+  // the last places more objects, or as many with fewer of them lying.
   loop {
     for edit climate in climates { climate.try_upright_in_order(store, groups, edit layouts) }
     waiting = left_out_of(layouts, groups)
     left_out = fill(store, edit layouts, waiting, :in_order)
-    if left_out.size == waiting.size { return layouts }
+    has_stood_any = stand_up(store, groups, edit layouts)
+    if left_out.size == waiting.size and not has_stood_any { return layouts }
   }
 }
 

@@ -2,7 +2,7 @@
 // their heaviest boxes, and each will go on the lowest peg that clears the one below. So a shelf
 // can still grow taller or move down, as long as the whole stack fits afterward.
 import ./plan { Placement, Shelf }
-import ./store { Extent, Handling, Pose, Positive, Rack }
+import ./store { Extent, Handling, Pose, Positive, Rack, Store }
 
 // An object, in the pose that it would have in this rack.
 pub data Item { object: Size, pose: Pose, extent: Extent, weight: Positive }
@@ -52,6 +52,26 @@ pub spec fn Spot.is_as_good_as(self, other: Spot) -> Bool {
 
 pub fn Layout.new(rack: Rack, handling: Handling) -> Layout { Layout { rack, handling } }
 
+// Closes up any gaps between these shelves or their boxes, which have to keep the rules.
+pub fn Layout.of(store: Store, rack: Rack, shelves: [Shelf]) -> Layout {
+  var layout = Layout(rack, store.handling)
+  for level, shelf in shelves {
+    items = shelf.boxes.map(box => {
+      object = store.objects[box.object]
+      Item {
+        object: box.object,
+        pose: box.pose,
+        extent: object.extent(box.pose),
+        weight: object.weight,
+      }
+    })
+
+    layout.add(Spot { level, move: :add_shelf, waste: 0 }, items)
+  }
+
+  layout
+}
+
 pub fn Layout.is_empty(self) -> Bool { @rows.is_empty() }
 
 pub fn Layout.items(self) -> List<Item> { @rows.flat_map(row => row.items) }
@@ -97,7 +117,7 @@ pub fn Layout.best_spot(self, bulk: Bulk) -> Spot? {
   best
 }
 
-// The spot has to be one that `best_spot` has just returned for these items.
+// The spot has to have room for these items, as one that `best_spot` has just returned does.
 pub fn Layout.add(edit self, spot: Spot, items: [Item]) {
   bulk = @bulk_of(items)
   if spot.level == @rows.size {

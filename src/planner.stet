@@ -1,13 +1,14 @@
 // The search for a plan. It places the hardest things first and then goes from tall to short, so
 // each shelf is started by its tallest box and filled with those that are closest in height.
-part climates
+part climates, standing
 
 import random
 import ./fit
 import ./layout { Item, Layout, Spot }
-import ./plan { Address, Location, Plan }
+import ./plan { Address, Location, Placement, Plan, Shelf }
+import ./room { Room }
 import ./rules { CheckedPlan }
-import ./store { Extent, Object, Pose, Rack, Store }
+import ./store { Amount, Extent, Object, Pose, Positive, Rack, Store }
 
 // An object, with the poses to try for it, best first.
 type Member { object: Size, poses: List<Pose> }

@@ -1,5 +1,3 @@
-import ./plan { Placement, Shelf }
-import ./room
 import ./samples { DrawnStore, box, store_of }
 import ./store { Rack }
 

@@ -37,6 +37,14 @@ pub fn check(take store: Store, take plan: Plan) -> CheckedPlan {
   CheckedPlan { store, plan }
 }
 
+// Whether one rack's shelves keep all the rules that are about a single rack.
+pub fn is_safe(store: Store, rack: Rack, shelves: [Shelf]) -> Bool {
+  claim result == promises.rack_is_safe(store, rack, shelves)
+
+  shelves.all(shelf => shelf.boxes.all(box => box.object < store.objects.size))
+    and broken_rule(store, rack, shelves) is none
+}
+
 fn broken_rule(store: Store, rack: Rack, shelves: [Shelf]) -> Rule? {
   proved require promises.names_real_objects(store.objects, shelves)
   claim (result is none) == promises.rack_is_safe(store, rack, shelves)
@@ -210,7 +218,7 @@ fn keeps_heavy_low(store: Store, rack: Rack, shelves: [Shelf]) -> Bool {
   true
 }
 
-fn heaviest_box(objects: [Object], shelf: Shelf) -> Int {
+pub fn heaviest_box(objects: [Object], shelf: Shelf) -> Int {
   claim every box in shelf.boxes { promises.grams(objects, box) <= result }
   claim promises.has_box_of(objects, shelf, result)
 

@@ -1,0 +1,171 @@
+// Lying down is a last resort for each box. So after a search, each one that can stand with no
+// other box moved is stood up, in its own place or in the growing room of a rack.
+part of planner
+
+// Growing room on a shelf, or on a new one. Its load is the most that a single box there may weigh.
+type Opening { level: Size, is_new: Bool, room: Room }
+
+// Returns whether any box was stood up.
+fn stand_up(store: Store, groups: [Group], edit layouts: [Layout]) -> Bool {
+  var lying = find_lying(store, groups, layouts)
+  var openings = layouts.map(layout => openings_of(store, layout))
+  lying_at_first = lying.size
+
+  // A box that stands may leave room for one that was tried before it.
+  loop {
+    waiting = lying.size
+    lying.retain(box => {
+      rack = stand(store, edit layouts, openings, box) else return true
+      for changed in [box.rack, rack] { openings[changed] = openings_of(store, layouts[changed]) }
+      false
+    })
+
+    if lying.size == waiting { return lying.size < lying_at_first }
+  }
+}
+
+// A box that lies in `rack`, with just its upright poses, and the racks that it may move to.
+type Lying { member: Member, rack: Size, racks: Frozen<List<Size>> }
+
+// Lists them in the order that they'd be placed, so that those of similar height share new shelves.
+fn find_lying(store: Store, groups: [Group], layouts: [Layout]) -> List<Lying> {
+  var racks_of_lying = Map<Size, Size>()
+  for rack, layout in layouts {
+    for item in layout.items() {
+      if not item.pose.is_upright { racks_of_lying[item.object] = rack }
+    }
+  }
+
+  var lying = List<Lying>()
+  for group in groups {
+    var members = group.upright().members
+    for edit member in members {
+      rack = racks_of_lying.get(member.object) else continue
+      rank_poses(store, edit member, :in_order)
+      racks: Frozen<List<Size>> = if group.members.size == 1 {
+        group.racks
+      } else {
+        Frozen.of([rack])
+      }
+
+      lying.push(Lying { member, rack, racks })
+    }
+  }
+
+  lying.retain(box => not box.member.poses.is_empty())
+  lying.sorted_by(box => bulk_order(store, [box.member]))
+}
+
+// Returns the rack that the box now stands in. The others then close up any gap that it has left.
+fn stand(store: Store, edit layouts: [Layout], openings: [List<Opening>], box: Lying) -> Size? {
+  home = store.racks[box.rack]
+  var shelves = layouts[box.rack].shelves()
+  (level, position) = find_box(shelves, box.member.object)
+  if stood_on_own_shelf(store, home, shelves, level, position, box.member.poses) is some(stood) {
+    layouts[box.rack] = Layout.of(store, home, stood)
+    return box.rack
+  }
+
+  _ = shelves[level].boxes.remove(position)
+  shelves.retain(shelf => not shelf.boxes.is_empty())
+
+  // Its shelf may be left with only lighter boxes than the one above, and then it has to stay.
+  home_openings = try openings_in(store, home, shelves)
+
+  var best: (Size, Spot, Item)? = none
+  for rack in box.racks {
+    for opening in if rack == box.rack { home_openings } else { openings[rack] } {
+      item = opening.fitting(store, layouts[rack], box.member) else continue
+      spot = opening.spot_for(item)
+      if best is some((_, other, _)) and not spot.is_better_than(other) { continue }
+      best = (rack, spot, item)
+    }
+  }
+
+  (rack, spot, item) = try best
+  layouts[box.rack] = Layout.of(store, home, shelves)
+  layouts[rack].add(spot, [item])
+  rack
+}
+
+// Returns the level of the object's shelf, and its position there.
+fn find_box(shelves: [Shelf], object: Size) -> (Size, Size) {
+  for level, shelf in shelves {
+    if shelf.boxes.find_where(box => box.object == object) is some(at) { return (level, at) }
+  }
+
+  panic("a box stays in its rack until it's stood up")
+}
+
+// Tries the box in its own place, and at the right-hand end of its shelf.
+fn stood_on_own_shelf(
+  store: Store,
+  rack: Rack,
+  shelves: [Shelf],
+  level: Size,
+  position: Size,
+  poses: [Pose],
+) -> List<Shelf>? {
+  box = shelves[level].boxes[position]
+  for pose in poses {
+    var trial = copy shelves
+    trial[level].boxes[position].pose = pose
+    if rules.is_safe(store, rack, trial) { return trial }
+
+    width = store.objects[box.object].extent(pose).width
+    left = Amount.of(rack.width - store.handling.gap - width) else continue
+    _ = trial[level].boxes.remove(position)
+    trial[level].boxes.push(Placement { object: box.object, pose, left })
+    if rules.is_safe(store, rack, trial) { return trial }
+  }
+
+  none
+}
+
+fn openings_of(store: Store, layout: Layout) -> List<Opening> {
+  openings_in(store, layout.rack, layout.shelves()) else panic("a layout keeps the rules")
+}
+
+// Returns none if the shelves break a rule.
+fn openings_in(store: Store, rack: Rack, shelves: [Shelf]) -> List<Opening>? {
+  if not rules.is_safe(store, rack, shelves) { return none }
+  var openings = List<Opening>()
+  for level in 0..=shelves.size {
+    is_new = level == shelves.size
+    (peg, free) = if is_new {
+      room.on_new_shelf(store, rack, shelves) else continue
+    } else {
+      (shelves[level].peg, room.on_shelf(store, rack, shelves, level) else continue)
+    }
+
+    var most: Int = free.load
+    if level > 0 {
+      most = min(most, rules.heaviest_box(store.objects, shelves[level - 1]))
+    }
+
+    if rack.surface(peg) > store.handling.heavy_height {
+      most = min(most, store.handling.heavy_weight - 1)
+    }
+
+    load = Positive.of(most) else continue
+    openings.push(Opening { level, is_new, room: Room { ..free, load } })
+  }
+
+  openings
+}
+
+// Returns the box in the first of its poses that fits here.
+fn Opening.fitting(self, store: Store, layout: Layout, member: Member) -> Item? {
+  if store.objects[member.object].weight > @room.load { return none }
+  for pose in member.poses {
+    item = posed(store, layout, member.object, pose) else continue
+    if item.extent.width <= @room.width and item.extent.height <= @room.height { return item }
+  }
+
+  none
+}
+
+fn Opening.spot_for(self, item: Item) -> Spot {
+  if @is_new { return Spot { level: @level, move: :add_shelf, waste: 0 } }
+  Spot { level: @level, move: :join_shelf, waste: @room.height - item.extent.height }
+}
