@@ -220,6 +220,17 @@ test "no box is laid down for nothing" {
   expect stances(pair, [wide, samples.rack()]) == ["stands", "stands"]
 }
 
+test "a full cold room doesn't crowd another climate with objects that could go elsewhere" {
+  low = Rack { ..samples.rack(), height: 700 }
+  racks = [Rack { ..low, climate: "cold" }, low, Rack { ..low, climate: "dry" }]
+
+  // Two share a rack only if they lie.
+  tube = Object { ..box(900, 500), depth: 100, may_lie: true }
+  film = Object { ..tube, climate: "cold" }
+  crate = Object { ..box(900, 300), climate: none }  // It would fit over one that lies.
+  expect stances([film, film, tube, crate], racks) == ["lies", "lies", "stands", "stands"]
+}
+
 test "a box lies in whichever pose fits the room that's left" {
   pillar = Object { ..box(100, 500), may_lie: true }
   expect stances([box(960, 500, 20_000), pillar], [Rack { ..samples.rack(), height: 900 }])
