@@ -52,6 +52,19 @@ def plan_and_check(object_count, rack_count, grams_per_litre):
     return unplaced
 
 
+def check_full_cold_room(object_count, cold_rack_count):
+    """The other climates have racks to spare, so a short cold room shouldn't matter to them."""
+    objects, racks = make_objects(object_count, grams_per_litre=150), make_racks(160)
+    cold = [rack["id"] for rack in racks if rack["climate"] == "cold"]
+    racks = [rack for rack in racks if rack["id"] not in cold[cold_rack_count:]]
+    rows = plan_check.plan_and_check(objects, racks, {})
+    assert any(not row["rack"] for row in rows)
+    elsewhere = [row for row in rows if row["rack"] and row["rack"] not in cold]
+    lying = sum(1 for row in elsewhere if row["pose"] not in ("upright", "turned"))
+    assert lying == 0, f"{lying} lie in other climates, with {cold_rack_count} cold racks"
+    assert len({row["rack"] for row in elsewhere}) <= 110  # There are 128.
+
+
 if __name__ == "__main__":
     # This set needs 1,960 mm of height however it's arranged, and a cold rack has 1,740.
     left_out = plan_and_check(20_000, 800, grams_per_litre=150)
@@ -59,3 +72,5 @@ if __name__ == "__main__":
     # These have too few racks. The first runs out of space, and the second of strength.
     assert 0 < len(plan_and_check(5_000, 180, grams_per_litre=150)) < 300
     assert 0 < len(plan_and_check(5_000, 200, grams_per_litre=800)) < 330
+    for cold_rack_count in range(1, 13):
+        check_full_cold_room(3_000 + cold_rack_count, cold_rack_count)
