@@ -34,10 +34,13 @@
   the racks. It keeps the plan that places the most objects.
 - Each climate is planned by itself in that way. If no object is `any`, it gets the plan that it
   would get in a run with only its own objects and racks.
-- `any` objects are shared out by first searching the whole store. Each climate is then planned with
-  those that it was given, and keeps its part of the first search only if that's better: more objects
-  placed, then fewer lying, then racks filled in order. A store that the first search places wholly
-  upright and in order keeps that plan.
+- `any` objects are shared out by a search of the whole store. Each climate is then planned with
+  those that it was given, and keeps its part of that search only if it's better: more objects
+  placed, then fewer lying, then racks filled in order. A store that the search places wholly upright
+  and in order keeps that plan.
+- If that search had to lay boxes down or spread the weight, each climate plans for its own objects
+  first, and the `any` ones take the room that's left. That plan is used unless it places fewer than
+  the search did, or as many with more lying.
 - A climate whose objects, with the `any` ones that it was given, all fit upright with its racks
   filled in order is planned that way.
 - A box that's stood up stays on its shelf if it can. Otherwise it goes to the growing room with the

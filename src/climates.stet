@@ -15,17 +15,36 @@ fn find_climates(store: Store) -> List<Climate> {
 }
 
 fn arrange(store: Store, groups: [Group]) -> List<Layout> {
-  // A search of the whole store is only needed to share out the groups that may go in any climate.
-  // No later step places fewer objects than it did.
-  has_choices = groups.any(group => group.climate(store) is none)
-  whole = best_search(store, if has_choices { groups } else { [] })
-  has_room_for_all = has_choices and whole.strategy is :in_order and whole.left_out.is_empty()
+  unstarted = Attempt { strategy: :in_order, layouts: empty_layouts(store), left_out: groups }
+  if groups.all(group => group.climate(store) is not none) {
+    return plan_climates(store, groups, unstarted)
+  }
 
-  var layouts = copy whole.layouts, climates = find_climates(store)
+  // A search of the whole store shares out the groups that may go in any climate. But one that had
+  // to lay boxes down or spread them may crowd a climate for nothing, so first try leaving those
+  // groups until each climate has planned for its own.
+  whole = best_search(store, groups)
+  if whole.strategy is not :in_order {
+    layouts = plan_climates(store, groups, unstarted)
+    if rank_of(items_in(layouts)) <= rank_of(items_in(whole.layouts)) { return layouts }
+  }
+
+  plan_climates(store, groups, whole)
+}
+
+// The smallest is best. Placing more objects comes before standing more of them upright.
+fn rank_of(items: [Item]) -> (Int, Int) {
+  (-items.size, items.count(item => not item.pose.is_upright))
+}
+
+// No step here places fewer objects than the one before, so the result has as many as `start`.
+fn plan_climates(store: Store, groups: [Group], start: Attempt) -> List<Layout> {
+  has_room_for_all = start.strategy is :in_order and start.left_out.is_empty()
+  var layouts = copy start.layouts, climates = find_climates(store)
   for edit climate in climates {
     if not has_room_for_all {
-      climate.plan_alone(store, groups, whole.strategy, edit layouts)
-    } else if climate.lying_count(layouts) == 0 {
+      climate.plan_alone(store, groups, start.strategy, edit layouts)
+    } else if climate.is_upright(layouts) {
       // It's upright and in order already, so it keeps its plan.
       climate.planned_for = climate.given_groups(store, groups, layouts)
     }
@@ -52,9 +71,8 @@ fn Climate.plan_alone(
 ) {
   @planned_for = @given_groups(store, groups, layouts)
   alone = best_search(store, @confine(store, groups))
-  if @rank(alone.layouts, alone.strategy) <= @rank(layouts, strategy) {
-    @adopt(alone, edit layouts)
-  }
+  rank_alone = (rank_of(@items(alone.layouts)), Int(alone.strategy))
+  if rank_alone <= (rank_of(@items(layouts)), Int(strategy)) { @adopt(alone, edit layouts) }
 }
 
 // A climate that has gained or lost a group may now fit upright with its racks filled in order.
@@ -63,7 +81,7 @@ fn Climate.try_upright_in_order(edit self, store: Store, groups: [Group], edit l
   if given == @planned_for { return }
   @planned_for = given
   alone = search(store, @confine(store, groups), :in_order)
-  if @lying_count(alone.layouts) == 0 and @items(alone.layouts).size >= @items(layouts).size {
+  if @is_upright(alone.layouts) and @items(alone.layouts).size >= @items(layouts).size {
     @adopt(alone, edit layouts)
   }
 }
@@ -92,15 +110,10 @@ fn Climate.adopt(self, attempt: Attempt, edit layouts: [Layout]) {
   for rack in @racks { layouts[rack] = attempt.layouts[rack] }
 }
 
-// The smallest is best. Placing more objects comes before standing more of them upright.
-fn Climate.rank(self, layouts: [Layout], strategy: Strategy) -> (Int, Int, Int) {
-  (-@items(layouts).size, @lying_count(layouts), Int(strategy))
-}
-
 fn Climate.items(self, layouts: [Layout]) -> List<Item> {
   @racks.flat_map(rack => layouts[rack].items())
 }
 
-fn Climate.lying_count(self, layouts: [Layout]) -> Size {
-  @items(layouts).count(item => not item.pose.is_upright)
+fn Climate.is_upright(self, layouts: [Layout]) -> Bool {
+  @items(layouts).all(item => item.pose.is_upright)
 }

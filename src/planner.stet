@@ -109,8 +109,10 @@ fn fill(
   }
 }
 
+fn items_in(layouts: [Layout]) -> List<Item> { layouts.flat_map(layout => layout.items()) }
+
 fn left_out_of(layouts: [Layout], groups: [Group]) -> List<Group> {
-  placed = Set.of(layouts.flat_map(layout => layout.items().map(item => item.object)))
+  placed = Set.of(items_in(layouts).map(item => item.object))
   groups.filter(group => not placed.has(group.members[0].object))
 }
 
