@@ -3,8 +3,11 @@ import ./store { Rack }
 
 // Lists each rack's shelves from the bottom, and the objects on each from the left.
 fn outline(objects: [Object], racks: [Rack] = [samples.rack()]) -> Text {
-  plan = make_plan(store_of(objects, racks)).plan
-  "{plan.racks.map(shelves => shelves.map(shelf => shelf.boxes.map(each => each.object)))}"
+  outline_of(make_plan(store_of(objects, racks)).plan.racks)
+}
+
+fn outline_of(racks: [List<Shelf>]) -> Text {
+  "{racks.map(shelves => shelves.map(shelf => shelf.boxes.map(each => each.object)))}"
 }
 
 test "boxes of similar height share a shelf" {
@@ -229,6 +232,49 @@ test "a full cold room doesn't crowd another climate with objects that could go 
   film = Object { ..tube, climate: "cold" }
   crate = Object { ..box(900, 300), climate: none }  // It would fit over one that lies.
   expect stances([film, film, tube, crate], racks) == ["lies", "lies", "stands", "stands"]
+}
+
+// Fills sample racks with these shelves of objects, where object 0 lies on its side, and stands up
+// what can stand. Returns the outline then, or none if nothing could.
+fn outline_after_standing(objects: [Object], contents: [List<List<Size>>]) -> Text? {
+  store = store_of(objects, contents.map(_ => samples.rack()))
+  var layouts = empty_layouts(store)
+  for rack, shelves in contents {
+    for level, shelf in shelves {
+      items = shelf.filter_map(
+        at => posed(store, layouts[rack], at, if at == 0 { :on_side } else { :upright })
+      )
+      layouts[rack].add(Spot { level, move: :add_shelf, waste: 0 }, items)
+    }
+  }
+
+  if not stand_up(store, find_groups(store), edit layouts) { return none }
+  outline_of(layouts.map(layout => layout.shelves()))
+}
+
+test "a box stands on its own shelf, or else where there's least height to spare, or on a new one" {
+  vase = Object { ..box(100, 400), may_lie: true }
+  objects = [vase, box(900, 1500), box(100, 900), box(100, 400), box(960, 50), box(960, 50)]
+  expect outline_after_standing(objects, [[[0]], [[3], [4]]]) == "[[[0]], [[3], [4]]]"
+  expect outline_after_standing(objects, [[[0], [1]], [], [[2], [4]], [[3], [5]]])
+    == "[[[1]], [], [[2], [4]], [[3, 0], [5]]]"
+  expect outline_after_standing(objects, [[[0], [1]], [], []]) == "[[[1]], [[0]], []]"
+}
+
+test "a box that's wider upright moves to the end of its shelf, though it's the heaviest there" {
+  tray = Object { ..box(400, 100, 3000), may_lie: true }
+  expect outline_after_standing([tray, box(100, 100), box(900, 100, 2000)], [[[0, 1], [2]]])
+    == "[[[1, 0], [2]]]"
+}
+
+test "a box isn't stood up by splitting its set, or by leaving a light shelf under a heavier one" {
+  vase = Object { ..box(100, 400, 3000), may_lie: true, set: "a" }
+  cup = box(100, 100, 2000)
+  crate = box(900, 1500, 2000)
+  contents: List<List<List<Size>>> = [[[0, 1], [2]], []]
+  expect outline_after_standing([vase, cup, crate], contents) == "[[[1], [2]], [[0]]]"
+  expect outline_after_standing([vase, Object { ..cup, set: "a" }, crate], contents) is none
+  expect outline_after_standing([vase, Object { ..cup, weight: 1999 }, crate], contents) is none
 }
 
 test "a box lies in whichever pose fits the room that's left" {
