@@ -22,10 +22,10 @@
   for the manager to divide.
 - Boxes stand in one row, with none behind or on top of another.
 - A climate is a name, which has to be the rack's too. Temperatures and humidities aren't compared.
-- A set stands side by side on one shelf if any rack has room for that, and otherwise it's spread
-  over one rack.
-- A box joins the shelf, in any rack, that has the least height to spare over it. If none has room,
-  a shelf is added, and only failing that is one raised.
+- A set stands side by side on one shelf if any rack that's being planned has room for that, and
+  otherwise it's spread over one rack.
+- A box joins the shelf, in any rack that's being planned, that has the least height to spare over
+  it. If none has room, a shelf is added, and only failing that is one raised.
 - Any box may be given a quarter turn on the shelf, so that it takes less of the front.
 - On its side, a box's width points up, and on its back its depth does. "Turned" is a quarter turn
   after that.
@@ -36,16 +36,16 @@
   would get in a run with only its own objects and racks.
 - `any` objects are shared out by a search of the whole store. Each climate is then planned with
   those that it was given, and keeps its part of that search only if it's better: more objects
-  placed, then fewer lying, then racks filled in order. A store that the search places wholly upright
-  and in order keeps that plan.
+  placed, then fewer lying, then racks filled in order. A store that the search places wholly
+  upright and in order keeps that plan.
 - If that search had to lay boxes down or spread the weight, each climate plans for its own objects
   first, and the `any` ones take the room that's left. That plan is used unless it places fewer than
   the search did, or as many with more lying.
 - A climate whose objects, with the `any` ones that it was given, all fit upright with its racks
   filled in order is planned that way.
 - A box that's stood up stays on its shelf if it can. Otherwise it goes to the growing room with the
-  least height to spare, and last to a new shelf in the first rack with room. A member of a set stays
-  in its rack. The gap that it leaves is closed up, and what was left out is tried again.
+  least height to spare, and last to a new shelf in the first rack with room. A member of a set
+  stays in its rack. The gap that it leaves is closed up, and what was left out is tried again.
 - A box stays lying if taking it away would leave its shelf with only lighter boxes than one above.
 - Objects with the fewest racks to choose from are placed first, then heavy ones, then tall ones. So
   it's mostly small, light things that are left out of a full store.

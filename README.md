@@ -30,6 +30,10 @@ It exits with 0 if everything was placed, and 1 if the plan lists some objects a
 with a reason. 2 means a mistake in the files or options, and 3 that the output was lost. A closed
 pipe, as after `| head`, gives 141.
 
+Lying down is a last resort. Each climate is planned on its own merits, upright and with its racks
+filled in order if it fits that way. No box is left lying that could stand with every other box
+where it is, either in its own place or in the growing room of a rack that suits it.
+
 To see the CSV in a spreadsheet, import it as UTF-8 with its columns as text. If it's just opened,
 the id 1990.10 may become 1990.1, and the location 1/2/3 a date.
 
@@ -41,7 +45,8 @@ A cell in quotes may have line breaks, so two stray quotes, such as ditto marks,
 rows into one, and the file can't always show which was meant. If two of the lines look like whole
 rows, it's refused. Otherwise they're planned as one row, and a warning on standard error names the
 file and the lines, as in `lines 3-4`. Look at those, since an object or a rack may be missing from
-the plan. The warning doesn't change the exit code.
+the plan. The warning doesn't change the exit code. A line ends with LF or CR LF, so a CR by itself
+is a mistake outside quotes, and just a space inside them.
 
 | Objects | |
 |-|-|
@@ -84,7 +89,7 @@ It's also proved that the check refuses no plan that keeps these rules. Four mor
 | The growing room on each shelf is really there, and there's no more. A future shelf is on the lowest real peg that clears the boxes under it. The limit on a heavy box's height isn't counted. | The totals for racks and climates, and printing the figures |
 | A reason about an object's climate, size or weight, about racks without shelves, or about another member of its set, is true. "No room" is said only of what could stand in an empty rack piece by piece, keeping the rules above, or when there are no racks. | That each reason is listed against its own object, and in the right words. "No room" doesn't rule out a better plan. |
 | The words for a pose say which of a box's sizes points up, and which runs along the shelf. A box that lies is never called upright. | That each box is printed with the words and sizes of its own pose |
-| When a box, or a set side by side, is given a shelf, no suitable rack had a better one at that moment. Joining a shelf beats adding one, which beats raising one, and then the least wasted height wins. | Working out which shelves have room and how much height each would waste, and the order in which boxes are placed |
+| When the search gives a box, or a set side by side, a shelf, none of the racks that it's choosing among had a better one at that moment. Joining a shelf beats adding one, which beats raising one, and then the least wasted height wins. | Working out which shelves have room and how much height each would waste, which climate's racks it's choosing among, the order in which boxes are placed, and where a box goes when it's stood up |
 
 The compiler checks that the search uses no clock and no fresh random numbers, so a store always
 gets the same plan.
@@ -92,13 +97,19 @@ gets the same plan.
 Everything else is **only tested**:
 
 - Reading the files, and reporting each bad row. The proofs begin with what was read, so it's only
-  tested that each row becomes one object, and that the spellings of a set's name make one set.
+  tested that each row becomes one object, that each row on several lines gets its warning, and that
+  the spellings of a set's name make one set.
 - Printing. Tests rebuild each rack from its printed tables, and compare that and the lists with the
   plan. The pictures are compared with two examples.
 - That the search passes the check and packs well. It's a heuristic, so when a store is nearly full,
   or a set nearly fills a rack, a better plan may exist.
+- That no box lies that could stand. A test tries each one in every place, in generated stores.
+- That climates are planned on their own merits, and that this places no fewer objects than
+  searching the whole store in any one way.
 
 A separate check in Python runs the built program on 400 small stores with varied options, pegs and
-shelves, and on three large ones. It holds the CSV to the rules, and the drawings' tables to the
-CSV. A store of 20,000 objects and 800 racks takes a few seconds, and one of 100,000 and 4,000 up to
-a minute. Sets that fit no rack are slower: 1,600 of them and 800 racks take half a minute.
+shelves, and on 15 large ones. It holds the CSV to the rules, and the drawings' tables to the CSV.
+
+A store of 20,000 objects and 800 racks takes a few seconds, and one of 100,000 and 4,000 up to a
+minute. It's about three times as long if every climate is short of room. Sets that fit no rack are
+slower: 1,600 of them and 800 racks take half a minute.
