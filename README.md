@@ -112,4 +112,4 @@ shelves, and on 15 large ones. It holds the CSV to the rules, and the drawings' 
 
 A store of 20,000 objects and 800 racks takes a few seconds, and one of 100,000 and 4,000 up to a
 minute. It's about three times as long if every climate is short of room. Sets that fit no rack are
-slower: 1,600 of them and 800 racks take half a minute.
+slower: 1,600 of them and 800 racks take up to a minute.
