@@ -8,13 +8,21 @@
    handling clearance above it and a gap on either side.
 4. No shelf or rack carries more than its load limit in grams.
 5. No object is put in a climate other than the one it needs.
-6. A set is never split between racks, or placed only in part.
-7. Heavy things are low.
+6. A set is never split between racks. Its new members are all placed, or all unplaced.
+7. Heavy things are low: no heavy box is above the heavy height, and each shelf under a new box has
+   one that's at least as heavy. Without `--installed`, every box is new.
 8. Several lines of a file are never read as one row without the manager being told.
 9. No store has fewer objects placed than any one way of searching would place in the whole of it.
-10. No box lies that could stand upright, keeping these rules, with every other box left where it
-    is: in its own place, or in the growing room of any rack, even an empty one. This outranks the
-    rules below on how a climate is planned, and on a set standing side by side.
+10. No new box lies that could stand upright, keeping these rules, with every other box left where
+    it is: in its own place, or in the growing room of any rack, even an empty one. This outranks
+    the rules below on how a climate is planned, and on a set standing side by side.
+11. An installed box never moves, and its location never changes. New boxes go only to the right of
+    a shelf's installed ones, on new shelves above a rack's installed ones, or in empty racks.
+12. Adding never overloads a shelf or a rack, or takes away the room to lift out any box, old or new.
+13. If a plan placed everything, giving its CSV back with the same files and options prints the same
+    CSV.
+14. No new object outside a set is left unplaced if the finished plan's growing room could take it,
+    keeping these rules.
 
 ## Other rules
 
@@ -52,8 +60,8 @@
 - An object whose climate is `any` may fill a gap in any rack, even a cold one.
 - A rack whose `shelves` is 0 holds nothing. An object that suits only such racks is told so.
 - Nothing stands on the floor. Empty racks get no shelves and no drawing.
-- The same files and options always give the same plan. Each run starts from empty racks, so adding
-  an object may move others.
+- The same files and options always give the same plan. Without `--installed`, a run starts from
+  empty racks, so adding an object may move others.
 - Growing room is what could be added without moving a shelf or a box. Its weight is the total that
   could be added, and a heavy box still has to go low. The spare load of a rack or a climate is
   just what's left of the racks' limits, even where no shelf could take it.
@@ -64,7 +72,7 @@
 - A blank climate is a mistake, and no rack's climate can be `any`.
 - Cells may be separated by commas, semicolons, tabs or bars, as the heading row is. Unknown columns
   get a warning, as do those with entries but no heading. Rows with only blank cells are skipped.
-- If either file has a mistake, nothing is planned, and each bad row's first mistake is reported. A
+- If any file has a mistake, nothing is planned, and each bad row's first mistake is reported. A
   mistake in the heading row is reported alone. After a misplaced quote, reading goes on at the next
   line, so the rest of a cell that had line breaks may be reported too.
 - In a file that isn't UTF-8, the first line that isn't is the only mistake that's reported.
@@ -74,3 +82,21 @@
 - The warning of a row on several lines is also given for the heading row, and for a blank row.
 - No number may be over 1,000,000,000, and a box's sizes and weight can't be 0.
 - In the CSV of locations, a cell that a spreadsheet would run as a formula gets a `'` before it.
+
+## Adding to an installed store
+
+- The rules above on choosing a shelf, on climates and on lying down are about the new boxes alone.
+- An installed shelf's height to spare is measured to the installed shelf above it. A rack's top one
+  is as high as its tallest box needs, so putting a taller box there counts as raising it.
+- A new box on a lower shelf counts as the heavier one that a new box above it needs.
+- The new members of an installed set count as needing its rack's climate. If they're unplaced, the
+  reason is always that its rack can't take them, even for one that would fit nowhere.
+- A set none of whose members is installed is planned like any other.
+- In the installed file, a row with a blank `rack` isn't looked at further, so its id may be unknown
+  or repeated. `pose` ignores case, and `from_left_mm` is the size that shows up stray quotes. A
+  column that `--print csv` doesn't have gets the usual warning.
+- A shelf or position number may be over 1,000,000,000 only if it's one more than the one before it,
+  so that what was numbered on from the largest still reads back.
+- Each rack at fault gets one message, along with those for bad rows. An overload names the heaviest
+  box, two rows whose numbers disagree name the later, and a split set is a fault in each rack.
+- While the objects or the racks have mistakes, the installed file's ids and racks aren't checked.
