@@ -362,7 +362,8 @@ test "a reader that goes away ends the tool with 141" with scenarios {
 }
 
 test "any store at all can be planned and printed" (store: Store, part: Part) {
-  expect not report(planner.make_plan(store), part).is_empty()
+  objects_to_plan = store.objects.map(object => Object { ..object, installed: none })
+  expect not report(planner.make_plan(Store { ..store, objects: objects_to_plan }), part).is_empty()
 }
 
 test "the largest numbers don't overflow" {

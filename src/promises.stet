@@ -3,7 +3,7 @@
 // After them comes what the growing room and the reasons for unplaced objects are proved to mean.
 import ./plan { Address, Placement, Plan, Reason, Shelf }
 import ./room { Room }
-import ./store { Handling, Object, Pose, Rack, Store }
+import ./store { Handling, Object, Pose, Rack, Site, Store }
 
 pub spec fn names_real_objects(objects: [Object], shelves: [Shelf]) -> Bool {
   every shelf in shelves {
@@ -37,14 +37,58 @@ pub spec fn each_object_is_where_listed(store: Store, plan: Plan) -> Bool {
   }
 }
 
+// The members of a set that are placed are in one rack, and its new ones are all placed or none is.
 pub spec fn no_set_is_split(objects: [Object], plan: Plan) -> Bool {
   plan.locations.size == objects.size and every a in 0..objects.size {
     every b in 0..objects.size {
+      are_placed = plan.locations[a].rack() is not none and plan.locations[b].rack() is not none
+      are_alike = (objects[a].installed is none) == (objects[b].installed is none)
       if objects[a].set is not none and objects[a].set == objects[b].set {
-        plan.locations[a].rack() == plan.locations[b].rack()
+        if are_placed or are_alike { plan.locations[a].rack() == plan.locations[b].rack() }
       }
     }
   }
+}
+
+pub spec fn is_at_site(plan: Plan, object: Int, site: Site) -> Bool {
+  0 <= object < plan.locations.size
+    and plan.locations[object] is :shelved(at)
+    and stands_at(plan, object, at)
+    and at.rack == site.rack
+    and plan.racks[at.rack][at.shelf].peg == site.peg
+    and plan.racks[at.rack][at.shelf].boxes[at.position].left == site.left
+    and plan.racks[at.rack][at.shelf].boxes[at.position].pose == site.pose
+}
+
+pub spec fn no_installed_box_has_moved(objects: [Object], plan: Plan) -> Bool {
+  every at, object in objects {
+    if object.installed is some(site) { is_at_site(plan, at, site) }
+  }
+}
+
+pub spec fn is_installed(objects: [Object], box: Placement) -> Bool {
+  box.object < objects.size and objects[box.object].installed is not none
+}
+
+pub spec fn has_installed_box(objects: [Object], shelf: Shelf) -> Bool {
+  any box in shelf.boxes { is_installed(objects, box) }
+}
+
+// No new box is to the left of an installed one, and no new shelf is under one.
+pub spec fn new_things_come_last(objects: [Object], shelves: [Shelf]) -> Bool {
+  every level, shelf in shelves {
+    every position, box in shelf.boxes {
+      if is_installed(objects, box) {
+        (every beside in 0..position { is_installed(objects, shelf.boxes[beside]) })
+          and every below in 0..level { has_installed_box(objects, shelves[below]) }
+      }
+    }
+  }
+}
+
+pub spec fn only_adds(objects: [Object], plan: Plan) -> Bool {
+  no_installed_box_has_moved(objects, plan)
+    and every shelves in plan.racks { new_things_come_last(objects, shelves) }
 }
 
 pub spec fn underside(rack: Rack, shelf: Shelf) -> Int {
@@ -125,14 +169,15 @@ pub spec fn has_box_of(objects: [Object], shelf: Shelf, weight: Int) -> Bool {
   weight <= 0 or any box in shelf.boxes { grams(objects, box) >= weight }
 }
 
-// Nobody lifts a heavy box from above the set height, and each shelf under a box has one that
+// Nobody lifts a heavy box from above the set height, and each shelf under a new box has one that
 // weighs at least as much.
 pub spec fn shelf_is_low_enough(store: Store, rack: Rack, shelves: [Shelf], level: Int) -> Bool {
   0 <= level < shelves.size and every box in shelves[level].boxes {
     weight = grams(store.objects, box)
     surface = underside(rack, shelves[level]) + rack.shelf_thickness
     (weight < store.handling.heavy_weight or surface <= store.handling.heavy_height)
-      and every below in 0..level { has_box_of(store.objects, shelves[below], weight) }
+      and (is_installed(store.objects, box)
+        or every below in 0..level { has_box_of(store.objects, shelves[below], weight) })
   }
 }
 
@@ -152,6 +197,7 @@ pub spec fn rack_is_safe(store: Store, rack: Rack, shelves: [Shelf]) -> Bool {
 pub spec fn keeps_every_rule(store: Store, plan: Plan) -> Bool {
   each_object_is_where_listed(store, plan)
     and no_set_is_split(store.objects, plan)
+    and only_adds(store.objects, plan)
     and plan.racks.size == store.racks.size
     and every at, rack in store.racks { rack_is_safe(store, rack, plan.racks[at]) }
 }

@@ -1,8 +1,8 @@
 // The rules in NOTES.md, as a check on a finished plan. The planner may search however it likes,
 // since only a plan that passes can be printed. Keep this apart from the planner's own arithmetic.
-import ./plan { Address, Plan, Shelf }
+import ./plan { Address, Placement, Plan, Shelf }
 import ./promises
-import ./store { Object, Rack, Store }
+import ./store { Object, Rack, Site, Store }
 
 pub type Rule =
   | one_location
@@ -13,10 +13,13 @@ pub type Rule =
   | climate
   | sets_together
   | heavy_low
+  | installed_stay
+  | new_come_last
 
 pub type CheckedPlan { pub readonly store: Store, pub readonly plan: Plan }
   claim promises.each_object_is_where_listed(@store, @plan)
   claim promises.no_set_is_split(@store.objects, @plan)
+  claim promises.only_adds(@store.objects, @plan)
   claim @plan.racks.size == @store.racks.size
     and every at, rack in @store.racks { promises.rack_is_safe(@store, rack, @plan.racks[at]) }
 
@@ -34,6 +37,11 @@ pub fn check(take store: Store, take plan: Plan) -> CheckedPlan {
   }
 
   if not keeps_sets_together(store.objects, plan) { fail Rule.sets_together }
+  if not keeps_installed_boxes(store.objects, plan) { fail Rule.installed_stay }
+  for shelves in plan.racks {
+    if not has_new_things_last(store.objects, shelves) { fail Rule.new_come_last }
+  }
+
   CheckedPlan { store, plan }
 }
 
@@ -201,7 +209,7 @@ fn has_right_climate(objects: [Object], rack: Rack, shelves: [Shelf]) -> Bool {
   }))
 }
 
-// No box outweighs everything on the shelf below it, and no heavy box is above the set height.
+// No new box outweighs everything on a shelf below it, and no heavy box is above the set height.
 fn keeps_heavy_low(store: Store, rack: Rack, shelves: [Shelf]) -> Bool {
   claim result == promises.heavy_things_are_low(store, rack, shelves)
 
@@ -211,8 +219,13 @@ fn keeps_heavy_low(store: Store, rack: Rack, shelves: [Shelf]) -> Bool {
 
     heaviest = heaviest_box(store.objects, shelf)
     is_high = rack.surface(shelf.peg) > store.handling.heavy_height
-    if heaviest > limit or (is_high and heaviest >= store.handling.heavy_weight) { return false }
-    limit = heaviest
+    if is_high and heaviest >= store.handling.heavy_weight { return false }
+    for box in shelf.boxes {
+      object = store.objects[box.object]
+      if object.is_new() and object.weight > limit { return false }
+    }
+
+    limit = min(limit, heaviest)
   }
 
   true
@@ -231,11 +244,24 @@ fn keeps_sets_together(objects: [Object], plan: Plan) -> Bool {
   proved require plan.locations.size == objects.size
   claim result == promises.no_set_is_split(objects, plan)
 
-  var racks_of_sets = Map<Text, Size?>()
+  // A set's new members go by one key, and its installed ones by another.
+  var racks_of_parts = Map<(Text, Bool), Size?>(), racks_of_sets = Map<Text, Size>()
   for at, object in objects {
     invariant every done in 0..at {
       if objects[done].set is some(set) {
-        racks_of_sets.has(set) and racks_of_sets[set] == plan.locations[done].rack()
+        racks_of_parts.has((set, objects[done].is_new()))
+          and racks_of_parts[(set, objects[done].is_new())] == plan.locations[done].rack()
+          and if plan.locations[done].rack() is some(rack) {
+            racks_of_sets.has(set) and racks_of_sets[set] == rack
+          }
+      }
+    }
+
+    invariant every part, rack in racks_of_parts {
+      any done in 0..at {
+        objects[done].set == part.0
+          and objects[done].is_new() == part.1
+          and plan.locations[done].rack() == rack
       }
     }
 
@@ -247,7 +273,42 @@ fn keeps_sets_together(objects: [Object], plan: Plan) -> Bool {
 
     set = object.set else continue
     rack = plan.locations[at].rack()
-    if racks_of_sets.get_or_insert(set, rack) != rack { return false }
+    if racks_of_parts.get_or_insert((set, object.is_new()), rack) != rack { return false }
+    if rack is some(used) and racks_of_sets.get_or_insert(set, used) != used { return false }
+  }
+
+  true
+}
+
+fn keeps_installed_boxes(objects: [Object], plan: Plan) -> Bool {
+  proved require plan.locations.size == objects.size
+  claim result == promises.no_installed_box_has_moved(objects, plan)
+
+  every at, object in objects {
+    if object.installed is some(site) { is_at_site(plan, at, site) } else { true }
+  }
+}
+
+fn is_at_site(plan: Plan, object: Size, site: Site) -> Bool {
+  require object < plan.locations.size
+  claim result == promises.is_at_site(plan, object, site)
+
+  :shelved(address) = plan.locations[object] else return false
+  plan.box_at(address) == Placement { object, pose: site.pose, left: site.left }
+    and address.rack == site.rack
+    and plan.racks[address.rack][address.shelf].peg == site.peg
+}
+
+fn has_new_things_last(objects: [Object], shelves: [Shelf]) -> Bool {
+  proved require promises.names_real_objects(objects, shelves)
+  claim result == promises.new_things_come_last(objects, shelves)
+
+  var is_above_new_shelf = false
+  for shelf in shelves {
+    first_new = shelf.boxes.find_where(box => objects[box.object].is_new()) else shelf.boxes.size
+    if not shelf.boxes[first_new..].all(box => objects[box.object].is_new()) { return false }
+    if first_new > 0 and is_above_new_shelf { return false }
+    if first_new == 0 { is_above_new_shelf = true }
   }
 
   true

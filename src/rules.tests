@@ -1,5 +1,4 @@
 // Each test starts from a plan that only just passes, and breaks it by the least that it can.
-import ./plan { Placement }
 import ./samples { box }
 
 type Case { store: Store, plan: Plan }
@@ -112,4 +111,83 @@ test "a set is in one rack or in none" {
 test "a heavy box can't be high up, or above lighter ones" {
   expect broken_by(case => case.store.handling.heavy_height -= 1) == :heavy_low
   expect broken_by(case => case.store.objects[0].weight -= 1) == :heavy_low
+}
+
+// Marks these objects as installed where the plan has them.
+fn Case.install(edit self, objects: [Size]) {
+  for at in objects { @store.objects[at].installed = samples.site_in(@plan, at) }
+}
+
+test "an installed box keeps its rack, peg, distance from the left and pose" {
+  expect broken_by(case => case.install([0, 1, 2])) is none
+  site = samples.site_in(tight_case().plan, 0) else panic("the box is placed")
+  for other in [
+    Site { ..site, rack: 1 },
+    Site { ..site, peg: 2 },
+    Site { ..site, left: 21 },
+    Site { ..site, pose: :turned },
+  ] {
+    expect broken_by(case => case.store.objects[0].installed = other) == :installed_stay
+  }
+
+  expect broken_by(case => case.store.objects[3].installed = site) == :installed_stay
+}
+
+test "nothing new goes to the left of an installed box, or on a new shelf under one" {
+  expect broken_by(case => case.install([0, 2])) is none
+  expect broken_by(case => case.install([1])) == :new_come_last
+  expect broken_by(case => case.install([2])) == :new_come_last
+}
+
+test "an installed box may be above lighter ones, but not above the heavy height" {
+  expect broken_by(case => {
+    case.install([0, 1, 2])
+    case.store.objects[0].weight = 1
+  }) is none
+
+  expect broken_by(case => {
+    case.install([0, 1])
+    case.store.objects[0].weight -= 1
+  }) == :heavy_low
+
+  expect broken_by(case => {
+    case.install([0, 1, 2])
+    case.store.handling.heavy_height -= 1
+  }) == :heavy_low
+}
+
+test "a new box needs one as heavy on every shelf under it, and not just on the next" {
+  for (weight, expected) in [(5000, none), (5001, some(Rule.heavy_low))] {
+    expect expected == broken_by(case => {
+      case.install([0, 1, 2])
+      case.store.racks[0] = samples.rack()
+      case.store.objects[0].weight = 1
+      case.store.objects[3].weight = weight
+      boxes = [Placement { object: 3, pose: :upright, left: 20 }]
+      case.plan.racks[0].push(Shelf { peg: 20, boxes })
+      case.plan.locations[3] = :shelved(Address { rack: 0, shelf: 2, position: 0 })
+    })
+  }
+}
+
+test "the new members of an installed set are all in its rack, or all unplaced" {
+  cases: List<(List<Size>, Rule?)> = [
+    ([0, 1, 2], none),
+    ([0, 3], none),
+    ([0, 2, 3], :sets_together),
+  ]
+  for (members, expected) in cases {
+    expect expected == broken_by(case => {
+      case.install([0])
+      for at in members { case.store.objects[at].set = "tea" }
+    })
+  }
+
+  expect broken_by(case => {
+    case.install([0])
+    for at in [0, 3] { case.store.objects[at].set = "tea" }
+    boxes = [Placement { object: 3, pose: :upright, left: 20 }]
+    case.plan.racks[1].push(Shelf { peg: 1, boxes })
+    case.plan.locations[3] = :shelved(Address { rack: 1, shelf: 0, position: 0 })
+  }) == :sets_together
 }

@@ -2,7 +2,7 @@
 import random
 import ./plan { Address, Placement, Plan, Shelf }
 import ./rules { CheckedPlan }
-import ./store { Handling, Object, Pose, Positive, Rack, Store }
+import ./store { Handling, Object, Pose, Positive, Rack, Site, Store }
 
 pub const handling = Handling { clearance: 50, gap: 20, heavy_weight: 15_000, heavy_height: 1200 }
 
@@ -30,6 +30,20 @@ pub fn box(width: Positive, height: Positive, weight: Positive = 1000) -> Object
 
 pub fn store_of(objects: [Object], racks: [Rack] = [rack()]) -> Store {
   Store { objects, racks, handling }
+}
+
+// Returns where a plan for empty racks has the object, or none if it's unplaced.
+pub fn site_in(plan: Plan, object: Size) -> Site? {
+  :shelved(at) = plan.locations[object] else return none
+  placed = try plan.box_at(at)
+  Site {
+    rack: at.rack,
+    shelf: at.shelf + 1,
+    position: at.position + 1,
+    peg: plan.racks[at.rack][at.shelf].peg,
+    left: placed.left,
+    pose: placed.pose,
+  }
 }
 
 // Six boxes of one size stand in the six poses, three to a shelf, and there's room for a shelf

@@ -18,7 +18,24 @@ pub data Object {
   climate: Text? = none,  // This is none if any climate will do.
   set: Text? = none,
   may_lie: Bool = false,
+  installed: Site? = none,  // This is none if the object is new.
 }
+
+pub fn Object.is_new(self) -> Bool { @installed is none }
+
+// Where an earlier plan put a box. `rack` is an index in the Store. `shelf` and `position` are the
+// numbers in its location, which skip where others have left.
+pub data Site {
+  rack: Size,
+  shelf: Ordinal,
+  position: Ordinal,
+  peg: Positive,
+  left: Amount,
+  pose: Pose,
+}
+
+// New shelves and boxes are numbered on from the installed ones, so these can pass `max_amount`.
+pub type Ordinal = Int where 1 <= it <= 2 * max_amount
 
 // One bay of shelving. Heights are measured from the floor, and a shelf's underside is level with
 // its peg. Pegs are numbered from 1, at the bottom.
