@@ -1,6 +1,8 @@
 // One rack while it's being filled. Its shelves have no pegs yet: they're kept in the order of
 // their heaviest boxes, and each will go on the lowest peg that clears the one below. So a shelf
 // can still grow taller or move down, as long as the whole stack fits afterward.
+//
+// Installed shelves are the exception. They're the lowest, and they and their boxes never move.
 import ./plan { Placement, Shelf }
 import ./store { Extent, Handling, Pose, Positive, Rack, Store }
 
@@ -23,12 +25,15 @@ fn Bulk.plus(self, other: Bulk) -> Bulk {
   }
 }
 
+// `items` has just the new boxes. On an installed shelf, `bulk` also covers the installed ones, the
+// gaps between them, and all the height up to any installed shelf above.
 type Row { bulk: Bulk, items: List<Item> }
 
 pub type Layout {
   pub readonly rack: Rack,
   handling: Handling,
   rows: List<Row> = [],
+  installed: List<Shelf> = [],  // One for each of the lowest rows.
   pub readonly load: Int = 0,
 }
 
@@ -52,7 +57,7 @@ pub spec fn Spot.is_as_good_as(self, other: Spot) -> Bool {
 
 pub fn Layout.new(rack: Rack, handling: Handling) -> Layout { Layout { rack, handling } }
 
-// Closes up any gaps between these shelves or their boxes, which have to keep the rules.
+// Closes up any gaps before the new shelves and boxes among these, which have to keep the rules.
 pub fn Layout.of(store: Store, rack: Rack, shelves: [Shelf]) -> Layout {
   var layout = Layout(rack, store.handling)
   for level, shelf in shelves {
@@ -66,14 +71,30 @@ pub fn Layout.of(store: Store, rack: Rack, shelves: [Shelf]) -> Layout {
       }
     })
 
-    layout.add(Spot { level, move: :add_shelf, waste: 0 }, items)
+    kept = shelf.boxes.count(box => not store.objects[box.object].is_new())
+    if kept > 0 {
+      layout.install(Shelf { ..shelf, boxes: shelf.boxes[..kept] }, items[..kept])
+    }
+
+    layout.add(Spot { level, move: :add_shelf, waste: 0 }, items[kept..])
   }
 
   layout
 }
 
+// Puts an installed shelf above the others. `items` are its boxes.
+fn Layout.install(edit self, shelf: Shelf, items: [Item]) {
+  if @installed.last() is some(below) { @rows[@rows.size - 1].bulk.pegs = shelf.peg - below.peg }
+  last = items.size - 1
+  bulk = Bulk { ..@bulk_of(items), run: shelf.boxes[last].left + items[last].extent.width }
+  @rows.push(Row { bulk, items: [] })
+  @installed.push(shelf)
+  @load += @rack.shelf_weight + bulk.load
+}
+
 pub fn Layout.is_empty(self) -> Bool { @rows.is_empty() }
 
+// Returns the new boxes.
 pub fn Layout.items(self) -> List<Item> { @rows.flat_map(row => row.items) }
 
 pub fn Layout.bulk_of(self, items: [Item]) -> Bulk {
@@ -134,9 +155,10 @@ pub fn Layout.add(edit self, spot: Spot, items: [Item]) {
 
 // Sets each shelf on its peg, and each box in its place along the shelf.
 pub fn Layout.shelves(self) -> List<Shelf> {
-  var shelves = List<Shelf>(), peg = 1
-  for row in @rows {
-    var boxes = List<Placement>(), left: Int = @handling.gap
+  var shelves = List<Shelf>(), peg = @lowest_peg()
+  for level, row in @rows {
+    var boxes: List<Placement> = if level < @installed.size { @installed[level].boxes } else { [] }
+    var left = @handling.gap + row.bulk.run - @bulk_of(row.items).run
     for item in row.items {
       boxes.push(Placement { object: item.object, pose: item.pose, left })
       left += item.extent.width + @handling.gap
@@ -148,6 +170,8 @@ pub fn Layout.shelves(self) -> List<Shelf> {
 
   shelves
 }
+
+fn Layout.lowest_peg(self) -> Int { @installed.first()?.peg else 1 }
 
 // The level just past the top shelf stands for a new one.
 fn Layout.bulk_at(self, level: Size) -> Bulk {
@@ -174,14 +198,24 @@ fn Layout.has_width_and_strength(self, level: Size, bulk: Bulk) -> Bool {
 fn Layout.sinks_to(self, level: Size, bulk: Bulk) -> Size {
   claim result <= level
 
-  @rows[..level].find_where(row => row.bulk.heaviest < bulk.heaviest) else level
+  lowest = min(@installed.size, level)
+  lighter = @rows[lowest..level].find_where(row => row.bulk.heaviest < bulk.heaviest)
+  lighter.map(at => lowest + at) else level
+}
+
+// Whether these boxes would need an installed shelf to move, up for their height or out from under
+// their weight.
+fn Layout.would_move_installed(self, level: Size, bulk: Bulk) -> Bool {
+  (level + 1 < @installed.size and bulk.pegs > @rows[level].bulk.pegs)
+    or @rows[..min(@installed.size, level)].any(row => row.bulk.heaviest < bulk.heaviest)
 }
 
 // Goes up the stack as it would be with these boxes added, and tests that every shelf still fits.
 fn Layout.has_height(self, level: Size, bulk: Bulk) -> Bool {
+  if @would_move_installed(level, bulk) { return false }
   joined = @bulk_at(level).plus(bulk)
   new_level = @sinks_to(level, joined)
-  var peg = 1
+  var peg = @lowest_peg()
   for at in 0..max(@rows.size, level + 1) {
     shelf = if at == new_level {
       joined

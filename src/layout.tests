@@ -1,8 +1,9 @@
-import ./samples
+import ./samples { box }
+import ./store { Object, Site }
 
 // Adds a box to its best spot, and returns how room was made for it.
 fn Layout.try_box(edit self, width: Positive, height: Positive, weight: Positive = 1000) -> Move? {
-  object = @rows.sum(row => row.items.size)
+  object = @shelves().sum(shelf => shelf.boxes.size)
   items = [Item { object, pose: :upright, extent: Extent { width, depth: 1, height }, weight }]
   spot = try @best_spot(@bulk_of(items))
   @add(spot, items)
@@ -10,7 +11,7 @@ fn Layout.try_box(edit self, width: Positive, height: Positive, weight: Positive
 }
 
 fn Layout.outline(self) -> Text {
-  @shelves().map(shelf => "peg {shelf.peg}: {shelf.boxes.map(box => box.object)}").join(", ")
+  @shelves().map(shelf => "peg {shelf.peg}: {shelf.boxes.map(each => each.object)}").join(", ")
 }
 
 fn empty(rack: Rack = samples.rack()) -> Layout { Layout(rack, samples.handling) }
@@ -22,7 +23,7 @@ test "a shelf is filled to the last millimetre, and the next is on the lowest pe
   expect layout.try_box(470, 200) == :join_shelf
   expect layout.try_box(1, 200) == :add_shelf
   expect layout.outline() == "peg 1: [0, 1], peg 7: [2]"
-  expect layout.shelves()[0].boxes.map(box => box.left) == [20, 510]
+  expect layout.shelves()[0].boxes.map(each => each.left) == [20, 510]
 }
 
 test "a box joins the shelf that's closest to its height" {
@@ -71,4 +72,52 @@ test "no shelf is added above the last peg" {
   var layout = empty(Rack { ..samples.rack(), peg_count: 6 })
   _ = layout.try_box(960, 225)
   expect layout.try_box(100, 100) is none
+}
+
+// Installs a shelf on each of these pegs, with a box of this weight that's 100 mm wide and high,
+// and 500 mm from the left.
+fn with_installed(pegs_and_weights: [(Positive, Positive)], rack: Rack = samples.rack()) -> Layout {
+  var objects = List<Object>(), shelves = List<Shelf>()
+  for at, (peg, weight) in pegs_and_weights {
+    site = Site { rack: 0, shelf: at + 1, position: 1, peg, left: 500, pose: :upright }
+    objects.push(Object { ..box(100, 100, weight), installed: site })
+    shelves.push(Shelf { peg, boxes: [Placement { object: at, pose: :upright, left: 500 }] })
+  }
+
+  Layout.of(samples.store_of(objects, [rack]), rack, shelves)
+}
+
+test "a new box goes right of an installed one, and a new shelf above, whatever room is before" {
+  var layout = with_installed([(20, 1000)])
+  expect layout.try_box(361, 100) == :add_shelf
+  expect layout.try_box(360, 100) == :join_shelf
+  expect layout.outline() == "peg 20: [0, 2], peg 24: [1]"
+  expect layout.shelves()[0].boxes.map(each => each.left) == [500, 620]
+}
+
+test "an installed shelf has all the height up to the next, and only the top one can be raised" {
+  var layout = with_installed([(1, 1000), (30, 1000)], Rack { ..samples.rack(), shelf_count: 2 })
+  expect layout.try_box(100, 1376) is none
+  expect layout.try_box(100, 1375) == :join_shelf
+  expect layout.try_box(300, 376) is none
+  expect layout.try_box(300, 375) == :raise_shelf
+  expect layout.outline() == "peg 1: [0, 2], peg 30: [1, 3]"
+}
+
+test "a heavier box moves no shelf under an installed one" {
+  var layout = with_installed([(1, 2000), (5, 3000)])
+  expect layout.try_box(960, 100, 2001) is none
+  expect layout.try_box(960, 100, 1000) == :add_shelf
+  expect layout.try_box(960, 100, 2000) == :add_shelf
+
+  // A new box on the lowest shelf lets heavier ones go above it.
+  expect layout.try_box(360, 100, 5000) == :join_shelf
+  expect layout.try_box(360, 100, 5000) == :join_shelf
+  expect layout.outline() == "peg 1: [0, 4], peg 5: [1, 5], peg 9: [3], peg 13: [2]"
+}
+
+test "installed shelves and boxes count toward the loads" {
+  var layout = with_installed([(1, 50_000)], Rack { ..samples.rack(), rack_limit: 68_001 })
+  expect layout.try_box(100, 100, 10_002) is none
+  expect layout.try_box(100, 100, 10_001) == :add_shelf
 }
