@@ -14,22 +14,22 @@ fn find_climates(store: Store) -> List<Climate> {
   climates.values()
 }
 
-fn arrange(store: Store, groups: [Group]) -> List<Layout> {
-  unstarted = Attempt { strategy: :in_order, layouts: empty_layouts(store), left_out: groups }
+fn arrange(store: Store, base: [Layout], groups: [Group]) -> List<Layout> {
+  unstarted = Attempt { strategy: :in_order, layouts: base, left_out: groups }
   if groups.all(group => group.climate(store) is not none) {
-    return plan_climates(store, groups, unstarted)
+    return plan_climates(store, base, groups, unstarted)
   }
 
   // A search of the whole store shares out the groups that may go in any climate. But one that had
   // to lay boxes down or spread them may crowd a climate for nothing, so first try leaving those
   // groups until each climate has planned for its own.
-  whole = best_search(store, groups)
+  whole = best_search(store, base, groups)
   if whole.strategy is not :in_order {
-    layouts = plan_climates(store, groups, unstarted)
+    layouts = plan_climates(store, base, groups, unstarted)
     if rank_of(items_in(layouts)) <= rank_of(items_in(whole.layouts)) { return layouts }
   }
 
-  plan_climates(store, groups, whole)
+  plan_climates(store, base, groups, whole)
 }
 
 // The smallest is best. Placing more objects comes before standing more of them upright.
@@ -38,12 +38,12 @@ fn rank_of(items: [Item]) -> (Int, Int) {
 }
 
 // No step here places fewer objects than the one before, so the result has as many as `start`.
-fn plan_climates(store: Store, groups: [Group], start: Attempt) -> List<Layout> {
+fn plan_climates(store: Store, base: [Layout], groups: [Group], start: Attempt) -> List<Layout> {
   has_room_for_all = start.strategy is :in_order and start.left_out.is_empty()
   var layouts = copy start.layouts, climates = find_climates(store)
   for edit climate in climates {
     if not has_room_for_all {
-      climate.plan_alone(store, groups, start.strategy, edit layouts)
+      climate.plan_alone(store, base, groups, start.strategy, edit layouts)
     } else if climate.is_upright(layouts) {
       // It's upright and in order already, so it keeps its plan.
       climate.planned_for = climate.given_groups(store, groups, layouts)
@@ -53,7 +53,10 @@ fn plan_climates(store: Store, groups: [Group], start: Attempt) -> List<Layout> 
   // Each of these steps can make room for the others. They come to an end, since every round but
   // the last places more objects, or as many with fewer of them lying.
   loop {
-    for edit climate in climates { climate.try_upright_in_order(store, groups, edit layouts) }
+    for edit climate in climates {
+      climate.try_upright_in_order(store, base, groups, edit layouts)
+    }
+
     waiting = left_out_of(layouts, groups)
     left_out = fill(store, edit layouts, waiting, :in_order)
     has_stood_any = stand_up(store, groups, edit layouts)
@@ -65,22 +68,29 @@ fn plan_climates(store: Store, groups: [Group], start: Attempt) -> List<Layout> 
 fn Climate.plan_alone(
   edit self,
   store: Store,
+  base: [Layout],
   groups: [Group],
   strategy: Strategy,
   edit layouts: [Layout],
 ) {
   @planned_for = @given_groups(store, groups, layouts)
-  alone = best_search(store, @confine(store, groups))
+  alone = best_search(store, base, @confine(store, groups))
   rank_alone = (rank_of(@items(alone.layouts)), Int(alone.strategy))
   if rank_alone <= (rank_of(@items(layouts)), Int(strategy)) { @adopt(alone, edit layouts) }
 }
 
 // A climate that has gained or lost a group may now fit upright with its racks filled in order.
-fn Climate.try_upright_in_order(edit self, store: Store, groups: [Group], edit layouts: [Layout]) {
+fn Climate.try_upright_in_order(
+  edit self,
+  store: Store,
+  base: [Layout],
+  groups: [Group],
+  edit layouts: [Layout],
+) {
   given = @given_groups(store, groups, layouts)
   if given == @planned_for { return }
   @planned_for = given
-  alone = search(store, @confine(store, groups), :in_order)
+  alone = search(store, base, @confine(store, groups), :in_order)
   if @is_upright(alone.layouts) and @items(alone.layouts).size >= @items(layouts).size {
     @adopt(alone, edit layouts)
   }

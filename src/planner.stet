@@ -1,9 +1,11 @@
 // The search for a plan. It places the hardest things first and then goes from tall to short, so
-// each shelf is started by its tallest box and filled with those that are closest in height.
+// each shelf is started by its tallest box and filled with those that are closest in height. It
+// places only the new objects, and `base` is always the racks with just what's installed.
 part climates, standing
 
 import random
 import ./fit
+import ./installed
 import ./layout { Item, Layout, Spot }
 import ./plan { Address, Location, Placement, Plan, Shelf }
 import ./room { Room }
@@ -15,7 +17,7 @@ type Member { object: Size, poses: List<Pose> }
 
 fn Member.extent(self, store: Store) -> Extent { store.objects[@object].extent(@poses[0]) }
 
-// A set, or an object that isn't in one. It's placed whole or not at all.
+// The new members of a set, or a new object that isn't in one. It's placed whole or not at all.
 type Group { members: List<Member>, racks: Frozen<List<Size>> }
 
 fn Group.objects(self) -> List<Size> { @members.map(member => member.object) }
@@ -54,36 +56,38 @@ type Attempt { strategy: Strategy, layouts: List<Layout>, left_out: List<Group> 
 
 fn Attempt.unplaced_count(self) -> Int { @left_out.sum(group => group.members.size) }
 
-// With no clock and no fresh random numbers, the same store always gets the same plan.
+// With no clock and no fresh random numbers, the same store always gets the same plan. What's
+// installed has to keep the rules.
 pub fn make_plan(take store: Store) -> CheckedPlan uses nothing {
   claim result.store == old store
 
   groups = find_groups(store)
-  layouts = arrange(store, groups.filter(group => not group.racks.is_empty()))
+  layouts = arrange(store, base_layouts(store), groups.filter(group => not group.racks.is_empty()))
   plan = finish(store, layouts, left_out_of(layouts, groups))
   rules.check(store, plan) catch rule { panic("the planner broke the rule {rule}") }
 }
 
 // Returns the attempt that places the most objects. The earlier strategy wins a tie.
-fn best_search(store: Store, groups: [Group]) -> Attempt {
-  var best = search(store, groups, Strategy.all[0])
+fn best_search(store: Store, base: [Layout], groups: [Group]) -> Attempt {
+  var best = search(store, base, groups, Strategy.all[0])
   for strategy in Strategy.all[1..] {
     if best.left_out.is_empty() { break }
-    attempt = search(store, groups, strategy)
+    attempt = search(store, base, groups, strategy)
     if attempt.unplaced_count() < best.unplaced_count() { best = attempt }
   }
 
   best
 }
 
-fn search(store: Store, take groups: List<Group>, strategy: Strategy) -> Attempt {
-  var layouts = empty_layouts(store)
+fn search(store: Store, base: [Layout], take groups: List<Group>, strategy: Strategy) -> Attempt {
+  var layouts = copy base
   left_out = fill(store, edit layouts, groups, strategy)
   Attempt { strategy, layouts, left_out }
 }
 
-fn empty_layouts(store: Store) -> List<Layout> {
-  store.racks.map(rack => Layout(rack, store.handling))
+fn base_layouts(store: Store) -> List<Layout> {
+  shelves = installed.shelves(store)
+  List.filled_by(store.racks.size, at => Layout.of(store, store.racks[at], shelves[at]))
 }
 
 // Returns the groups that there's no room for.
@@ -119,6 +123,7 @@ fn left_out_of(layouts: [Layout], groups: [Group]) -> List<Group> {
 fn find_groups(store: Store) -> List<Group> {
   var lists = List<List<Size>>(), list_of_set = Map<Text, Size>()
   for at, object in store.objects {
+    if not object.is_new() { continue }
     list = if object.set is some(set) {
       list_of_set.get_or_insert(set, lists.size)
     } else {

@@ -1,5 +1,5 @@
 import ./samples { DrawnStore, box, store_of }
-import ./store { Rack }
+import ./store { Rack, Site }
 
 // Lists each rack's shelves from the bottom, and the objects on each from the left.
 fn outline(objects: [Object], racks: [Rack] = [samples.rack()]) -> Text {
@@ -65,7 +65,7 @@ test "no shelf in any rack would have wasted less height than the one that's cho
 ) {
   var store = drawn.store()
   groups = find_groups(store).filter(group => not group.racks.is_empty())
-  var layouts = search(store, groups, strategy).layouts
+  var layouts = search(store, base_layouts(store), groups, strategy).layouts
   before = layouts.map(layout => layout.shelves())
 
   // This box is so narrow and light that most shelves can take it, and it moves none of them.
@@ -238,7 +238,7 @@ test "a full cold room doesn't crowd another climate with objects that could go 
 // what can stand. Returns the outline then, or none if nothing could.
 fn outline_after_standing(objects: [Object], contents: [List<List<Size>>]) -> Text? {
   store = store_of(objects, contents.map(_ => samples.rack()))
-  var layouts = empty_layouts(store)
+  var layouts = base_layouts(store)
   for rack, shelves in contents {
     for level, shelf in shelves {
       items = shelf.filter_map(
@@ -402,8 +402,12 @@ fn could_stand(checked: CheckedPlan, from: Address, pose: Pose) -> Bool {
 }
 
 test "no box lies that could stand with every other box left where it is" (seed: u32) {
-  checked = make_plan(samples.crowded_store(seed))
-  for location in checked.plan.locations {
+  expect_no_new_box_could_stand(make_plan(samples.crowded_store(seed)))
+}
+
+fn expect_no_new_box_could_stand(checked: CheckedPlan) {
+  for at, location in checked.plan.locations {
+    if not checked.store.objects[at].is_new() { continue }
     :shelved(address) = location else continue
     if checked.plan.box_at(address) is some(placed) and not placed.pose.is_upright {
       expect not could_stand(checked, address, :upright)
@@ -450,7 +454,7 @@ fn boxes_in(climate: Str, store: Store, racks: [List<Shelf>]) -> List<(Text, Pos
 // What comes of using one strategy for the whole store, and nothing more.
 fn plain_search(store: Store, strategy: Strategy) -> List<List<Shelf>> {
   groups = find_groups(store).filter(group => not group.racks.is_empty())
-  search(store, groups, strategy).layouts.map(layout => layout.shelves())
+  search(store, base_layouts(store), groups, strategy).layouts.map(layout => layout.shelves())
 }
 
 fn poses_in(racks: [List<Shelf>]) -> List<Pose> {
@@ -503,4 +507,44 @@ test "no one strategy for the whole store would place more objects" (seed: u32) 
   for strategy in Strategy.all {
     expect placed >= poses_in(plain_search(store, strategy)).size
   }
+}
+
+// The object as it's installed upright in the first rack, at the left of a shelf on this peg.
+fn on_peg(object: Object, peg: Positive) -> Object {
+  Object {
+    ..object,
+    installed: Site { rack: 0, shelf: peg, position: 1, peg, left: 20, pose: :upright },
+  }
+}
+
+test "a new box joins the installed shelf with the least height to spare" {
+  old_boxes = [1, 20, 30, 34].map(peg => on_peg(box(400, 100), peg))
+  expect outline(old_boxes + [box(100, 425)]) == "[[[0], [1, 4], [2], [3]]]"
+  expect outline(old_boxes + [box(100, 426)]) == "[[[0, 4], [1], [2], [3]]]"
+}
+
+test "an installed box that lies isn't stood up, though a new one is" {
+  vase = Object { ..box(100, 400), may_lie: true }
+  site = Site { rack: 0, shelf: 1, position: 1, peg: 1, left: 20, pose: :on_side }
+  expect stances([Object { ..vase, installed: site }, vase], [samples.rack()]) == ["lies", "stands"]
+}
+
+test "every addition gets a plan that passes the check" (drawn: DrawnStore, seed: u32) {
+  store = samples.some_time_later(drawn.store(), seed)
+  expect make_plan(store).plan.locations.size == store.objects.size
+}
+
+test "a new object outside a set isn't left out while the growing room could take it" (seed: u32) {
+  checked = make_plan(samples.some_time_later(samples.crowded_store(seed), seed))
+  for at, object in checked.store.objects {
+    if object.set is none and checked.plan.locations[at] is :unplaced(_) {
+      expect not could_be_added(checked, at)
+    }
+  }
+}
+
+test "no new box lies that could stand among the installed ones" (seed: u32) {
+  expect_no_new_box_could_stand(
+    make_plan(samples.some_time_later(samples.crowded_store(seed), seed))
+  )
 }

@@ -1,6 +1,7 @@
 // Small stores for the tests to start from.
 import random
 import ./plan { Address, Placement, Plan, Shelf }
+import ./planner
 import ./rules { CheckedPlan }
 import ./store { Handling, Object, Pose, Positive, Rack, Site, Store }
 
@@ -185,4 +186,22 @@ pub fn crowded_store(seed: u32) -> Store {
       heavy_height: 2 + rng.below(12),
     },
   }
+}
+
+// Installs a plan for some of the objects. Then a few of those leave, which leaves gaps and light
+// shelves under heavy ones, and the rest arrive.
+pub fn some_time_later(store: Store, seed: u32) -> Store {
+  var rng = random.new(seed)
+  first_count = rng.below(store.objects.size + 1)
+  first = planner.make_plan(Store { ..store, objects: store.objects[..first_count] })
+  var objects = List<Object>()
+  for at, object in store.objects {
+    if at >= first_count {
+      objects.push(Object { ..object, set: none })
+    } else if rng.below(4) > 0 {
+      objects.push(Object { ..object, installed: site_in(first.plan, at) })
+    }
+  }
+
+  Store { ..store, objects }
 }

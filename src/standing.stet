@@ -1,4 +1,4 @@
-// Lying down is a last resort for each box. So after a search, each one that can stand with no
+// Lying down is a last resort for each new box. So after a search, each one that can stand with no
 // other box moved is stood up, in its own place or in the growing room of a rack.
 part of planner
 
@@ -69,7 +69,7 @@ fn stand(store: Store, edit layouts: [Layout], openings: [List<Opening>], box: L
   _ = shelves[level].boxes.remove(position)
   shelves.retain(shelf => not shelf.boxes.is_empty())
 
-  // Its shelf may be left with only lighter boxes than the one above, and then it has to stay.
+  // Its shelf may be left with only lighter boxes than a new one above, and then it has to stay.
   home_openings = try openings_in(store, home, shelves)
 
   var best: (Size, Spot, Item)? = none
@@ -139,10 +139,7 @@ fn openings_in(store: Store, rack: Rack, shelves: [Shelf]) -> List<Opening>? {
     }
 
     var most: Int = free.load
-    if level > 0 {
-      most = min(most, rules.heaviest_box(store.objects, shelves[level - 1]))
-    }
-
+    for below in shelves[..level] { most = min(most, rules.heaviest_box(store.objects, below)) }
     if rack.surface(peg) > store.handling.heavy_height {
       most = min(most, store.handling.heavy_weight - 1)
     }
