@@ -112,7 +112,7 @@ fn Climate.confine(self, store: Store, groups: [Group]) -> List<Group> {
   var shared_racks = SharedRacks()
   @planned_for.map(at => {
     racks = groups[at].racks.filter(rack => store.racks[rack].climate == @name)
-    make_group(store, groups[at].objects(), racks, edit shared_racks)
+    make_group(store, groups[at].objects(), racks, groups[at].home, edit shared_racks)
   })
 }
 

@@ -55,5 +55,6 @@ test "each reason is put in its own words" {
     "set_member: another member of its set can't go in any rack",
     "set_climates: its set's members need different climates",
     "set_no_room: no rack was found with room for its whole set",
+    "set_rack_full: the rack that holds its set can't take the new members",
   ]
 }

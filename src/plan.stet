@@ -21,6 +21,7 @@ pub table Reason | text: Str {
   set_member     | "another member of its set can't go in any rack"
   set_climates   | "its set's members need different climates"
   set_no_room    | "no rack was found with room for its whole set"
+  set_rack_full  | "the rack that holds its set can't take the new members"
 }
 
 pub type Location = shelved(Address) | unplaced(Reason)

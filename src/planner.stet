@@ -18,12 +18,14 @@ type Member { object: Size, poses: List<Pose> }
 fn Member.extent(self, store: Store) -> Extent { store.objects[@object].extent(@poses[0]) }
 
 // The new members of a set, or a new object that isn't in one. It's placed whole or not at all.
-type Group { members: List<Member>, racks: Frozen<List<Size>> }
+// `home` is the rack that holds the set's installed members, if it has any.
+type Group { members: List<Member>, racks: Frozen<List<Size>>, home: Size? }
 
 fn Group.objects(self) -> List<Size> { @members.map(member => member.object) }
 
 // Returns none if any climate will do. A group that needs several has no racks.
 fn Group.climate(self, store: Store) -> Str? {
+  if @home is some(rack) { return store.racks[rack].climate }
   for member in @members {
     if store.objects[member.object].climate is some(climate) { return climate }
   }
@@ -38,7 +40,7 @@ fn Group.may_lie(self) -> Bool {
 fn Group.upright(self) -> Group {
   members =
     @members.map(member => Member { ..member, poses: member.poses.filter(pose => pose.is_upright) })
-  Group { members, racks: @racks }
+  Group { members, racks: @racks, home: @home }
 }
 
 // The ways to search, in order of preference.
@@ -121,9 +123,13 @@ fn left_out_of(layouts: [Layout], groups: [Group]) -> List<Group> {
 }
 
 fn find_groups(store: Store) -> List<Group> {
-  var lists = List<List<Size>>(), list_of_set = Map<Text, Size>()
+  var lists = List<List<Size>>(), list_of_set = Map<Text, Size>(), homes = Map<Text, Size>()
   for at, object in store.objects {
-    if not object.is_new() { continue }
+    if object.installed is some(site) {
+      if object.set is some(set) { homes[set] = site.rack }
+      continue
+    }
+
     list = if object.set is some(set) {
       list_of_set.get_or_insert(set, lists.size)
     } else {
@@ -135,9 +141,12 @@ fn find_groups(store: Store) -> List<Group> {
   }
 
   var shared_racks = SharedRacks()
-  lists.map(
-    objects => make_group(store, objects, fit.suitable_racks(store, objects), edit shared_racks)
-  )
+  lists.map(objects => {
+    home: Size? = if store.objects[objects[0]].set is some(set) { homes.get(set) } else { none }
+    var racks = fit.suitable_racks(store, objects)
+    if home is some(only) { racks.retain(rack => rack == only) }
+    make_group(store, objects, racks, home, edit shared_racks)
+  })
 }
 
 // Thousands of groups can have the same racks, so they share one list of them.
@@ -147,10 +156,11 @@ fn make_group(
   store: Store,
   objects: [Size],
   racks: List<Size>,
+  home: Size?,
   edit shared_racks: SharedRacks,
 ) -> Group {
   members = objects.map(object => Member { object, poses: usable_poses(store, object, racks) })
-  Group { members, racks: shared_racks.get_or_insert_by(racks, () => Frozen.of(racks)) }
+  Group { members, racks: shared_racks.get_or_insert_by(racks, () => Frozen.of(racks)), home }
 }
 
 fn usable_poses(store: Store, at: Size, racks: [Size]) -> List<Pose> {
@@ -367,6 +377,11 @@ fn finish(store: Store, layouts: [Layout], unplaced: [Group]) -> Plan {
 
   for group in unplaced {
     objects = group.objects()
+    if group.home is not none {
+      for object in objects { locations[object] = :unplaced(:set_rack_full) }
+      continue
+    }
+
     for at, reason in fit.explain(store, objects) { locations[objects[at]] = :unplaced(reason) }
   }
 

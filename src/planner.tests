@@ -548,3 +548,24 @@ test "no new box lies that could stand among the installed ones" (seed: u32) {
     make_plan(samples.some_time_later(samples.crowded_store(seed), seed))
   )
 }
+
+fn in_set(object: Object) -> Object { Object { ..object, set: "tea" } }
+
+test "new members go to the rack that holds their set, or are all told that it can't take them" {
+  racks = [Rack { ..samples.rack(), shelf_count: 1 }, samples.rack()]
+  pot = in_set(on_peg(box(600, 100), 1))
+  expect outline([pot, box(300, 300), in_set(box(300, 100))], racks) == "[[[0, 2]], [[1]]]"
+
+  // The last is too wide for the room that's left, too large for any rack, or needs another
+  // climate.
+  last = each(box(300, 100), box(2000, 100), Object { ..box(1, 1), climate: "cold" })
+  plan = make_plan(store_of([pot, in_set(box(300, 100)), in_set(last)], racks)).plan
+  expect outline_of(plan.racks) == "[[[0]], []]"
+  expect plan.locations[1..] == [:unplaced(:set_rack_full), :unplaced(:set_rack_full)]
+}
+
+test "a set's only new member lies in its set's rack, though it could stand in another" {
+  racks = [Rack { ..samples.rack(), height: 400 }, samples.rack()]
+  column = Object { ..box(100, 600), may_lie: true, climate: none }
+  expect stances([in_set(on_peg(box(100, 100), 1)), in_set(column)], racks) == ["stands", "lies"]
+}

@@ -351,7 +351,7 @@ pub spec fn is_true_obstacle(store: Store, object: Object, reason: Reason) -> Bo
     :no_shelves => suits_no_rack(store, object)
       and any rack in store.racks { could_hold_given_a_shelf(handling, rack, object) }
     :no_room => store.racks.size == 0
-    :set_member | :set_climates | :set_no_room => false
+    :set_member | :set_climates | :set_no_room | :set_rack_full => false
   }
 }
 
@@ -376,6 +376,6 @@ pub spec fn is_fair_reason(store: Store, members: [Size], member: Size, reason: 
     }
     :set_no_room => members.size > 1
       and every other in members { not suits_no_rack(store, objects[other]) }
-    :no_climate | :too_large | :must_lie | :too_heavy | :no_shelves => false
+    :no_climate | :too_large | :must_lie | :too_heavy | :no_shelves | :set_rack_full => false
   }
 }

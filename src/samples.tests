@@ -197,7 +197,7 @@ pub fn some_time_later(store: Store, seed: u32) -> Store {
   var objects = List<Object>()
   for at, object in store.objects {
     if at >= first_count {
-      objects.push(Object { ..object, set: none })
+      objects.push(object)
     } else if rng.below(4) > 0 {
       objects.push(Object { ..object, installed: site_in(first.plan, at) })
     }
