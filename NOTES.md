@@ -91,6 +91,8 @@
 - A new box on a lower shelf counts as the heavier one that a new box above it needs.
 - The new members of an installed set count as needing its rack's climate. If they're unplaced, the
   reason is always that its rack can't take them, even for one that would fit nowhere.
+- New members that don't fit on their best shelves are tried on the others, for up to 500 moves. So
+  many of them that nearly fill the rack may be left out though some arrangement would do.
 - A set none of whose members is installed is planned like any other.
 - In the installed file, a row with a blank `rack` isn't looked at further, so its id may be unknown
   or repeated. `pose` ignores case, and `from_left_mm` is the size that shows up stray quotes. A

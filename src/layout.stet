@@ -138,6 +138,19 @@ pub fn Layout.best_spot(self, bulk: Bulk) -> Spot? {
   best
 }
 
+// Returns every shelf that has room for these boxes, best first.
+pub fn Layout.spots(self, bulk: Bulk) -> List<Spot> {
+  var spots = List<Spot>()
+  for level in 0..=@rows.size {
+    if @has_width_and_strength(level, bulk) and @has_height(level, bulk) {
+      spots.push(@spot_at(level, bulk))
+    }
+  }
+
+  spots.sort_with((a, b) => a.is_better_than(b))
+  spots
+}
+
 // The spot has to have room for these items, as one that `best_spot` has just returned does.
 pub fn Layout.add(edit self, spot: Spot, items: [Item]) {
   bulk = @bulk_of(items)

@@ -221,7 +221,9 @@ fn place(store: Store, edit layouts: [Layout], group: Group, strategy: Strategy)
     return group.may_lie() and place_in_one_rack(store, edit layouts, group)
   }
 
-  place_in_one_rack(store, edit layouts, group) or place_in_empty_rack(store, edit layouts, group)
+  place_in_one_rack(store, edit layouts, group)
+    or place_in_empty_rack(store, edit layouts, group)
+    or place_at_home(store, edit layouts, group)
 }
 
 // Returns none if the rack is too small for the object in this pose.
@@ -340,6 +342,45 @@ fn rearranged(store: Store, members: [Member], edit rng: random.Rng) -> List<Mem
   }
 
   keyed.sorted_by(pair => pair.0).map(pair => pair.1)
+}
+
+// The new members of an installed set have only one rack, so they try harder to fit in it.
+fn place_at_home(store: Store, edit layouts: [Layout], group: Group) -> Bool {
+  rack = group.home else return false
+  if not group.racks.has(rack) { return false }
+  members = group.members.sorted_by(member => -store.objects[member.object].weight)
+  var tries_left = rearrangements
+  layouts[rack] =
+    with_members_anywhere(store, layouts[rack], members, edit tries_left) else return false
+  true
+}
+
+// Tries each member in each pose on each shelf. They come heaviest first, since a new box may need
+// a heavier one under it, and those that tie are tried in every order.
+fn with_members_anywhere(
+  store: Store,
+  layout: Layout,
+  members: [Member],
+  edit tries_left: Int,
+) -> Layout? {
+  if members.is_empty() { return layout }
+  for at, member in members {
+    if store.objects[member.object].weight < store.objects[members[0].object].weight { break }
+    for item in member.poses.filter_map(pose => posed(store, layout, member.object, pose)) {
+      for spot in layout.spots(layout.bulk_of([item])) {
+        if tries_left == 0 { return none }
+        tries_left -= 1
+        var trial = copy layout
+        trial.add(spot, [item])
+        others = members[..at] + members[at + 1..]
+        if with_members_anywhere(store, trial, others, edit tries_left) is some(filled) {
+          return filled
+        }
+      }
+    }
+  }
+
+  none
 }
 
 fn with_members(store: Store, layout: Layout, members: [Member]) -> Layout? {

@@ -569,3 +569,17 @@ test "a set's only new member lies in its set's rack, though it could stand in a
   column = Object { ..box(100, 600), may_lie: true, climate: none }
   expect stances([in_set(on_peg(box(100, 100), 1)), in_set(column)], racks) == ["stands", "lies"]
 }
+
+test "a set's new members try the shelves that aren't their best, before they're left out" {
+  racks = [Rack { ..samples.rack(), shelf_count: 2 }]
+  old_boxes: List<Object> = [in_set(on_peg(box(500, 100), 1)), on_peg(box(500, 100), 5)]
+
+  // The tall one can only go on top, and that takes the short one under it.
+  weighty = [box(400, 500, 2000), box(400, 100, each(2000, 3000))].map(member => in_set(member))
+  expect outline(old_boxes + weighty, racks) == "[[[0, 3], [1, 2]]]"
+
+  // The lower shelf would suit the narrow one best, but only it has room for the wide one.
+  roomy: List<Object> = [in_set(on_peg(box(300, 100), 1)), on_peg(box(500, 900), 5)]
+  pair = [box(400, 120), box(600, 100)].map(member => in_set(member))
+  expect outline(roomy + pair, racks) == "[[[0, 3], [1, 2]]]"
+}
