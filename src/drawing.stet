@@ -23,7 +23,7 @@ pub fn report(checked: CheckedPlan) -> Text {
     sheets.push(heading(checked.store, rack, shelves))
     sheets.push(picture(checked.store, rack, shelves))
     sheets.push(shelf_table(checked.store, rack, shelves))
-    sheets.push(box_table(checked.store, at, shelves))
+    sheets.push(box_table(checked, at))
   }
 
   sheets.join("\n")
@@ -39,8 +39,14 @@ fn picture(store: Store, rack: Rack, shelves: [Shelf]) -> Text {
   var text = "╓{"┄".repeat(picture_columns)}╖\n", ceiling: Int = rack.height
   for level, shelf in reverse shelves {
     for row in reverse opening(store, rack, shelf, ceiling) { text.add("║{row.join("")}║\n") }
-    text.add("╠{"═".repeat(picture_columns)}╣ shelf {level + 1}, peg {shelf.peg}\n")
+    number = listing.shelf_number(store, shelves, level)
+    text.add("╠{"═".repeat(picture_columns)}╣ shelf {number}, peg {shelf.peg}\n")
     ceiling = rack.peg_height(shelf.peg)
+  }
+
+  // The shelves under the lowest one may have been removed.
+  if ceiling > rack.first_peg {
+    text.add("║{" ".repeat(picture_columns)}║\n".repeat(rows_for(rack, ceiling - rack.first_peg)))
   }
 
   text + "╨{" ".repeat(picture_columns)}╨\n"
@@ -54,7 +60,8 @@ fn opening(store: Store, rack: Rack, shelf: Shelf, ceiling: Int) -> List<List<Te
     extent = store.objects[box.object].extent(box.pose)
     first = box.left * picture_columns / rack.width
     columns = max((box.left + extent.width) * picture_columns / rack.width - first, 1)
-    for row, line in outline(columns, rows_for(rack, extent.height), "{position + 1}") {
+    number = listing.position_number(store, shelf, position)
+    for row, line in outline(columns, rows_for(rack, extent.height), "{number}") {
       for column, character in line.char_list() { canvas[row][first + column] = "{character}" }
     }
   }
@@ -87,7 +94,7 @@ fn shelf_table(store: Store, rack: Rack, shelves: [Shelf]) -> Text {
 
   for level, shelf in reverse shelves {
     rows.push([
-      "{level + 1}",
+      "{listing.shelf_number(store, shelves, level)}",
       "{shelf.peg}",
       "{rack.peg_height(shelf.peg)}",
       "{shelf_load(store.objects, shelf).with_commas()} of {rack.shelf_limit.with_commas()}",
@@ -103,16 +110,17 @@ fn describe(free: Room?) -> Text {
   "{space.width} wide x {space.height} high, {space.load.with_commas()} g"
 }
 
-fn box_table(store: Store, rack: Size, shelves: [Shelf]) -> Text {
+fn box_table(checked: CheckedPlan, rack: Size) -> Text {
+  shelves = checked.plan.racks[rack]
   var rows: List<List<Text>> = [
     ["Location", "Object", "From left mm", "W x D x H mm", "Weight g", "Pose", "Name"],
   ]
   for shelf in reverse 0..shelves.size {
     for position, box in shelves[shelf].boxes {
-      object = store.objects[box.object]
+      object = checked.store.objects[box.object]
       extent = object.extent(box.pose)
       rows.push([
-        listing.label(store, Address { rack, shelf, position }),
+        listing.label(checked, Address { rack, shelf, position }),
         object.id,
         "{box.left}",
         "{extent.width} x {extent.depth} x {extent.height}",

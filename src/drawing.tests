@@ -2,7 +2,7 @@ import ./plan { Placement }
 import ./planner
 import ./printed
 import ./samples { DrawnStore, box, store_of }
-import ./store { Object, Pose }
+import ./store { Object, Pose, Site }
 
 test "a rack is drawn with its shelves and boxes, and an empty one isn't" {
   rack = Rack { ..samples.rack(), width: 1200, height: 1600 }
@@ -201,4 +201,51 @@ test "installers who follow the tables build exactly the plan" (drawn: DrawnStor
 
   expect built == checked.plan.racks
   expect text.lines().filter_map(line => line.cut_text("╣ ").1.map(label => copy label)) == bars
+}
+
+// Shelf 3 of rack A has just its second box left, and rack B has one box. Two new ones go in A.
+fn after_some_have_left() -> CheckedPlan {
+  site = Site { rack: 0, shelf: 3, position: 2, peg: 5, left: 300, pose: :upright }
+  objects = [
+    Object { ..box(300, 200), id: "urn", name: "Urn", installed: site },
+    Object { ..box(960, 900), id: "door", installed: Site { ..site, rack: 1, peg: 1, left: 20 } },
+    Object { ..box(300, 200), id: "jug", name: "Jug" },
+    Object { ..box(900, 100), id: "map" },
+  ]
+
+  rack = Rack { ..samples.rack(), height: 1100 }
+  planner.make_plan(store_of(objects, [rack, Rack { ..rack, id: "B" }]))
+}
+
+test "numbers skip where shelves and boxes have left, and the room under them is drawn" {
+  lines = report(after_some_have_left()).lines().map(line => copy line)
+  expect lines[19..46].join("\n") == """
+    ╠════════════════════════════════════════════════════════════╣ shelf 4, peg 11
+    ║                                                            ║
+    ║                                                            ║
+    ║                  ┌────────────────┐ ┌────────────────┐     ║
+    ║                  │                │ │                │     ║
+    ║                  │                │ │                │     ║
+    ║                  │       2        │ │       3        │     ║
+    ║                  │                │ │                │     ║
+    ║                  │                │ │                │     ║
+    ╠════════════════════════════════════════════════════════════╣ shelf 3, peg 5
+    ║                                                            ║
+    ║                                                            ║
+    ║                                                            ║
+    ║                                                            ║
+    ║                                                            ║
+    ║                                                            ║
+    ╨                                                            ╨
+
+     Shelf  Peg  Peg height mm           Load g  Growing room
+    future   15            800                   960 wide x 225 high, 60,000 g
+         4   11            600  1,000 of 60,000  40 wide x 425 high, 59,000 g
+         3    5            300  2,000 of 60,000  40 wide x 225 high, 58,000 g
+
+    Location  Object  From left mm  W x D x H mm     Weight g  Pose     Name
+    A/4/1     map               20  900 x 500 x 100     1,000  upright
+    A/3/2     urn              300  300 x 500 x 200     1,000  upright  Urn
+    A/3/3     jug              620  300 x 500 x 200     1,000  upright  Jug
+    """
 }

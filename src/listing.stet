@@ -1,13 +1,40 @@
 // The lists of where each object goes, in the order of the manager's file.
 import csv
 import unicode
-import ./plan { Address, Placement }
+import ./plan { Address, Placement, Shelf }
 import ./rules { CheckedPlan }
-import ./store { Store }
+import ./store { Ordinal, Store }
 
-// Shelves are counted from the bottom and boxes from the left, both from 1.
-pub fn label(store: Store, address: Address) -> Text {
-  "{store.racks[address.rack].id}/{address.shelf + 1}/{address.position + 1}"
+pub fn label(checked: CheckedPlan, address: Address) -> Text {
+  store = checked.store
+  shelves = checked.plan.racks[address.rack]
+  shelf = shelf_number(store, shelves, address.shelf)
+  position = position_number(store, shelves[address.shelf], address.position)
+  "{store.racks[address.rack].id}/{shelf}/{position}"
+}
+
+// Shelves are counted from the bottom.
+pub fn shelf_number(store: Store, shelves: [Shelf], level: Size) -> Int {
+  number_of_last(
+    shelves[..level + 1],
+    shelf => store.objects[shelf.boxes[0].object].installed?.shelf,
+  )
+}
+
+// Boxes are counted from the left.
+pub fn position_number(store: Store, shelf: Shelf, position: Size) -> Int {
+  number_of_last(shelf.boxes[..position + 1], box => store.objects[box.object].installed?.position)
+}
+
+// Installed things come first and keep their numbers. New ones are numbered on from them, or
+// from 1.
+fn number_of_last<T>(things: [T], installed_number: fn(T) -> Ordinal?) -> Int {
+  kept = things.partition_point(thing => installed_number(thing) is not none)
+  if kept > 0 and installed_number(things[kept - 1]) is some(highest) {
+    highest + things.size - kept
+  } else {
+    things.size
+  }
 }
 
 pub fn summary(checked: CheckedPlan) -> Text {
@@ -23,7 +50,7 @@ pub fn locations(checked: CheckedPlan) -> Text {
   var rows: List<List<Text>> = [["Object", "Location", "Pose", "Name", "Set"]]
   for at, object in checked.store.objects {
     where_and_how: List<Text> = match checked.plan.locations[at] {
-      :shelved(address) => [label(checked.store, address), box_at(checked, address).pose.text]
+      :shelved(address) => [label(checked, address), box_at(checked, address).pose.text]
       :unplaced(_) => ["UNPLACED", ""]
     }
 
@@ -67,12 +94,13 @@ pub fn locations_csv(checked: CheckedPlan) -> Text {
 
 fn address_cells(checked: CheckedPlan, address: Address) -> List<Text> {
   box = box_at(checked, address)
+  shelves = checked.plan.racks[address.rack]
   [
-    label(checked.store, address),
+    label(checked, address),
     checked.store.racks[address.rack].id,
-    "{address.shelf + 1}",
-    "{address.position + 1}",
-    "{checked.plan.racks[address.rack][address.shelf].peg}",
+    "{shelf_number(checked.store, shelves, address.shelf)}",
+    "{position_number(checked.store, shelves[address.shelf], address.position)}",
+    "{shelves[address.shelf].peg}",
     "{box.left}",
     box.pose.name,
   ]
