@@ -1,8 +1,10 @@
-// Reads the manager's two CSV files. A file with mistakes is refused, with a list of all of them.
+// Reads the manager's CSV files. A file with mistakes is refused, with a list of all of them.
 import csv
 import system
 import unicode
-import ./store { Amount, Object, Positive, Rack, max_amount }
+import ./installed
+import ./listing
+import ./store { Amount, Object, Ordinal, Pose, Positive, Rack, Site, Store, max_amount }
 
 pub data Mistake { line: Int, message: Text }
 pub data BadFile { mistakes: List<Mistake> }
@@ -33,8 +35,39 @@ const rack_columns: List<Text> = [
 
 const optional_rack_columns: List<Text> = ["pegs", "shelves"]
 
-// Both files have these.
+const installed_columns: List<Text> = [
+  "id", "rack", "shelf", "position", "peg", "from_left_mm", "pose",
+]
+
+// A number in one of the `sizes` shows that a line is a row. A file that `is_printed` by this
+// program has a ' before each formula, and rows with a blank rack for what was unplaced.
+type Format {
+  required: List<Text>,
+  optional: List<Text>,
+  sizes: List<Text>,
+  is_printed: Bool = false,
+}
+
 const size_columns: List<Text> = ["width_mm", "depth_mm", "height_mm"]
+
+const objects_format = Format {
+  required: object_columns,
+  optional: optional_object_columns,
+  sizes: size_columns,
+}
+
+const racks_format = Format {
+  required: rack_columns,
+  optional: optional_rack_columns,
+  sizes: size_columns,
+}
+
+const installed_format = Format {
+  required: installed_columns,
+  optional: listing.csv_columns,
+  sizes: ["from_left_mm"],
+  is_printed: true,
+}
 
 // Fails with the first line that isn't UTF-8.
 pub fn decode(contents: [u8]) -> Str {
@@ -48,7 +81,7 @@ pub fn decode(contents: [u8]) -> Str {
 pub fn read_objects(text: Str) -> Sheet<Object> {
   // A set goes by the first spelling of its name.
   var set_names = Map<Text, Text>()
-  read_sheet(text, object_columns, optional_object_columns, row => {
+  read_sheet(text, objects_format, row => {
     var object = read_object(row)
     if object.set is some(name) { object.set = set_names.get_or_insert(name_key(name), name) }
 
@@ -56,8 +89,71 @@ pub fn read_objects(text: Str) -> Sheet<Object> {
   })
 }
 
-pub fn read_racks(text: Str) -> Sheet<Rack> {
-  read_sheet(text, rack_columns, optional_rack_columns, read_rack)
+pub fn read_racks(text: Str) -> Sheet<Rack> { read_sheet(text, racks_format, read_rack) }
+
+// Returns the store's objects, each with its site if it's installed.
+pub fn read_installed(text: Str, take store: Store) -> Sheet<Object> {
+  objects = indexes_by_id(store.objects.map(object => visible(object.id)))
+  racks = indexes_by_id(store.racks.map(rack => visible(rack.id)))
+  var lines = Map<Size, Int>()
+  var (sheet, mistakes) = read_rows(text, installed_format, row => {
+    object = look_up(row, "id", objects, "objects")
+    store.objects[object].installed = read_site(row, look_up(row, "rack", racks, "racks"))
+    lines[object] = row.line
+  })
+
+  // Leaving out a bad row breaks no rule, so the other rows' racks can be checked in the same run.
+  for fault in installed.faults(store, lines) {
+    object = store.objects[fault.object]
+    site = object.installed else panic("only an installed box has a fault")
+    message = "{object.id} in rack {store.racks[site.rack].id} {fault.message}"
+    mistakes.push(Mistake { line: lines[fault.object], message })
+  }
+
+  if not mistakes.is_empty() {
+    fail BadFile { mistakes: mistakes.sorted_by(each => each.line) }
+  }
+
+  Sheet {
+    items: take store.objects,
+    ignored_columns: sheet.ignored_columns,
+    multiline_rows: sheet.multiline_rows,
+  }
+}
+
+// Finds just the mistakes that show without the other two files, for when those can't be used.
+pub fn read_installed_alone(text: Str) -> Sheet<Site> {
+  read_sheet(text, installed_format, row => read_site(row, 0))
+}
+
+fn indexes_by_id(ids: [Text]) -> Map<Text, Size> {
+  var indexes = Map<Text, Size>()
+  for at, id in ids { indexes[id] = at }
+  indexes
+}
+
+fn look_up(row: Row, column: Str, indexes: Map<Text, Size>, things: Str) -> Size {
+  id = filled_cell(row, column)
+  indexes.get(visible(id))
+    else fail BadCell { message: "the {column} {id} isn't among the {things}" }
+}
+
+fn read_site(row: Row, rack: Size) -> Site {
+  Site {
+    rack,
+    shelf: ordinal(row, "shelf"),
+    position: ordinal(row, "position"),
+    peg: positive(row, "peg"),
+    left: amount(row, "from_left_mm"),
+    pose: read_pose(row),
+  }
+}
+
+fn read_pose(row: Row) -> Pose {
+  text = filled_cell(row, "pose")
+  if Pose.from_name(text.lower_ascii()) is some(pose) { return pose }
+  names = Pose.all.map(pose => pose.name).join(", ")
+  fail BadCell { message: "pose is \"{text}\", but has to be one of {names}" }
 }
 
 fn read_object(row: Row) -> Object {
@@ -110,26 +206,39 @@ fn read_rack(row: Row) -> Rack {
 
 fn read_sheet<T: Owned>(
   contents: Str,
-  required: [Text],
-  optional: [Text],
+  format: Format,
   read_item: fn(Row) -> T fails BadCell,
 ) -> Sheet<T> {
+  (sheet, mistakes) = read_rows(contents, format, read_item)
+  if not mistakes.is_empty() { fail BadFile { mistakes } }
+  sheet
+}
+
+// Returns the good rows, and the mistakes in the others. It fails only if it can't read the
+// heading.
+fn read_rows<T: Owned>(
+  contents: Str,
+  format: Format,
+  read_item: fn(Row) -> T fails BadCell,
+) -> (Sheet<T>, List<Mistake>) {
   text = without_direction_marks(contents)
-  separator = find_separator(text, required)
+  separator = find_separator(text, format.required)
   var rows = Rows(text, separator)
-  columns = read_heading(edit rows, required) catch BadCell { message } {
+  columns = read_heading(edit rows, format.required) catch BadCell { message } {
     fail BadFile { mistakes: [Mistake { line: rows.line(), message }] }
   }
 
   var items = List<T>(), mistakes = List<Mistake>(), lines_by_id = Map<Text, Int>()
-  var ignored_columns =
-    columns.filter(name => not (name.is_empty() or required.has(name) or optional.has(name)))
+  var ignored_columns = columns.filter(
+    name => not (name.is_empty() or format.required.has(name) or format.optional.has(name))
+  )
   loop {
     _ = {
       if not rows.next() { break }
-      row = Row { columns, cells: rows.reader.row }
+      row = Row { format, columns, cells: rows.reader.row, line: rows.line() }
       if row.cells.size != columns.size { fail syntax_mistake(:wrong_cell_count) }
-      refuse_merged_rows(row, separator, rows.line())
+      refuse_merged_rows(row, separator)
+      if format.is_printed and looks_blank(cell(row, "rack")) { continue }
       id = filled_cell(row, "id")
       first_line = lines_by_id.get_or_insert(visible(id), rows.line())
       if first_line != rows.line() {
@@ -147,8 +256,7 @@ fn read_sheet<T: Owned>(
     }
   }
 
-  if not mistakes.is_empty() { fail BadFile { mistakes } }
-  Sheet { items, ignored_columns, multiline_rows: rows.multiline }
+  (Sheet { items, ignored_columns, multiline_rows: rows.multiline }, mistakes)
 }
 
 // Hebrew and Arabic text comes with these unseen marks. They go before the file is split into
@@ -241,15 +349,15 @@ fn Rows.next(edit self) -> Bool {
 
 fn syntax_mistake(kind: csv.ErrorKind) -> BadCell { BadCell { message: "{kind.message()}" } }
 
-// A row that has a cell for each column.
-type Row { columns: [Text], cells: [Text] }
+// A row that has a cell for each column, and the line on which it starts.
+type Row { format: read Format, columns: [Text], cells: [Text], line: Int }
 
 // Two stray quotes, such as ditto marks, are valid CSV for one cell with the rows between inside
 // it. Unlike a note with line breaks, that leaves several lines that would each be a row alone.
-fn refuse_merged_rows(row: Row, separator: csv.Separator, first_line: Int) {
+fn refuse_merged_rows(row: Row, separator: csv.Separator) {
   lines = cells_by_line(row, separator)
-  if lines.count(cells => looks_like_row(row.columns, cells)) <= 1 { return }
-  last_line = first_line + lines.size - 1
+  if lines.count(cells => looks_like_row(row, cells)) <= 1 { return }
+  last_line = row.line + lines.size - 1
   fail BadCell {
     message: "a quote isn't closed until line {last_line}, so several rows are read as one",
   }
@@ -273,9 +381,9 @@ fn cells_by_line(row: Row, separator: csv.Separator) -> List<List<Text>> {
   lines
 }
 
-fn looks_like_row(columns: [Text], cells: [Text]) -> Bool {
-  cells.size == columns.size and any at, column in columns {
-    size_columns.has(column) and cells[at].trim().to_int() is not none
+fn looks_like_row(row: Row, cells: [Text]) -> Bool {
+  cells.size == row.columns.size and any at, column in row.columns {
+    row.format.sizes.has(column) and cells[at].trim().to_int() is not none
   }
 }
 
@@ -302,7 +410,7 @@ fn cell(row: Row, column: Str) -> Text {
     fail BadCell { message: "{column} has a control character in it" }
   }
 
-  text
+  if row.format.is_printed { csv.unescape_formula(text) } else { text }
 }
 
 fn filled_cell(row: Row, column: Str) -> Text {
@@ -323,3 +431,12 @@ fn amount(row: Row, column: Str, least: Amount = 0) -> Amount {
 }
 
 fn positive(row: Row, column: Str) -> Positive { amount(row, column, least: 1) }
+
+// One that's over the usual limit is left for `installed.faults`, which knows the one before it.
+fn ordinal(row: Row, column: Str) -> Ordinal {
+  if cell(row, column).parse_digits(10) is some(digits) and Ordinal.of(digits) is some(number) {
+    return number
+  }
+
+  positive(row, column)
+}

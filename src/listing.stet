@@ -71,7 +71,7 @@ pub fn unplaced(checked: CheckedPlan) -> Text {
   "UNPLACED\n\n" + unicode.format_table(rows, [])
 }
 
-const csv_columns: List<Text> = [
+pub const csv_columns: List<Text> = [
   "id", "name", "set", "location", "rack", "shelf", "position", "peg", "from_left_mm", "pose",
   "unplaced_because",
 ]

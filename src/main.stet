@@ -1,4 +1,4 @@
-// shelve OBJECTS RACKS
+// shelve OBJECTS RACKS [--installed FILE]
 //
 // This is the only module that reads files or prints.
 import cli
@@ -11,10 +11,11 @@ import ./room
 import ./rules { CheckedPlan }
 import ./store { Amount, Handling, Positive, Store }
 
-// Chooses shelf heights and a position for each object in a museum store. Both files are CSV.
+// Chooses shelf heights and a position for each object in a museum store. The files are CSV.
 data Options {
   objects: cli.File,                // the boxed objects
   racks: cli.File,                  // the racks, in the order to fill them
+  installed: cli.File?,             // an earlier --print csv, whose boxes stay where they are
   print: Part = :all,               // what to print
   clearance: Amount = 50,           // free height above each box
   gap: Amount = 20,                 // free width on either side of each box
@@ -27,6 +28,7 @@ type Part = all | drawings | locations | room | csv
 Options is cli.Cli {
   objects as "OBJECTS"
   racks as "RACKS"
+  installed as "--installed FILE"
   print as "--print"
   clearance as "--clearance MM"
   gap as "--gap MM"
@@ -71,7 +73,7 @@ fn load<T: Owned>(
 }
 
 fn load_store(options: Options) -> Store? {
-  // Both are read first, so that one run reports the mistakes in both.
+  // Every file is read, so that one run reports the mistakes in them all.
   objects = load(options.objects, input.read_objects)
   racks = load(options.racks, input.read_racks)
   handling = Handling {
@@ -81,7 +83,16 @@ fn load_store(options: Options) -> Store? {
     heavy_height: options.heavy_height,
   }
 
-  Store { objects: try objects, racks: try racks, handling }
+  if options.installed is some(file) and (objects is none or racks is none) {
+    _ = load(file, input.read_installed_alone)
+  }
+
+  var store = Store { objects: try objects, racks: try racks, handling }
+  if options.installed is some(file) {
+    store.objects = try load(file, text => input.read_installed(text, store))
+  }
+
+  store
 }
 
 fn report(checked: CheckedPlan, part: Part) -> Text {

@@ -389,3 +389,172 @@ test "the largest numbers don't overflow" {
   expect checked.plan.unplaced_count() == if margin == 0 { 1 } else { 2 }
   expect report(checked, :all).contains("UNPLACED")
 }
+
+// Adds to an installed store. The rows come without their headings, and a rack's ends with
+// `shelves`.
+fn add_to(
+  installed_rows: [Text],
+  object_rows: [Text],
+  rack_rows: [Text] = [first_rack],
+  part: Str = "csv",
+) -> CommandResult {
+  heading = "id,width_mm,depth_mm,height_mm,weight_g,climate,set,may_lie"
+  write_file("objects.csv", "{heading}\n{object_rows.join("\n")}\n")
+  write_file("racks.csv", "{racks.lines()[0]},shelves\n{rack_rows.join("\n")}\n")
+  write_file("installed.csv", csv_of(installed_rows))
+  run_command("objects.csv racks.csv --installed installed.csv --print {part}")
+}
+
+const first_rack = "G,general,1000,500,2000,100,50,20,5000,40000,300000,"
+const second_rack = "H,general,1000,500,2000,100,50,20,5000,40000,300000,"
+
+test "new boxes go beside the installed ones and on a new shelf, and an unplaced row is skipped"
+    with scenarios {
+  with_tool(() => {
+    result = add_to(
+      [
+        "d,,,UNPLACED,,,,,,,no room is left for it",
+        "a,,,G/1/1,G,1,1,1,20,upright,",
+        "b,,,G/2/1,G,2,1,9,20,upright,",
+      ],
+      [
+        "c,200,200,280,1000,general,,", "d,700,500,150,1500,general,,",
+        "a,300,300,300,4000,general,,", "b,300,300,100,2000,general,,",
+      ],
+    )
+
+    stdout = csv_of([
+      "c,,,G/1/2,G,1,2,1,340,upright,", "d,,,G/3/1,G,3,1,13,20,upright,",
+      "a,,,G/1/1,G,1,1,1,20,upright,", "b,,,G/2/1,G,2,1,9,20,upright,",
+    ])
+    expect result == CommandResult { stdout }
+  })
+}
+
+test "nothing closes up after a box has left, and a new box needs one as heavy on each shelf under it"
+    with scenarios {
+  with_tool(() => {
+    result = add_to(
+      ["a,,,G/1/2,G,1,2,1,340,upright,", "b,,,G/3/1,G,3,1,13,20,upright,"],
+      [
+        "a,300,300,300,1000,general,,", "b,900,400,100,3000,general,,",
+        "c,200,200,300,500,general,,", "d,700,500,100,800,general,,",
+        "e,700,500,100,2000,general,,",
+      ],
+    )
+
+    stdout = csv_of([
+      "a,,,G/1/2,G,1,2,1,340,upright,",
+      "b,,,G/3/1,G,3,1,13,20,upright,",
+      "c,,,G/1/3,G,1,3,1,660,upright,",
+      "d,,,G/4/1,G,4,1,17,20,upright,",
+      "e,,,UNPLACED,,,,,,,no room is left for it",
+    ])
+    expect result
+      == CommandResult { exit_code: 1, stdout, stderr: "shelve: 1 object couldn't be placed\n" }
+  })
+}
+
+test "a new member goes to the rack that holds its set" with scenarios {
+  with_tool(() => {
+    result = add_to(
+      ["jar,,,G/1/1,G,1,1,1,20,upright,", "pot,,tea,H/1/1,H,1,1,1,20,upright,"],
+      [
+        "jar,200,200,100,1000,general,,", "pot,300,300,300,2000,general,tea,",
+        "cup,100,100,100,300,general,Tea,",
+      ],
+      [first_rack, second_rack],
+    )
+
+    stdout = csv_of([
+      "jar,,,G/1/1,G,1,1,1,20,upright,", "pot,,tea,H/1/1,H,1,1,1,20,upright,",
+      "cup,,tea,H/1/2,H,1,2,1,340,upright,",
+    ])
+    expect result == CommandResult { stdout }
+  })
+}
+
+test "new members are all unplaced if their set's rack can't take them all" with scenarios {
+  with_tool(() => {
+    result = add_to(
+      ["pot,,tea,H/1/1,H,1,1,1,20,upright,"],
+      [
+        "pot,600,400,300,2000,general,tea,", "lid,200,200,200,300,general,tea,",
+        "tray,300,300,200,500,general,tea,",
+      ],
+      [first_rack, "{second_rack}1"],
+    )
+
+    stdout = csv_of([
+      "pot,,tea,H/1/1,H,1,1,1,20,upright,",
+      "lid,,tea,UNPLACED,,,,,,,the rack that holds its set can't take the new members",
+      "tray,,tea,UNPLACED,,,,,,,the rack that holds its set can't take the new members",
+    ])
+    expect result
+      == CommandResult { exit_code: 1, stdout, stderr: "shelve: 2 objects couldn't be placed\n" }
+  })
+}
+
+test "an installed box stays lying, and a new one stands if it can" with scenarios {
+  with_tool(() => {
+    result = add_to(
+      ["vase,,,G/1/1,G,1,1,1,20,on_side,", "map,,,G/2/1,G,2,1,7,20,upright,"],
+      [
+        "vase,200,220,400,1000,general,,yes", "map,960,400,100,500,general,,",
+        "flask,100,110,400,400,general,,yes",
+      ],
+      ["{first_rack}2", second_rack],
+    )
+
+    stdout = csv_of([
+      "vase,,,G/1/1,G,1,1,1,20,on_side,", "map,,,G/2/1,G,2,1,7,20,upright,",
+      "flask,,,H/1/1,H,1,1,1,20,upright,",
+    ])
+    expect result == CommandResult { stdout }
+  })
+}
+
+test "an id with a ' before a formula reads back, and installed boxes count toward the rack's load"
+    with scenarios {
+  with_tool(() => {
+    result = add_to(
+      [`"'=a","","","G/1/1","G","1","1","1","20","upright",""`],
+      ["=a,300,300,300,14000,general,,", "b,200,200,200,1001,general,,"],
+      ["G,general,1000,500,2000,100,50,20,5000,40000,20000,", second_rack],
+    )
+
+    stdout = csv_of([
+      `"'=a","","","G/1/1","G","1","1","1","20","upright",""`,
+      "b,,,H/1/1,H,1,1,1,20,upright,",
+    ])
+    expect result == CommandResult { stdout }
+  })
+}
+
+test "an installed id that isn't among the objects is a mistake" with scenarios {
+  with_tool(() => {
+    result = add_to(
+      ["a,,,G/1/1,G,1,1,1,20,upright,", "b,,,G/1/2,G,1,2,1,340,upright,"],
+      ["a,300,300,300,4000,general,,"],
+    )
+
+    expect result == CommandResult {
+      exit_code: 2,
+      stderr: "shelve: installed.csv:3: the id b isn't among the objects\n",
+    }
+  })
+}
+
+test "an installed box that's heavy and high up is a mistake" with scenarios {
+  with_tool(() => {
+    result = add_to(
+      ["a,,,G/1/1,G,1,1,1,20,upright,", "b,,,G/2/1,G,2,1,25,20,upright,"],
+      ["a,300,300,1100,20000,general,,", "b,300,300,300,15000,general,,"],
+    )
+
+    expect result == CommandResult {
+      exit_code: 2,
+      stderr: "shelve: installed.csv:3: b in rack G is heavy, and is above the heavy height of 1200 mm\n",
+    }
+  })
+}
