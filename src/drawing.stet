@@ -13,20 +13,25 @@ const picture_columns = 60
 const picture_rows = 32
 const least_box_rows = 2
 
-pub fn report(checked: CheckedPlan) -> Text {
+// `marks_new` adds a column to the tables, and `only_changed` leaves out racks that gain no box.
+pub fn report(checked: CheckedPlan, marks_new: Bool = false, only_changed: Bool = false) -> Text {
   var sheets: List<Text> = [
     "INSTALLATION DRAWINGS (from the front, with pegs counted from the bottom)\n",
   ]
   for at, shelves in checked.plan.racks {
-    if shelves.is_empty() { continue }
+    if shelves.is_empty() or (only_changed and not gains_box(checked.store, shelves)) { continue }
     rack = checked.store.racks[at]
     sheets.push(heading(checked.store, rack, shelves))
     sheets.push(picture(checked.store, rack, shelves))
-    sheets.push(shelf_table(checked.store, rack, shelves))
-    sheets.push(box_table(checked, at))
+    sheets.push(shelf_table(checked.store, rack, shelves, marks_new))
+    sheets.push(box_table(checked, at, marks_new))
   }
 
   sheets.join("\n")
+}
+
+fn gains_box(store: Store, shelves: [Shelf]) -> Bool {
+  shelves.any(shelf => shelf.boxes.any(box => store.objects[box.object].is_new()))
 }
 
 fn heading(store: Store, rack: Rack, shelves: [Shelf]) -> Text {
@@ -84,10 +89,11 @@ fn outline(columns: Int, rows: Int, label: Str) -> List<Text> {
 }
 
 // The shelves are listed from the top, as they're drawn.
-fn shelf_table(store: Store, rack: Rack, shelves: [Shelf]) -> Text {
+fn shelf_table(store: Store, rack: Rack, shelves: [Shelf], marks_new: Bool) -> Text {
   proved require promises.rack_is_safe(store, rack, shelves)
 
   var rows: List<List<Text>> = [["Shelf", "Peg", "Peg height mm", "Load g", "Growing room"]]
+  if marks_new { rows[0].push("Status") }
   if room.on_new_shelf(store, rack, shelves) is some((peg, free)) {
     rows.push(["future", "{peg}", "{rack.peg_height(peg)}", "", describe(free)])
   }
@@ -100,6 +106,8 @@ fn shelf_table(store: Store, rack: Rack, shelves: [Shelf]) -> Text {
       "{shelf_load(store.objects, shelf).with_commas()} of {rack.shelf_limit.with_commas()}",
       describe(room.on_shelf(store, rack, shelves, level)),
     ])
+
+    if marks_new and shelf.is_new(store.objects) { rows[rows.size - 1].push("new") }
   }
 
   unicode.format_table(rows, [:right, :right, :right, :right])
@@ -110,11 +118,12 @@ fn describe(free: Room?) -> Text {
   "{space.width} wide x {space.height} high, {space.load.with_commas()} g"
 }
 
-fn box_table(checked: CheckedPlan, rack: Size) -> Text {
+fn box_table(checked: CheckedPlan, rack: Size, marks_new: Bool) -> Text {
   shelves = checked.plan.racks[rack]
   var rows: List<List<Text>> = [
     ["Location", "Object", "From left mm", "W x D x H mm", "Weight g", "Pose", "Name"],
   ]
+  if marks_new { rows[0].push("Status") }
   for shelf in reverse 0..shelves.size {
     for position, box in shelves[shelf].boxes {
       object = checked.store.objects[box.object]
@@ -128,6 +137,8 @@ fn box_table(checked: CheckedPlan, rack: Size) -> Text {
         box.pose.text,
         object.name,
       ])
+
+      if marks_new and object.is_new() { rows[rows.size - 1].push("new") }
     }
   }
 

@@ -249,3 +249,18 @@ test "numbers skip where shelves and boxes have left, and the room under them is
     A/3/3     jug              620  300 x 500 x 200     1,000  upright  Jug
     """
 }
+
+test "the tables mark each new shelf and box, and no other" {
+  lines = report(after_some_have_left(), marks_new: true).lines().map(line => copy line)
+  expect lines[37..46].join("\n") == """
+     Shelf  Peg  Peg height mm           Load g  Growing room                   Status
+    future   15            800                   960 wide x 225 high, 60,000 g
+         4   11            600  1,000 of 60,000  40 wide x 425 high, 59,000 g   new
+         3    5            300  2,000 of 60,000  40 wide x 225 high, 58,000 g
+
+    Location  Object  From left mm  W x D x H mm     Weight g  Pose     Name  Status
+    A/4/1     map               20  900 x 500 x 100     1,000  upright        new
+    A/3/2     urn              300  300 x 500 x 200     1,000  upright  Urn
+    A/3/3     jug              620  300 x 500 x 200     1,000  upright  Jug   new
+    """
+}

@@ -46,6 +46,16 @@ pub fn summary(checked: CheckedPlan) -> Text {
     + "{racks_used.with_commas()} of {plan.racks.size.with_noun("rack")}.\n"
 }
 
+// The summary's second line, for a run that adds to an installed store.
+pub fn changes(checked: CheckedPlan) -> Text {
+  objects = checked.store.objects
+  kept = objects.count(object => not object.is_new())
+  added = objects.size - kept - checked.plan.unplaced_count()
+  shelves = checked.plan.racks.sum(each => each.count(shelf => shelf.is_new(objects)))
+  "Kept {kept.with_noun("object")}, and added {added.with_noun("object")} and "
+    + "{shelves.with_noun("shelf", "shelves")}.\n"
+}
+
 pub fn locations(checked: CheckedPlan) -> Text {
   var rows: List<List<Text>> = [["Object", "Location", "Pose", "Name", "Set"]]
   for at, object in checked.store.objects {

@@ -23,7 +23,7 @@ data Options {
   heavy_height: Amount = 1200,      // highest shelf for a heavy box
 }
 
-type Part = all | drawings | locations | room | csv
+type Part = all | drawings | work | locations | room | csv
 
 Options is cli.Cli {
   objects as "OBJECTS"
@@ -95,23 +95,31 @@ fn load_store(options: Options) -> Store? {
   store
 }
 
-fn report(checked: CheckedPlan, part: Part) -> Text {
+fn report(checked: CheckedPlan, part: Part, is_addition: Bool = false) -> Text {
   var sections: List<Text> = match part {
-    :all => [drawing.report(checked), listing.locations(checked), room.report(checked)]
-    :drawings => [drawing.report(checked)]
+    :all => [
+      drawing.report(checked, marks_new: is_addition),
+      listing.locations(checked),
+      room.report(checked),
+    ]
+    :drawings => [drawing.report(checked, marks_new: is_addition)]
+    :work => [drawing.report(checked, marks_new: is_addition, only_changed: true)]
     :locations => [listing.locations(checked)]
     :room => [room.report(checked)]
     :csv => return listing.locations_csv(checked)
   }
 
   if checked.plan.unplaced_count() > 0 { sections.push(listing.unplaced(checked)) }
-  listing.summary(checked) + "\n" + sections.join("\n")
+  var summary = listing.summary(checked)
+  if is_addition { summary.add(listing.changes(checked)) }
+  summary + "\n" + sections.join("\n")
 }
 
 fn run(options: Options) -> Outcome {
   store = load_store(options) else return :bad_input
   checked = planner.make_plan(store)
-  io.with_stdout(add => add(report(checked, options.print))) catch e {
+  is_addition = options.installed is not none
+  io.with_stdout(add => add(report(checked, options.print, is_addition))) catch e {
     complain("the output is incomplete: {e.text()}")
     return :output_lost
   }

@@ -649,3 +649,37 @@ test "a number passes the limit only by being numbered on, and then it reads bac
     }
   })
 }
+
+test "every report but the CSV says what was kept and added" with scenarios {
+  with_tool(() => {
+    object_rows = three_objects + ["d,900,500,100,500,general,,", "e,1,1,1,1,cold,,"]
+    for part in ["all", "drawings", "work", "locations", "room"] {
+      text = add_to(["a,,,,G,1,1,1,20,upright,"], object_rows, part: part).stdout
+      expect text.starts_with(
+        "Placed 4 of 5 objects, on 2 shelves in 1 of 1 rack.\n"
+          + "Kept 1 object, and added 3 objects and 1 shelf.\n\n"
+      )
+
+      expect text.count(" new\n") == if part is "locations" | "room" { 0 } else { 4 }
+      expect text.contains("\nUNPLACED\n")
+    }
+
+    expect add_to([], three_objects, part: "work").stdout.contains("\nKept 0 objects, and added 3 ")
+  })
+}
+
+test "the work is the drawings of just the racks that gain a box" with scenarios {
+  with_tool(() => {
+    rows: List<Text> = ["a,,,,G,1,1,1,680,upright,", "b,,,,H,1,1,1,20,upright,"]
+    drawings = add_to(rows, three_objects, [first_rack, second_rack], "drawings").stdout
+    (top, _) = drawings.cut_text("Rack G ")
+    (_, some(second)) = drawings.cut_text("Rack H ") else panic("rack H is drawn")
+    expect drawings.contains("Rack G ")
+    expect add_to(rows, three_objects, [first_rack, second_rack], "work")
+      == CommandResult { stdout: "{top}Rack H {second}" }
+
+    afresh = run_command("objects.csv racks.csv --print work")
+    expect afresh == run_command("objects.csv racks.csv --print drawings")
+    expect not afresh.stdout.contains("new") and not afresh.stdout.contains("Kept")
+  })
+}

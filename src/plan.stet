@@ -1,12 +1,15 @@
 // A plan says where the shelves and the boxes go. Objects and racks are named by their indexes in
 // the Store.
-import ./store { Amount, Pose, Positive }
+import ./store { Amount, Object, Pose, Positive }
 
 // `left` is the distance from the rack's left upright to the box, which stands at the front edge.
 pub data Placement { object: Size, pose: Pose, left: Amount }
 
 // The boxes are in order from the left.
 pub data Shelf { peg: Positive, boxes: List<Placement> }
+
+// An installed shelf has a box, and its installed boxes come first.
+pub fn Shelf.is_new(self, objects: [Object]) -> Bool { objects[@boxes[0].object].is_new() }
 
 pub data Address { rack: Size, shelf: Size, position: Size }
 
