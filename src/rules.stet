@@ -216,6 +216,9 @@ fn keeps_heavy_low(store: Store, rack: Rack, shelves: [Shelf]) -> Bool {
   var limit = Int.max_value()
   for level, shelf in shelves {
     invariant every below in 0..level { promises.has_box_of(store.objects, shelves[below], limit) }
+    invariant limit == Int.max_value() or any below in 0..level {
+      not promises.has_box_of(store.objects, shelves[below], limit + 1)
+    }
 
     heaviest = heaviest_box(store.objects, shelf)
     is_high = rack.surface(shelf.peg) > store.handling.heavy_height
@@ -304,9 +307,15 @@ fn has_new_things_last(objects: [Object], shelves: [Shelf]) -> Bool {
   claim result == promises.new_things_come_last(objects, shelves)
 
   var is_above_new_shelf = false
-  for shelf in shelves {
+  for level, shelf in shelves {
+    invariant is_above_new_shelf
+      == any below in 0..level { not promises.has_installed_box(objects, shelves[below]) }
+
     first_new = shelf.boxes.find_where(box => objects[box.object].is_new()) else shelf.boxes.size
-    if not shelf.boxes[first_new..].all(box => objects[box.object].is_new()) { return false }
+    for position in first_new..shelf.boxes.size {
+      if not objects[shelf.boxes[position].object].is_new() { return false }
+    }
+
     if first_new > 0 and is_above_new_shelf { return false }
     if first_new == 0 { is_above_new_shelf = true }
   }
