@@ -583,3 +583,50 @@ test "a set's new members try the shelves that aren't their best, before they're
   pair = [box(400, 120), box(600, 100)].map(member => in_set(member))
   expect outline(roomy + pair, racks) == "[[[0, 3], [1, 2]]]"
 }
+
+// Returns the rack's shelves with the object added, in each way that keeps the rules and moves
+// nothing.
+fn ways_to_add(store: Store, rack: Rack, shelves: [Shelf], object: Size) -> List<List<Shelf>> {
+  var ways = List<List<Shelf>>()
+  for pose in Pose.all {
+    for level, shelf in shelves {
+      last = shelf.boxes[shelf.boxes.size - 1]
+      left = last.left + store.objects[last.object].extent(last.pose).width + store.handling.gap
+      var trial = copy shelves
+      trial[level].boxes.push(Placement { object, pose, left })
+      ways.push(trial)
+    }
+
+    boxes: List<Placement> = [Placement { object, pose, left: store.handling.gap }]
+    for peg in 1..=rack.height { ways.push(shelves + [Shelf { peg, boxes }]) }
+  }
+
+  ways.filter(way => rules.is_safe(store, rack, way))
+}
+
+test "two new members aren't left out while their set's rack could take both" (seed: u32) {
+  var store = samples.some_time_later(samples.crowded_store(seed), seed)
+  store.objects = store.objects.map(object => Object { ..object, set: none })
+  first = store.objects.find_where(object => not object.is_new()) else return
+  store.objects[first].set = "tea"
+  pair = store.objects
+    .filter(object => object.is_new())
+    .first_items(2)
+    .map(object => in_set(Object { ..object, climate: none }))
+  store.objects = pair + store.objects.filter(object => not object.is_new())
+  plan = make_plan(store).plan
+  if pair.size < 2 or plan.unplaced_count() == 0 { return }
+  for at, rack in store.racks {
+    if not plan.racks[at].any(
+      shelf => shelf.boxes.any(each => store.objects[each.object].set == "tea")
+    ) {
+      continue
+    }
+
+    for (one, other) in [(0, 1), (1, 0)] {
+      for way in ways_to_add(store, rack, plan.racks[at], one) {
+        expect ways_to_add(store, rack, way, other).is_empty()
+      }
+    }
+  }
+}
