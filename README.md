@@ -20,7 +20,8 @@ A1, the fourth shelf from the bottom, and the second box from the left.
 
 | Option | Default | Meaning |
 |-|-|-|
-| `--print` | `all` | Or just `drawings`, `locations` or `room`. `csv` is the locations for a catalogue. |
+| `--print` | `all` | Or just `drawings`, `locations` or `room`. `csv` is the locations for a catalogue. `work` is the drawings of just the racks that gain a box. |
+| `--installed FILE` | | An earlier `--print csv`, whose boxes stay where they are |
 | `--clearance MM` | 50 | Free height above each box |
 | `--gap MM` | 20 | Free width on either side of each box |
 | `--heavy-weight GRAMS` | 15000 | A box of this weight or more is heavy |
@@ -31,15 +32,52 @@ with a reason. 2 means a mistake in the files or options, and 3 that the output 
 pipe, as after `| head`, gives 141.
 
 Lying down is a last resort. Each climate is planned on its own merits, upright and with its racks
-filled in order if it fits that way. No box is left lying that could stand with every other box
+filled in order if it fits that way. No new box is left lying that could stand with every other box
 where it is, either in its own place or in the growing room of a rack that suits it.
 
 To see the CSV in a spreadsheet, import it as UTF-8 with its columns as text. If it's just opened,
 the id 1990.10 may become 1990.1, and the location 1/2/3 a date.
 
-## The two files
+## Adding to a store that's installed
 
-Both are CSV in UTF-8, with a heading row. Numbers are whole millimetres and grams.
+Without `--installed`, each run starts from empty racks, so one more object can move all the others.
+Keep the CSV of the plan that you installed, and give it back when objects arrive:
+
+    cp sample/objects.csv sample/racks.csv out && cd out
+    ./shelve objects.csv racks.csv --print csv > installed.csv
+
+    cat >> objects.csv <<END
+    2027.1,Spinning wheel,700,400,600,5200,general,,no
+    2027.2,Thimbles,120,100,60,200,any,,no
+    1934.1e,Slop bowl,160,160,120,400,general,Worcester tea service,no
+    END
+    ./shelve objects.csv racks.csv --installed installed.csv --print work
+    ./shelve objects.csv racks.csv --installed installed.csv --print csv > next.csv
+
+The work is for the installers. It says `Kept 22 objects, and added 3 objects and 1 shelf.`, and its
+tables mark each new shelf and box `new`. The CSV covers the whole store, so once the work is done,
+next.csv is the installed file for the next round.
+
+**Never redirect the output onto the installed file,** as in `--installed a.csv > a.csv`. The shell
+empties it before it's read, and your record of the locations is lost.
+
+- The objects file still lists everything. An object is new if it has no row with a `rack` in the
+  installed file. When one leaves, delete its row from both.
+- Installed boxes keep their locations and poses, so shelf and position numbers may skip. A shelf
+  with no rows counts as removed.
+- New boxes go to the right of a shelf's last box, on new shelves above a rack's top one, or in
+  empty racks. **Gaps between installed boxes aren't reused,** and nor is the room to their left, or
+  where a lower shelf was removed.
+- Only a new box needs one at least as heavy on each shelf under it, so a rack isn't restacked when
+  a heavy box leaves. The heavy height applies to every box.
+- The new members of an installed set all go in its rack, or are all unplaced.
+- If installed boxes break a rule, as after one is reweighed, nothing is planned. For each rack at
+  fault, a message names a rule and the line of a box. Delete that row from the installed file to
+  have the box placed anew.
+
+## The files
+
+All are CSV in UTF-8, with a heading row. Numbers are whole millimetres and grams.
 
 A cell in quotes may have line breaks, so two stray quotes, such as ditto marks, can join several
 rows into one, and the file can't always show which was meant. If two of the lines look like whole
@@ -68,6 +106,9 @@ is a mistake outside quotes, and just a space inside them.
 | `rack_limit_g` | The most that the rack may carry, counting its shelves |
 | `pegs`, `shelves` | Optional. How many there are, if the pegs stop short or shelves are scarce. |
 
+The installed file needs `id`, `rack`, `shelf`, `position`, `peg`, `from_left_mm` and `pose`. The
+other columns of `--print csv` are ignored.
+
 ## What's proved, checked and tested
 
 The search isn't proved. Its plan is **checked on every run**, and the program stops without
@@ -78,8 +119,11 @@ printing one that fails. It's **proved** that in a plan which passes that check:
 - Each shelf has a peg of its own that exists, and no rack has more shelves than it's given.
 - Each box is inside its rack, with the clearance above it and the gap on either side.
 - No shelf or rack is over its load limit.
-- The members of a set are all in one rack, or all unplaced.
-- No heavy box is above the set height, and each shelf under a box has one that's at least as heavy.
+- The members of a set that are placed are in one rack, and its new ones are all placed or all
+  unplaced. Without `--installed`, every object is new.
+- No heavy box is above the set height, and each shelf under a new box has one at least as heavy.
+- Each installed box has the rack, peg, distance from the left and pose that were read for it. No
+  new box is to its left, and no new shelf is under it.
 
 It's also proved that the check refuses no plan that keeps these rules. Four more things are
 **proved**, and each stops somewhere:
@@ -87,7 +131,7 @@ It's also proved that the check refuses no plan that keeps these rules. Four mor
 | Proved | Only tested |
 |-|-|
 | The growing room on each shelf is really there, and there's no more. A future shelf is on the lowest real peg that clears the boxes under it. The limit on a heavy box's height isn't counted. | The totals for racks and climates, and printing the figures |
-| A reason about an object's climate, size or weight, about racks without shelves, or about another member of its set, is true. "No room" is said only of what could stand in an empty rack piece by piece, keeping the rules above, or when there are no racks. | That each reason is listed against its own object, and in the right words. "No room" doesn't rule out a better plan. |
+| A reason about an object's climate, size or weight, about racks without shelves, or about another member of its set, is true. "No room" is said only of what could stand in an empty rack piece by piece, keeping the rules above, or when there are no racks. | That each reason is listed against its own object, and in the right words. Saying that a set's rack can't take its new members. That and "no room" don't rule out a better plan. |
 | The words for a pose say which of a box's sizes points up, and which runs along the shelf. A box that lies is never called upright. | That each box is printed with the words and sizes of its own pose |
 | When the search gives a box, or a set side by side, a shelf, none of the racks that it's choosing among had a better one at that moment. Joining a shelf beats adding one, which beats raising one, and then the least wasted height wins. | Working out which shelves have room and how much height each would waste, which climate's racks it's choosing among, the order in which boxes are placed, and where a box goes when it's stood up |
 
@@ -99,17 +143,23 @@ Everything else is **only tested**:
 - Reading the files, and reporting each bad row. The proofs begin with what was read, so it's only
   tested that each row becomes one object, that each row on several lines gets its warning, and that
   the spellings of a set's name make one set.
+- That a CSV reads back as it was written, and prints the same again if it placed everything. That
+  installed boxes are refused just when they break a rule, and that the message names the right box.
+- The shelf and position numbers: that installed boxes keep theirs, and new ones are numbered on.
 - Printing. Tests rebuild each rack from its printed tables, and compare that and the lists with the
   plan. The pictures are compared with two examples.
 - That the search passes the check and packs well. It's a heuristic, so when a store is nearly full,
   or a set nearly fills a rack, a better plan may exist.
-- That no box lies that could stand. A test tries each one in every place, in generated stores.
+- That no new box lies that could stand, and that no new object outside a set is unplaced while the
+  growing room could take it. Tests try each one in every place, in generated stores.
 - That climates are planned on their own merits, and that this places no fewer objects than
   searching the whole store in any one way.
 
 A separate check in Python runs the built program on 400 small stores with varied options, pegs and
 shelves, and on 15 large ones. It holds the CSV to the rules, and the drawings' tables to the CSV.
+It does the same for three rounds of additions to 200 small stores, and one to a large store.
 
 A store of 20,000 objects and 800 racks takes a few seconds, and one of 100,000 and 4,000 up to a
 minute. It's about three times as long if every climate is short of room. Sets that fit no rack are
-slower: 1,600 of them and 800 racks take up to a minute.
+slower: 1,600 of them and 800 racks take up to a minute. Adding 100 objects to that store of 20,000
+takes about a tenth of a second, and longer if thousands that were unplaced have to be tried again.
