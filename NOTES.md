@@ -18,7 +18,8 @@
     the rules below on how a climate is planned, and on a set standing side by side.
 11. An installed box never moves, and its location never changes. New boxes go only to the right of
     a shelf's installed ones, on new shelves above a rack's installed ones, or in empty racks.
-12. Adding never overloads a shelf or a rack, or takes away the room to lift out any box, old or new.
+12. Adding never overloads a shelf or a rack, or takes away the room to lift out any box, old or
+    new.
 13. If a plan placed everything, giving its CSV back with the same files and options prints the same
     CSV.
 14. No new object outside a set is left unplaced if the finished plan's growing room could take it,

@@ -133,7 +133,7 @@ It's also proved that the check refuses no plan that keeps these rules. Four mor
 | The growing room on each shelf is really there, and there's no more. A future shelf is on the lowest real peg that clears the boxes under it. The limit on a heavy box's height isn't counted. | The totals for racks and climates, and printing the figures |
 | A reason about an object's climate, size or weight, about racks without shelves, or about another member of its set, is true. "No room" is said only of what could stand in an empty rack piece by piece, keeping the rules above, or when there are no racks. | That each reason is listed against its own object, and in the right words. Saying that a set's rack can't take its new members. That and "no room" don't rule out a better plan. |
 | The words for a pose say which of a box's sizes points up, and which runs along the shelf. A box that lies is never called upright. | That each box is printed with the words and sizes of its own pose |
-| When the search gives a box, or a set side by side, a shelf, none of the racks that it's choosing among had a better one at that moment. Joining a shelf beats adding one, which beats raising one, and then the least wasted height wins. | Working out which shelves have room and how much height each would waste, which climate's racks it's choosing among, the order in which boxes are placed, and where a box goes when it's stood up |
+| When the search gives a box, or a set side by side, a shelf, none of the racks that it's choosing among had a better one at that moment. Joining a shelf beats adding one, which beats raising one, and then the least wasted height wins. | Working out which shelves have room and how much height each would waste, which climate's racks it's choosing among, the order in which boxes are placed, where the members of a set go if they aren't side by side, and where a box goes when it's stood up |
 
 The compiler checks that the search uses no clock and no fresh random numbers, so a store always
 gets the same plan.

@@ -19,7 +19,8 @@ def grow_small_store(seed):
     for first_id in (100, 200, 300):
         staying = [0] + [at for at in range(1, len(rows)) if rng.random() < 0.75]
         objects, rows = [objects[at] for at in staying], [rows[at] for at in staying]
-        objects += [varied_stores.make_object(rng, first_id + at) for at in range(rng.randint(0, 9))]
+        arriving = range(first_id, first_id + rng.randint(0, 9))
+        objects += [varied_stores.make_object(rng, at) for at in arriving]
         rng.shuffle(objects)
         added -= sum(1 for row in rows if row["rack"])
         rows = plan_check.plan_and_check(objects, racks, options, rows)
