@@ -1,8 +1,16 @@
 # Notes
 
+## Open question
+
+**May a box go in an opening that has no position number left?** A box in an opening is numbered one
+more than the box on its left. Between positions 1 and 3, a second new box would then be number 3
+too, so two objects would share a location and the CSV wouldn't read back (rules 1 and 13). The
+installed box can't be renumbered (rule 11). So for now an opening takes only as many boxes as there
+are unused numbers in it, however wide it is. Using the rest would take numbers such as `2a`.
+
 ## Rules that must always hold
 
-1. Each object has exactly one location, or is listed as unplaced.
+1. Each object has exactly one location, which is its own, or is listed as unplaced.
 2. No object is laid on its side without permission.
 3. Shelves sit on actual pegs, and every box can be lifted out: it's inside its rack, with the
    handling clearance above it and a gap on either side.
@@ -14,16 +22,17 @@
 8. Several lines of a file are never read as one row without the manager being told.
 9. No store has fewer objects placed than any one way of searching would place in the whole of it.
 10. No new box lies that could stand upright, keeping these rules, with every other box left where
-    it is: in its own place, or in the growing room of any rack, even an empty one. This outranks
-    the rules below on how a climate is planned, and on a set standing side by side.
-11. An installed box never moves, and its location never changes. New boxes go only to the right of
-    a shelf's installed ones, on new shelves above a rack's installed ones, or in empty racks.
+    it is: in its own place, in an opening, or in the growing room of any rack, even an empty one.
+    This outranks the rules below on how a climate is planned, and on a set standing side by side.
+11. An installed box never moves, and its location never changes. New boxes go only in an
+    installed shelf's openings or at its right-hand end, on new shelves above a rack's installed
+    ones, or in empty racks.
 12. Adding never overloads a shelf or a rack, or takes away the room to lift out any box, old or
     new.
 13. If a plan placed everything, giving its CSV back with the same files and options prints the same
     CSV.
-14. No new object outside a set is left unplaced if the finished plan's growing room could take it,
-    keeping these rules.
+14. No new object outside a set is left unplaced if the finished plan's openings or growing room
+    could take it, keeping these rules.
 
 ## Other rules
 
@@ -52,9 +61,9 @@
   the search did, or as many with more lying.
 - A climate whose objects, with the `any` ones that it was given, all fit upright with its racks
   filled in order is planned that way.
-- A box that's stood up stays on its shelf if it can. Otherwise it goes to the growing room with the
-  least height to spare, and last to a new shelf in the first rack with room. A member of a set
-  stays in its rack. The gap that it leaves is closed up, and what was left out is tried again.
+- A box that's stood up stays on its shelf if it can. Otherwise it goes to the shelf with room that
+  has the least height to spare, and last to a new shelf in the first rack with room. A member of a
+  set stays in its rack. The gap that it leaves is closed up, and what was left out is tried again.
 - A box stays lying if taking it away would leave its shelf with only lighter boxes than one above.
 - Objects with the fewest racks to choose from are placed first, then heavy ones, then tall ones. So
   it's mostly small, light things that are left out of a full store.
@@ -87,19 +96,27 @@
 ## Adding to an installed store
 
 - The rules above on choosing a shelf, on climates and on lying down are about the new boxes alone.
+- An opening counts as room when a shelf is chosen, but doesn't make that shelf a better choice. A
+  box's pose is chosen first, so it isn't laid down just to fit an opening.
+- A set's new members stand side by side only if one opening, or the end of a shelf, has the width
+  and the numbers for them all. Otherwise each is placed by itself, perhaps in several openings.
+- When a new box is stood up, the new ones on the shelf that it was on move to the leftmost openings
+  that can then take them. Members of a set that are side by side move together or not at all.
 - An installed shelf's height to spare is measured to the installed shelf above it. A rack's top one
   is as high as its tallest box needs, so putting a taller box there counts as raising it.
 - A new box on a lower shelf counts as the heavier one that a new box above it needs.
 - The new members of an installed set count as needing its rack's climate. If they're unplaced, the
   reason is always that its rack can't take them, even for one that would fit nowhere.
-- New members that don't fit on their best shelves are tried on the others, for up to 500 moves. So
-  many of them that nearly fill the rack may be left out though some arrangement would do.
+- New members that don't fit on their best shelves are tried on the others, for up to 500 moves, and
+  for 500 more in other orders if the rack has openings. So many of them that nearly fill the rack
+  may be left out though some arrangement would do.
 - A set none of whose members is installed is planned like any other.
 - In the installed file, a row with a blank `rack` isn't looked at further, so its id may be unknown
   or repeated. `pose` ignores case, and `from_left_mm` is the size that shows up stray quotes. A
   column that `--print csv` doesn't have gets the usual warning.
 - A shelf or position number may be over 1,000,000,000 only if it's one more than the one before it,
-  so that what was numbered on from the largest still reads back.
+  so that what was numbered on from the largest still reads back. So no box is put just left of one
+  with such a position number.
 - Each rack at fault gets one message, along with those for bad rows. An overload names the heaviest
   box, two rows whose numbers disagree name the later, and a split set is a fault in each rack.
 - While the objects or the racks have mistakes, the installed file's ids and racks aren't checked.
