@@ -8,8 +8,10 @@ pub data Placement { object: Size, pose: Pose, left: Amount }
 // The boxes are in order from the left.
 pub data Shelf { peg: Positive, boxes: List<Placement> }
 
-// An installed shelf has a box, and its installed boxes come first.
-pub fn Shelf.is_new(self, objects: [Object]) -> Bool { objects[@boxes[0].object].is_new() }
+// An installed shelf has at least one installed box.
+pub fn Shelf.is_new(self, objects: [Object]) -> Bool {
+  @boxes.all(box => objects[box.object].is_new())
+}
 
 pub data Address { rack: Size, shelf: Size, position: Size }
 

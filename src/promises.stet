@@ -74,21 +74,38 @@ pub spec fn has_installed_box(objects: [Object], shelf: Shelf) -> Bool {
   any box in shelf.boxes { is_installed(objects, box) }
 }
 
-// No new box is to the left of an installed one, and no new shelf is under one.
-pub spec fn new_things_come_last(objects: [Object], shelves: [Shelf]) -> Bool {
+// No new shelf is under an installed one.
+pub spec fn new_shelves_are_on_top(objects: [Object], shelves: [Shelf]) -> Bool {
   every level, shelf in shelves {
-    every position, box in shelf.boxes {
-      if is_installed(objects, box) {
-        (every beside in 0..position { is_installed(objects, shelf.boxes[beside]) })
-          and every below in 0..level { has_installed_box(objects, shelves[below]) }
-      }
+    if has_installed_box(objects, shelf) {
+      every below in 0..level { has_installed_box(objects, shelves[below]) }
+    }
+  }
+}
+
+// An installed box keeps its number. A new one's is one more than that of the box on its left,
+// or 1.
+pub spec fn position_number(objects: [Object], shelf: Shelf, position: Int) -> Int {
+  if not 0 <= position < shelf.boxes.size { return 0 }
+  object = shelf.boxes[position].object
+  if object < objects.size and objects[object].installed is some(site) { return site.position }
+  position_number(objects, shelf, position - 1) + 1
+}
+
+// The numbers rise from the left, so no two boxes on a shelf have the same one.
+pub spec fn each_box_has_its_own_number(objects: [Object], shelf: Shelf) -> Bool {
+  every position in 0..shelf.boxes.size {
+    every beside in 0..position {
+      position_number(objects, shelf, beside) < position_number(objects, shelf, position)
     }
   }
 }
 
 pub spec fn only_adds(objects: [Object], plan: Plan) -> Bool {
-  no_installed_box_has_moved(objects, plan)
-    and every shelves in plan.racks { new_things_come_last(objects, shelves) }
+  no_installed_box_has_moved(objects, plan) and every shelves in plan.racks {
+    new_shelves_are_on_top(objects, shelves)
+      and every shelf in shelves { each_box_has_its_own_number(objects, shelf) }
+  }
 }
 
 pub spec fn underside(rack: Rack, shelf: Shelf) -> Int {

@@ -14,7 +14,8 @@ pub type Rule =
   | sets_together
   | heavy_low
   | installed_stay
-  | new_come_last
+  | new_shelves_on_top
+  | own_numbers
 
 pub type CheckedPlan { pub readonly store: Store, pub readonly plan: Plan }
   claim promises.each_object_is_where_listed(@store, @plan)
@@ -39,7 +40,10 @@ pub fn check(take store: Store, take plan: Plan) -> CheckedPlan {
   if not keeps_sets_together(store.objects, plan) { fail Rule.sets_together }
   if not keeps_installed_boxes(store.objects, plan) { fail Rule.installed_stay }
   for shelves in plan.racks {
-    if not has_new_things_last(store.objects, shelves) { fail Rule.new_come_last }
+    if not has_new_shelves_on_top(store.objects, shelves) { fail Rule.new_shelves_on_top }
+    for shelf in shelves {
+      if not has_rising_numbers(store.objects, shelf) { fail Rule.own_numbers }
+    }
   }
 
   CheckedPlan { store, plan }
@@ -302,22 +306,43 @@ fn is_at_site(plan: Plan, object: Size, site: Site) -> Bool {
     and plan.racks[address.rack][address.shelf].peg == site.peg
 }
 
-fn has_new_things_last(objects: [Object], shelves: [Shelf]) -> Bool {
+fn has_new_shelves_on_top(objects: [Object], shelves: [Shelf]) -> Bool {
   proved require promises.names_real_objects(objects, shelves)
-  claim result == promises.new_things_come_last(objects, shelves)
+  claim result == promises.new_shelves_are_on_top(objects, shelves)
 
   var is_above_new_shelf = false
   for level, shelf in shelves {
     invariant is_above_new_shelf
       == any below in 0..level { not promises.has_installed_box(objects, shelves[below]) }
 
-    first_new = shelf.boxes.find_where(box => objects[box.object].is_new()) else shelf.boxes.size
-    for position in first_new..shelf.boxes.size {
-      if not objects[shelf.boxes[position].object].is_new() { return false }
-    }
+    is_new = shelf.is_new(objects)
+    if is_above_new_shelf and not is_new { return false }
+    is_above_new_shelf = is_new
+  }
 
-    if first_new > 0 and is_above_new_shelf { return false }
-    if first_new == 0 { is_above_new_shelf = true }
+  true
+}
+
+// Returns the number in each box's location, from the left.
+pub fn position_numbers(objects: [Object], shelf: Shelf) -> List<Int> {
+  claim result.size == shelf.boxes.size
+    and every at, number in result { number == promises.position_number(objects, shelf, at) }
+
+  var numbers = List<Int>()
+  for box in shelf.boxes {
+    next = (numbers.last() else 0) + 1
+    numbers.push(if objects[box.object].installed is some(site) { site.position } else { next })
+  }
+
+  numbers
+}
+
+fn has_rising_numbers(objects: [Object], shelf: Shelf) -> Bool {
+  claim result == promises.each_box_has_its_own_number(objects, shelf)
+
+  numbers = position_numbers(objects, shelf)
+  for at in 1..numbers.size {
+    if numbers[at - 1] >= numbers[at] { return false }
   }
 
   true

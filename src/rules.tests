@@ -133,10 +133,26 @@ test "an installed box keeps its rack, peg, distance from the left and pose" {
   expect broken_by(case => case.store.objects[3].installed = site) == :installed_stay
 }
 
-test "nothing new goes to the left of an installed box, or on a new shelf under one" {
-  expect broken_by(case => case.install([0, 2])) is none
-  expect broken_by(case => case.install([1])) == :new_come_last
-  expect broken_by(case => case.install([2])) == :new_come_last
+test "no new shelf goes under an installed one" {
+  expect broken_by(case => case.install([each(0, 1), 2])) is none
+  expect broken_by(case => case.install([2])) == :new_shelves_on_top
+}
+
+test "a new box goes left of an installed one only if that leaves it a number of its own" {
+  for (position, expected) in [(1, some(Rule.own_numbers)), (2, none), (9, none)] {
+    expect expected == broken_by(case => {
+      case.install([1])
+      if edit case.store.objects[1].installed is some(site) { site.position = position }
+    })
+  }
+}
+
+test "a new box's number is one more than that of the box on its left, or 1" {
+  site = Site { rack: 0, shelf: 1, position: 4, peg: 1, left: 20, pose: :upright }
+  sites: List<Site?> = [none, none, site, none, Site { ..site, position: 9 }, none]
+  objects = sites.map(installed => Object { ..box(1, 1), installed })
+  boxes = List.filled_by(6, object => Placement { object, pose: :upright, left: 20 })
+  expect position_numbers(objects, Shelf { peg: 1, boxes }) == [1, 2, 4, 5, 9, 10]
 }
 
 test "an installed box may be above lighter ones, but not above the heavy height" {
