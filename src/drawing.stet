@@ -1,8 +1,8 @@
 // Installation drawings: each rack from the front, with tables of its shelves and its boxes. The
 // picture is only roughly to scale, and the tables have the exact figures.
 import unicode
-import ./listing
-import ./plan { Address, Shelf }
+import ./listing { Numbers }
+import ./plan { Shelf }
 import ./promises
 import ./room { Room }
 import ./rules { CheckedPlan, rack_load, shelf_load }
@@ -21,10 +21,11 @@ pub fn report(checked: CheckedPlan, marks_new: Bool = false, only_changed: Bool 
   for at, shelves in checked.plan.racks {
     if shelves.is_empty() or (only_changed and not gains_box(checked.store, shelves)) { continue }
     rack = checked.store.racks[at]
+    numbers = listing.numbers_of(checked.store, shelves)
     sheets.push(heading(checked.store, rack, shelves))
-    sheets.push(picture(checked.store, rack, shelves))
-    sheets.push(shelf_table(checked.store, rack, shelves, marks_new))
-    sheets.push(box_table(checked, at, marks_new))
+    sheets.push(picture(checked.store, rack, shelves, numbers))
+    sheets.push(shelf_table(checked.store, rack, shelves, numbers, marks_new))
+    sheets.push(box_table(checked.store, rack, shelves, numbers, marks_new))
   }
 
   sheets.join("\n")
@@ -40,12 +41,14 @@ fn heading(store: Store, rack: Rack, shelves: [Shelf]) -> Text {
     + "carrying {load.with_commas()} of {rack.rack_limit.with_commas()} g\n"
 }
 
-fn picture(store: Store, rack: Rack, shelves: [Shelf]) -> Text {
+fn picture(store: Store, rack: Rack, shelves: [Shelf], numbers: [Numbers]) -> Text {
   var text = "╓{"┄".repeat(picture_columns)}╖\n", ceiling: Int = rack.height
   for level, shelf in reverse shelves {
-    for row in reverse opening(store, rack, shelf, ceiling) { text.add("║{row.join("")}║\n") }
-    number = listing.shelf_number(store, shelves, level)
-    text.add("╠{"═".repeat(picture_columns)}╣ shelf {number}, peg {shelf.peg}\n")
+    for row in reverse shelf_space(store, rack, shelf, numbers[level], ceiling) {
+      text.add("║{row.join("")}║\n")
+    }
+
+    text.add("╠{"═".repeat(picture_columns)}╣ shelf {numbers[level].shelf}, peg {shelf.peg}\n")
     ceiling = rack.peg_height(shelf.peg)
   }
 
@@ -58,14 +61,20 @@ fn picture(store: Store, rack: Rack, shelves: [Shelf]) -> Text {
 }
 
 // Draws the space between a shelf and what's above it, as rows of characters from the bottom up.
-fn opening(store: Store, rack: Rack, shelf: Shelf, ceiling: Int) -> List<List<Text>> {
+fn shelf_space(
+  store: Store,
+  rack: Rack,
+  shelf: Shelf,
+  numbers: Numbers,
+  ceiling: Int,
+) -> List<List<Text>> {
   row_count = rows_for(rack, ceiling - rack.surface(shelf.peg))
   var canvas = List.filled(row_count, List<Text>.filled(picture_columns, " "))
   for position, box in shelf.boxes {
     extent = store.objects[box.object].extent(box.pose)
     first = box.left * picture_columns / rack.width
     columns = max((box.left + extent.width) * picture_columns / rack.width - first, 1)
-    number = listing.position_number(store, shelf, position)
+    number = numbers.positions[position]
     for row, line in outline(columns, rows_for(rack, extent.height), "{number}") {
       for column, character in line.char_list() { canvas[row][first + column] = "{character}" }
     }
@@ -89,7 +98,13 @@ fn outline(columns: Int, rows: Int, label: Str) -> List<Text> {
 }
 
 // The shelves are listed from the top, as they're drawn.
-fn shelf_table(store: Store, rack: Rack, shelves: [Shelf], marks_new: Bool) -> Text {
+fn shelf_table(
+  store: Store,
+  rack: Rack,
+  shelves: [Shelf],
+  numbers: [Numbers],
+  marks_new: Bool,
+) -> Text {
   proved require promises.rack_is_safe(store, rack, shelves)
 
   var rows: List<List<Text>> = [["Shelf", "Peg", "Peg height mm", "Load g", "Growing room"]]
@@ -100,7 +115,7 @@ fn shelf_table(store: Store, rack: Rack, shelves: [Shelf], marks_new: Bool) -> T
 
   for level, shelf in reverse shelves {
     rows.push([
-      "{listing.shelf_number(store, shelves, level)}",
+      "{numbers[level].shelf}",
       "{shelf.peg}",
       "{rack.peg_height(shelf.peg)}",
       "{shelf_load(store.objects, shelf).with_commas()} of {rack.shelf_limit.with_commas()}",
@@ -118,18 +133,23 @@ fn describe(free: Room?) -> Text {
   "{space.width} wide x {space.height} high, {space.load.with_commas()} g"
 }
 
-fn box_table(checked: CheckedPlan, rack: Size, marks_new: Bool) -> Text {
-  shelves = checked.plan.racks[rack]
+fn box_table(
+  store: Store,
+  rack: Rack,
+  shelves: [Shelf],
+  numbers: [Numbers],
+  marks_new: Bool,
+) -> Text {
   var rows: List<List<Text>> = [
     ["Location", "Object", "From left mm", "W x D x H mm", "Weight g", "Pose", "Name"],
   ]
   if marks_new { rows[0].push("Status") }
   for shelf in reverse 0..shelves.size {
     for position, box in shelves[shelf].boxes {
-      object = checked.store.objects[box.object]
+      object = store.objects[box.object]
       extent = object.extent(box.pose)
       rows.push([
-        listing.label(checked, Address { rack, shelf, position }),
+        numbers[shelf].label(rack, position),
         object.id,
         "{box.left}",
         "{extent.width} x {extent.depth} x {extent.height}",

@@ -1,4 +1,4 @@
-import ./plan { Placement }
+import ./plan { Address, Placement, Plan }
 import ./planner
 import ./printed
 import ./samples { DrawnStore, box, store_of }
@@ -262,5 +262,41 @@ test "the tables mark each new shelf and box, and no other" {
     A/4/1     map               20  900 x 500 x 100     1,000  upright        new
     A/3/2     urn              300  300 x 500 x 200     1,000  upright  Urn
     A/3/3     jug              620  300 x 500 x 200     1,000  upright  Jug   new
+    """
+}
+
+test "a box in an opening is drawn where it stands and marked new, though its shelf isn't" {
+  site = Site { rack: 0, shelf: 3, position: 4, peg: 1, left: 500, pose: :upright }
+  objects = [
+    Object { ..box(300, 100), id: "jug", name: "Jug" },
+    Object { ..box(300, 100), id: "urn", name: "Urn", installed: site },
+  ]
+
+  boxes = [
+    Placement { object: 0, pose: :upright, left: 20 },
+    Placement { object: 1, pose: :upright, left: 500 },
+  ]
+
+  plan = Plan {
+    racks: [[Shelf { peg: 1, boxes }]],
+    locations: List.filled_by(2, position => :shelved(Address { rack: 0, shelf: 0, position })),
+  }
+
+  checked = rules.check(store_of(objects), plan)
+  expect listing.changes(checked) == "Kept 1 object, and added 1 object and 0 shelves.\n"
+  lines = report(checked, marks_new: true, only_changed: true).lines().map(line => copy line)
+  expect lines.last_items(12).join("\n") == """
+    ║ ┌────────────────┐           ┌────────────────┐            ║
+    ║ │       1        │           │       4        │            ║
+    ╠════════════════════════════════════════════════════════════╣ shelf 3, peg 1
+    ╨                                                            ╨
+
+     Shelf  Peg  Peg height mm           Load g  Growing room                    Status
+    future    5            300                   960 wide x 1625 high, 60,000 g
+         3    1            100  2,000 of 60,000  160 wide x 1825 high, 58,000 g
+
+    Location  Object  From left mm  W x D x H mm     Weight g  Pose     Name  Status
+    A/3/1     jug               20  300 x 500 x 100     1,000  upright  Jug   new
+    A/3/4     urn              500  300 x 500 x 100     1,000  upright  Urn
     """
 }

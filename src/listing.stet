@@ -3,38 +3,28 @@ import csv
 import unicode
 import ./plan { Address, Placement, Shelf }
 import ./rules { CheckedPlan }
-import ./store { Ordinal, Store }
+import ./store { Rack, Store }
 
-pub fn label(checked: CheckedPlan, address: Address) -> Text {
-  store = checked.store
-  shelves = checked.plan.racks[address.rack]
-  shelf = shelf_number(store, shelves, address.shelf)
-  position = position_number(store, shelves[address.shelf], address.position)
-  "{store.racks[address.rack].id}/{shelf}/{position}"
-}
+// A shelf's number, and those of its boxes from the left.
+pub data Numbers { shelf: Int, positions: List<Int> }
 
-// Shelves are counted from the bottom.
-pub fn shelf_number(store: Store, shelves: [Shelf], level: Size) -> Int {
-  number_of_last(
-    shelves[..level + 1],
-    shelf => store.objects[shelf.boxes[0].object].installed?.shelf,
-  )
-}
-
-// Boxes are counted from the left.
-pub fn position_number(store: Store, shelf: Shelf, position: Size) -> Int {
-  number_of_last(shelf.boxes[..position + 1], box => store.objects[box.object].installed?.position)
-}
-
-// Installed things come first and keep their numbers. New ones are numbered on from them, or
-// from 1.
-fn number_of_last<T>(things: [T], installed_number: fn(T) -> Ordinal?) -> Int {
-  kept = things.partition_point(thing => installed_number(thing) is not none)
-  if kept > 0 and installed_number(things[kept - 1]) is some(highest) {
-    highest + things.size - kept
-  } else {
-    things.size
+// Shelves are counted from the bottom. Installed ones keep their numbers, and new ones are numbered
+// on from them, or from 1.
+pub fn numbers_of(store: Store, shelves: [Shelf]) -> List<Numbers> {
+  var numbers = List<Numbers>()
+  for shelf in shelves {
+    kept = shelf.boxes.filter_map(box => store.objects[box.object].installed?.shelf)
+    numbers.push(Numbers {
+      shelf: if kept is [number, ..] { number } else { (numbers.last()?.shelf else 0) + 1 },
+      positions: rules.position_numbers(store.objects, shelf),
+    })
   }
+
+  numbers
+}
+
+pub fn Numbers.label(self, rack: Rack, position: Size) -> Text {
+  "{rack.id}/{@shelf}/{@positions[position]}"
 }
 
 pub fn summary(checked: CheckedPlan) -> Text {
@@ -58,9 +48,16 @@ pub fn changes(checked: CheckedPlan) -> Text {
 
 pub fn locations(checked: CheckedPlan) -> Text {
   var rows: List<List<Text>> = [["Object", "Location", "Pose", "Name", "Set"]]
+  numbers = checked.plan.racks.map(shelves => numbers_of(checked.store, shelves))
   for at, object in checked.store.objects {
     where_and_how: List<Text> = match checked.plan.locations[at] {
-      :shelved(address) => [label(checked, address), box_at(checked, address).pose.text]
+      :shelved(address) => [
+        numbers[address.rack][address.shelf].label(
+          checked.store.racks[address.rack],
+          address.position,
+        ),
+        box_at(checked, address).pose.text,
+      ]
       :unplaced(_) => ["UNPLACED", ""]
     }
 
@@ -90,9 +87,11 @@ pub const csv_columns: List<Text> = [
 pub fn locations_csv(checked: CheckedPlan) -> Text {
   var out = csv.Writer.for_people(',', line_ending: :lf)
   out.write_row(csv_columns)
+  numbers = checked.plan.racks.map(shelves => numbers_of(checked.store, shelves))
   for at, object in checked.store.objects {
     cells: List<Text> = match checked.plan.locations[at] {
-      :shelved(address) => address_cells(checked, address) + [""]
+      :shelved(address) =>
+        address_cells(checked, address, numbers[address.rack][address.shelf]) + [""]
       :unplaced(reason) => ["UNPLACED", "", "", "", "", "", "", reason.text]
     }
 
@@ -102,15 +101,15 @@ pub fn locations_csv(checked: CheckedPlan) -> Text {
   out.take_text()
 }
 
-fn address_cells(checked: CheckedPlan, address: Address) -> List<Text> {
+fn address_cells(checked: CheckedPlan, address: Address, numbers: Numbers) -> List<Text> {
   box = box_at(checked, address)
-  shelves = checked.plan.racks[address.rack]
+  rack = checked.store.racks[address.rack]
   [
-    label(checked, address),
-    checked.store.racks[address.rack].id,
-    "{shelf_number(checked.store, shelves, address.shelf)}",
-    "{position_number(checked.store, shelves[address.shelf], address.position)}",
-    "{shelves[address.shelf].peg}",
+    numbers.label(rack, address.position),
+    rack.id,
+    "{numbers.shelf}",
+    "{numbers.positions[address.position]}",
+    "{checked.plan.racks[address.rack][address.shelf].peg}",
     "{box.left}",
     box.pose.name,
   ]
