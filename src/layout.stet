@@ -3,6 +3,7 @@
 // can still grow taller or move down, as long as the whole stack fits afterward.
 //
 // Installed shelves are the exception. They're the lowest, and they and their boxes never move.
+import ./openings { Opening }
 import ./plan { Placement, Shelf }
 import ./store { Extent, Handling, Pose, Positive, Rack, Store }
 
@@ -11,12 +12,13 @@ pub data Item { object: Size, pose: Pose, extent: Extent, weight: Positive }
 
 // What some boxes need of a shelf. `run` is their width with a gap after each, and `pegs` is how
 // far up the next shelf has to be.
-pub data Bulk { run: Int, tallest: Int, pegs: Int, load: Int, heaviest: Int }
+pub data Bulk { count: Int, run: Int, tallest: Int, pegs: Int, load: Int, heaviest: Int }
 
-const no_bulk = Bulk { run: 0, tallest: 0, pegs: 0, load: 0, heaviest: 0 }
+const no_bulk = Bulk { count: 0, run: 0, tallest: 0, pegs: 0, load: 0, heaviest: 0 }
 
 fn Bulk.plus(self, other: Bulk) -> Bulk {
   Bulk {
+    count: @count + other.count,
     run: @run + other.run,
     tallest: max(@tallest, other.tallest),
     pegs: max(@pegs, other.pegs),
@@ -25,9 +27,10 @@ fn Bulk.plus(self, other: Bulk) -> Bulk {
   }
 }
 
-// `items` has just the new boxes. On an installed shelf, `bulk` also covers the installed ones, the
-// gaps between them, and all the height up to any installed shelf above.
-type Row { bulk: Bulk, items: List<Item> }
+// `items` has just the new boxes, each with its distance from the left. On an installed shelf,
+// `bulk` also covers the installed ones, the openings, and all the height up to any installed shelf
+// above.
+type Row { bulk: Bulk, items: List<(Item, Int)> = [], openings: List<Opening> = [] }
 
 pub type Layout {
   pub readonly rack: Rack,
@@ -58,36 +61,54 @@ pub spec fn Spot.is_as_good_as(self, other: Spot) -> Bool {
 pub fn Layout.new(rack: Rack, handling: Handling) -> Layout { Layout { rack, handling } }
 
 // Closes up any gaps before the new shelves and boxes among these, which have to keep the rules.
+// The boxes are added from the left, so each finds room where it was, if not in an earlier opening.
 pub fn Layout.of(store: Store, rack: Rack, shelves: [Shelf]) -> Layout {
   var layout = Layout(rack, store.handling)
   for level, shelf in shelves {
-    items = shelf.boxes.map(box => {
-      object = store.objects[box.object]
-      Item {
-        object: box.object,
-        pose: box.pose,
-        extent: object.extent(box.pose),
-        weight: object.weight,
-      }
-    })
-
-    kept = shelf.boxes.count(box => not store.objects[box.object].is_new())
-    if kept > 0 {
-      layout.install(Shelf { ..shelf, boxes: shelf.boxes[..kept] }, items[..kept])
+    kept = shelf.boxes.filter(box => not store.objects[box.object].is_new())
+    if not kept.is_empty() { layout.install(store, Shelf { peg: shelf.peg, boxes: kept }) }
+    for items in new_runs(store, shelf) {
+      layout.add(Spot { level, move: :add_shelf, waste: 0 }, items)
     }
-
-    layout.add(Spot { level, move: :add_shelf, waste: 0 }, items[kept..])
   }
 
   layout
 }
 
-// Puts an installed shelf above the others. `items` are its boxes.
-fn Layout.install(edit self, shelf: Shelf, items: [Item]) {
+fn item_of(store: Store, box: Placement) -> Item {
+  object = store.objects[box.object]
+  Item {
+    object: box.object,
+    pose: box.pose,
+    extent: object.extent(box.pose),
+    weight: object.weight,
+  }
+}
+
+// Returns a shelf's new boxes from the left, with neighbours that are in one set together.
+fn new_runs(store: Store, shelf: Shelf) -> List<List<Item>> {
+  var runs = List<List<Item>>()
+  for at, box in shelf.boxes {
+    object = store.objects[box.object]
+    if not object.is_new() { continue }
+    is_beside_its_set = object.set is not none
+      and at > 0
+      and store.objects[shelf.boxes[at - 1].object].is_new()
+      and store.objects[shelf.boxes[at - 1].object].set == object.set
+    if not is_beside_its_set { runs.push([]) }
+    runs[runs.size - 1].push(item_of(store, box))
+  }
+
+  runs
+}
+
+// Puts an installed shelf above the others.
+fn Layout.install(edit self, store: Store, shelf: Shelf) {
+  items = shelf.boxes.map(box => item_of(store, box))
   if @installed.last() is some(below) { @rows[@rows.size - 1].bulk.pegs = shelf.peg - below.peg }
   last = items.size - 1
   bulk = Bulk { ..@bulk_of(items), run: shelf.boxes[last].left + items[last].extent.width }
-  @rows.push(Row { bulk, items: [] })
+  @rows.push(Row { bulk, openings: openings.on_shelf(store, shelf) })
   @installed.push(shelf)
   @load += @rack.shelf_weight + bulk.load
 }
@@ -95,12 +116,15 @@ fn Layout.install(edit self, shelf: Shelf, items: [Item]) {
 pub fn Layout.is_empty(self) -> Bool { @rows.is_empty() }
 
 // Returns the new boxes.
-pub fn Layout.items(self) -> List<Item> { @rows.flat_map(row => row.items) }
+pub fn Layout.items(self) -> List<Item> {
+  @rows.flat_map(row => row.items.map(((item, _)) => item))
+}
 
 pub fn Layout.bulk_of(self, items: [Item]) -> Bulk {
   var bulk = no_bulk
   for item in items {
     bulk = bulk.plus(Bulk {
+      count: 1,
       run: item.extent.width + @handling.gap,
       tallest: item.extent.height,
       pegs: @rack.pegs_to_clear(item.extent.height, @handling.clearance),
@@ -151,17 +175,29 @@ pub fn Layout.spots(self, bulk: Bulk) -> List<Spot> {
   spots
 }
 
-// The spot has to have room for these items, as one that `best_spot` has just returned does.
+// The spot has to have room for these items, as one that `best_spot` has just returned does. They
+// go side by side in the leftmost opening that can take them all, or else at the right-hand end.
 pub fn Layout.add(edit self, spot: Spot, items: [Item]) {
-  bulk = @bulk_of(items)
+  var bulk = @bulk_of(items)
   if spot.level == @rows.size {
-    @rows.push(Row { bulk: no_bulk, items: [] })
+    @rows.push(Row { bulk: no_bulk })
     @load += @rack.shelf_weight
   }
 
   var row = @rows.remove(spot.level)
+  var left = @handling.gap + row.bulk.run
+  if edit row.openings.first_where(each => each.can_take(bulk.run, bulk.count)) is some(opening) {
+    left = opening.left
+    opening.fill(bulk.run, bulk.count)
+    bulk.run = 0  // They take none of the right-hand end.
+  }
+
+  for item in items {
+    row.items.push((item, left))
+    left += item.extent.width + @handling.gap
+  }
+
   row.bulk = row.bulk.plus(bulk)
-  row.items.extend(items)
   @load += bulk.load
   @rows.insert(@sinks_to(spot.level, row.bulk), row)
 }
@@ -171,12 +207,11 @@ pub fn Layout.shelves(self) -> List<Shelf> {
   var shelves = List<Shelf>(), peg = @lowest_peg()
   for level, row in @rows {
     var boxes: List<Placement> = if level < @installed.size { @installed[level].boxes } else { [] }
-    var left = @handling.gap + row.bulk.run - @bulk_of(row.items).run
-    for item in row.items {
+    for (item, left) in row.items {
       boxes.push(Placement { object: item.object, pose: item.pose, left })
-      left += item.extent.width + @handling.gap
     }
 
+    if level < @installed.size { boxes.sort_by(box => box.left) }
     shelves.push(Shelf { peg, boxes })
     peg += row.bulk.pegs
   }
@@ -202,9 +237,13 @@ fn Layout.has_width_and_strength(self, level: Size, bulk: Bulk) -> Bool {
   is_new = level == @rows.size
   if is_new and @rack.shelf_count is some(count) and level >= count { return false }
   joined = @bulk_at(level).plus(bulk)
-  @handling.gap + joined.run <= @rack.width
+  (@handling.gap + joined.run <= @rack.width or @has_opening_for(level, bulk))
     and joined.load <= @rack.shelf_limit
     and @load + bulk.load + (if is_new { @rack.shelf_weight } else { 0 }) <= @rack.rack_limit
+}
+
+fn Layout.has_opening_for(self, level: Size, bulk: Bulk) -> Bool {
+  level < @installed.size and @rows[level].openings.any(each => each.can_take(bulk.run, bulk.count))
 }
 
 // Returns the level that a shelf moves down to, so that it's under those with only lighter boxes.

@@ -87,7 +87,7 @@ fn with_installed(pegs_and_weights: [(Positive, Positive)], rack: Rack = samples
   Layout.of(samples.store_of(objects, [rack]), rack, shelves)
 }
 
-test "a new box goes right of an installed one, and a new shelf above, whatever room is before" {
+test "a new box goes right of an installed one that's number 1, and a new shelf above it" {
   var layout = with_installed([(20, 1000)])
   expect layout.try_box(361, 100) == :add_shelf
   expect layout.try_box(360, 100) == :join_shelf
@@ -120,4 +120,31 @@ test "installed shelves and boxes count toward the loads" {
   var layout = with_installed([(1, 50_000)], Rack { ..samples.rack(), rack_limit: 68_001 })
   expect layout.try_box(100, 100, 10_002) is none
   expect layout.try_box(100, 100, 10_001) == :add_shelf
+}
+
+// One shelf whose boxes have these distances from the left and numbers, and are 100 mm wide.
+fn with_openings(lefts_and_numbers: [(Int, Int)]) -> Layout {
+  var objects = List<Object>(), boxes = List<Placement>()
+  for object, (left, position) in lefts_and_numbers {
+    site = Site { rack: 0, shelf: 1, position, peg: 1, left, pose: :upright }
+    objects.push(Object { ..box(100, 100), installed: site })
+    boxes.push(Placement { object, pose: :upright, left })
+  }
+
+  rack = Rack { ..samples.rack(), shelf_count: 1 }
+  Layout.of(samples.store_of(objects, [rack]), rack, [Shelf { peg: 1, boxes }])
+}
+
+test "a box goes in the leftmost opening that can take it, and at the end only if none can" {
+  var layout = with_openings([(140, 5), (480, 10)])
+  for width in [201, 101, 100, 80, 79] { expect layout.try_box(width, 100) == :join_shelf }
+  expect layout.outline() == "peg 1: [4, 0, 3, 6, 1, 2, 5]"
+  expect layout.shelves()[0].boxes.map(each => each.left) == [20, 140, 260, 381, 480, 600, 821]
+}
+
+test "an opening takes only as many boxes as it has unused numbers" {
+  var layout = with_openings([(20, 1), (880, 4)])
+  for _ in 0..2 { expect layout.try_box(10, 100) == :join_shelf }
+  expect layout.try_box(10, 100) is none
+  expect layout.outline() == "peg 1: [0, 2, 3, 1]"
 }

@@ -446,7 +446,7 @@ test "nothing closes up after a box has left, and a new box needs one as heavy o
     stdout = csv_of([
       "a,,,G/1/2,G,1,2,1,340,upright,",
       "b,,,G/3/1,G,3,1,13,20,upright,",
-      "c,,,G/1/3,G,1,3,1,660,upright,",
+      "c,,,G/1/1,G,1,1,1,20,upright,",
       "d,,,G/4/1,G,4,1,17,20,upright,",
       "e,,,UNPLACED,,,,,,,no room is left for it",
     ])
@@ -638,7 +638,7 @@ test "the installed file is read as the other two are, and an empty one is refus
 
 test "a number passes the limit only by being numbered on, and then it reads back" with scenarios {
   with_tool(() => {
-    rows = add_to(["a,,,,G,1000000000,1000000000,1,340,upright,"], three_objects).stdout
+    rows = add_to(["a,,,,G,1000000000,1000000000,1,339,upright,"], three_objects).stdout
       .lines()[1..]
       .map(line => copy line)
     expect rows[1].contains(",G/1000000000/1000000001,") and rows[2].contains(",G/1000000001/1,")

@@ -64,16 +64,18 @@ def check_rack(rack, boxes_by_peg, options, installed):
         assert has_peg(rack, peg) and has_shelves(rack, level), rack
         surface, right = peg_height(rack, peg) + rack["shelf_thickness_mm"], 0
         boxes = sorted(boxes_by_peg[peg], key=lambda pair: int(pair[0]["from_left_mm"]))
-        shelf, position, has_new_box = shelf + 1, 0, False
+        kept = [installed[box["id"]] for _, box in boxes if box["id"] in installed]
+        assert not (kept and has_new_shelf), rack
+        shelf, position = int(kept[0]["shelf"]) if kept else shelf + 1, 0
         for row, box in boxes:
             across, into, upward = posed_sizes(row, box)
             if before := installed.get(box["id"]):
                 assert all(row[column] == before[column] for column in SITE_COLUMNS), row
-                assert not has_new_box and not has_new_shelf, row
-                shelf, position = int(before["shelf"]), int(before["position"])
+                assert int(before["position"]) > position, row
+                position = int(before["position"])
             else:
                 assert box["weight_g"] <= heaviest_below, row
-                has_new_box, position = True, position + 1
+                position += 1
             assert row["location"] == f"{rack['id']}/{shelf}/{position}", row
             assert (row["shelf"], row["position"]) == (str(shelf), str(position)), row
             assert row["pose"] in ("upright", "turned") or box["may_lie"] == "yes", row
@@ -87,7 +89,7 @@ def check_rack(rack, boxes_by_peg, options, installed):
         weights = [box["weight_g"] for _, box in boxes]
         assert sum(weights) <= rack["shelf_limit_g"], rack
         heaviest_below = min(heaviest_below, max(weights))
-        has_new_shelf |= boxes[0][1]["id"] not in installed
+        has_new_shelf |= not kept
         rack_load += sum(weights) + rack["shelf_weight_g"]
     assert rack_load <= rack["rack_limit_g"], rack
 
