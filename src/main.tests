@@ -683,3 +683,203 @@ test "the work is the drawings of just the racks that gain a box" with scenarios
     expect not afresh.stdout.contains("new") and not afresh.stdout.contains("Kept")
   })
 }
+
+// Expects that adding to an installed store places everything, and prints these rows, which read
+// back.
+fn expect_addition(
+  installed_rows: [Text],
+  object_rows: [Text],
+  rack_rows: [Text],
+  expected: [Text],
+) {
+  expect add_to(installed_rows, object_rows, rack_rows)
+    == CommandResult { stdout: csv_of(expected) }
+  expect add_to(expected, object_rows, rack_rows) == CommandResult { stdout: csv_of(expected) }
+}
+
+test "a new box fills the opening that a box of its width left" with scenarios {
+  with_tool(
+    () => expect_addition(
+      ["a,,,G/1/1,G,1,1,1,20,upright,", "c,,,G/1/3,G,1,3,1,660,upright,"],
+      [
+        "a,300,300,300,4000,general,,", "c,300,300,300,3000,general,,",
+        "n,300,300,300,1000,general,,",
+      ],
+      [first_rack],
+      [
+        "a,,,G/1/1,G,1,1,1,20,upright,", "c,,,G/1/3,G,1,3,1,660,upright,",
+        "n,,,G/1/2,G,1,2,1,340,upright,",
+      ],
+    )
+  )
+}
+
+test "a box that's a millimetre too wide for an opening goes elsewhere" with scenarios {
+  with_tool(
+    () => expect_addition(
+      ["a,,,G/1/1,G,1,1,1,20,upright,", "c,,,G/1/3,G,1,3,1,660,upright,"],
+      [
+        "a,300,300,300,4000,general,,", "c,300,300,300,3000,general,,",
+        "n,301,301,300,1000,general,,",
+      ],
+      [first_rack],
+      [
+        "a,,,G/1/1,G,1,1,1,20,upright,", "c,,,G/1/3,G,1,3,1,660,upright,",
+        "n,,,G/2/1,G,2,1,9,20,upright,",
+      ],
+    )
+  )
+}
+
+test "each box takes the leftmost opening that's wide enough" with scenarios {
+  with_tool(
+    () => expect_addition(
+      ["b,,,G/1/2,G,1,2,1,190,upright,", "d,,,G/1/4,G,1,4,1,580,upright,"],
+      [
+        "b,100,100,300,4000,general,,", "d,100,100,300,3000,general,,",
+        "wide,200,200,300,1000,general,,", "slim,100,100,300,2000,general,,",
+      ],
+      [first_rack],
+      [
+        "b,,,G/1/2,G,1,2,1,190,upright,", "d,,,G/1/4,G,1,4,1,580,upright,",
+        "wide,,,G/1/3,G,1,3,1,310,upright,", "slim,,,G/1/1,G,1,1,1,20,upright,",
+      ],
+    )
+  )
+}
+
+test "what's left of an opening takes another box" with scenarios {
+  with_tool(
+    () => expect_addition(
+      ["a,,,G/1/1,G,1,1,1,20,upright,", "e,,,G/1/5,G,1,5,1,780,upright,"],
+      [
+        "a,200,200,300,4000,general,,", "e,200,200,300,3000,general,,",
+        "m,250,250,300,2000,general,,", "n,200,200,280,1000,general,,",
+      ],
+      [first_rack],
+      [
+        "a,,,G/1/1,G,1,1,1,20,upright,", "e,,,G/1/5,G,1,5,1,780,upright,",
+        "m,,,G/1/2,G,1,2,1,240,upright,", "n,,,G/1/3,G,1,3,1,510,upright,",
+      ],
+    )
+  )
+}
+
+test "an opening takes no box that's too tall for it, or heavier than all on a shelf under it"
+    with scenarios {
+  with_tool(
+    () => expect_addition(
+      ["a,,,G/1/2,G,1,2,1,580,upright,", "b,,,G/2/2,G,2,2,5,580,upright,"],
+      [
+        "a,400,400,100,1000,general,,", "b,400,400,300,3000,general,,",
+        "n,300,300,300,2000,general,,",
+      ],
+      ["{first_rack}2", second_rack],
+      [
+        "a,,,G/1/2,G,1,2,1,580,upright,", "b,,,G/2/2,G,2,2,5,580,upright,",
+        "n,,,H/1/1,H,1,1,1,20,upright,",
+      ],
+    )
+  )
+}
+
+test "an opening takes no box that would overload its shelf" with scenarios {
+  with_tool(
+    () => expect_addition(
+      ["a,,,G/1/1,G,1,1,1,20,upright,", "c,,,G/1/3,G,1,3,1,660,upright,"],
+      [
+        "a,300,300,300,20000,general,,", "c,300,300,300,19000,general,,",
+        "n,300,300,300,1001,general,,",
+      ],
+      [first_rack],
+      [
+        "a,,,G/1/1,G,1,1,1,20,upright,", "c,,,G/1/3,G,1,3,1,660,upright,",
+        "n,,,G/2/1,G,2,1,9,20,upright,",
+      ],
+    )
+  )
+}
+
+test "a set's new member goes in an opening of its set's rack" with scenarios {
+  with_tool(
+    () => expect_addition(
+      ["pot,,tea,G/1/1,G,1,1,1,20,upright,", "urn,,,G/1/3,G,1,3,1,680,upright,"],
+      [
+        "pot,400,400,300,2000,general,tea,", "urn,300,300,300,3000,general,,",
+        "cup,200,200,100,300,general,tea,",
+      ],
+      ["{first_rack}1", second_rack],
+      [
+        "pot,,tea,G/1/1,G,1,1,1,20,upright,", "urn,,,G/1/3,G,1,3,1,680,upright,",
+        "cup,,tea,G/1/2,G,1,2,1,440,upright,",
+      ],
+    )
+  )
+}
+
+test "a box that may lie stands in an opening" with scenarios {
+  with_tool(
+    () => expect_addition(
+      ["a,,,G/1/1,G,1,1,1,20,upright,", "b,,,G/2/2,G,2,2,5,480,upright,"],
+      [
+        "a,400,400,100,4000,general,,", "b,500,500,1500,3000,general,,",
+        "flask,100,100,400,400,general,,yes",
+      ],
+      ["{first_rack}2"],
+      [
+        "a,,,G/1/1,G,1,1,1,20,upright,", "b,,,G/2/2,G,2,2,5,480,upright,",
+        "flask,,,G/2/1,G,2,1,5,20,upright,",
+      ],
+    )
+  )
+}
+
+test "no box goes in an opening where it would share the next box's location" with scenarios {
+  rows: List<Text> = ["a,,,G/1/1,G,1,1,1,20,upright,", "c,,,G/1/3,G,1,3,1,660,upright,"]
+  with_tool(
+    () => expect_addition(
+      rows,
+      ["a", "c", "m", "n"].map(id => "{id},100,100,300,1000,general,,"),
+      [first_rack],
+      rows + ["m,,,G/1/2,G,1,2,1,140,upright,", "n,,,G/1/4,G,1,4,1,780,upright,"],
+    )
+  )
+}
+
+test "no box goes where it would stop a number over the limit from reading back" with scenarios {
+  rows: List<Text> = [
+    "a,,,G/1/1000000000,G,1,1000000000,1,20,upright,",
+    "b,,,G/2/1000000001,G,2,1000000001,9,340,upright,",
+  ]
+
+  with_tool(
+    () => expect_addition(
+      rows,
+      ["a,960,500,300,4000,general,,"] + three_objects[1..],
+      [first_rack],
+      rows + ["c,,,G/2/1000000002,G,2,1000000002,9,660,upright,"],
+    )
+  )
+}
+
+test "new members stand side by side in one opening or at the end, and are parted only if they can't"
+    with scenarios {
+  rows: List<Text> = ["a,,tea,G/1/2,G,1,2,1,140,upright,", "b,,,G/1/5,G,1,5,1,500,upright,"]
+  with_tool(() => {
+    for (width_of_b, width_of_n, m, n) in [
+      (100, 100, "G/1/3,G,1,3,1,260", "G/1/4,G,1,4,1,380"),
+      (100, 101, "G/1/7,G,1,7,1,741", "G/1/6,G,1,6,1,620"),
+      (480, 101, "G/1/1,G,1,1,1,20", "G/1/3,G,1,3,1,260"),
+    ] {
+      object_rows: List<Text> = [
+        "a,100,100,300,1000,general,tea,",
+        "b,{width_of_b},500,300,1000,general,,",
+        "m,100,500,300,1000,general,tea,",
+        "n,{width_of_n},500,300,1000,general,tea,",
+      ]
+
+      expected = rows + ["m,,tea,{m},upright,", "n,,tea,{n},upright,"]
+      expect_addition(rows, object_rows, ["{first_rack}1"], expected)
+    }
+  })
+}
