@@ -115,6 +115,8 @@ fn Layout.install(edit self, store: Store, shelf: Shelf) {
 
 pub fn Layout.is_empty(self) -> Bool { @rows.is_empty() }
 
+pub fn Layout.has_openings(self) -> Bool { @rows.any(row => not row.openings.is_empty()) }
+
 // Returns the new boxes.
 pub fn Layout.items(self) -> List<Item> {
   @rows.flat_map(row => row.items.map(((item, _)) => item))

@@ -55,27 +55,31 @@ test "each list has every object once, where it stands and as it stands" (drawn:
 
 test "the lists give each of the six poses" { expect_lists_to_match(samples.every_pose()) }
 
-test "an installed box keeps its location, and new ones are numbered on from the highest" (
+test "an installed box keeps its location, and new ones are numbered on" (
   seed: u32,
+  has_many_openings: Bool,
 ) {
-  checked = planner.make_plan(samples.some_time_later(samples.crowded_store(seed), seed))
+  checked = planner.make_plan(samples.addition(seed, has_many_openings))
   objects = checked.store.objects
   records = csv.rows(locations_csv(checked), ',')[1..]
   listed = printed.tables(locations(checked), "Object")[0]
+  var taken = Set<Text>()
   for at, rack in checked.store.racks {
     var number = 0
     for shelf in checked.plan.racks[at] {
       number += 1
+      for box in shelf.boxes {
+        if objects[box.object].installed is some(site) { number = site.shelf }
+      }
+
       var position = 0
       for box in shelf.boxes {
         position += 1
-        if objects[box.object].installed is some(site) {
-          (number, position) = (site.shelf, site.position)
-        }
-
+        if objects[box.object].installed is some(site) { position = site.position }
         location = "{rack.id}/{number}/{position}"
         expect records[box.object][3..7].join(" ") == "{location} {rack.id} {number} {position}"
         expect listed[box.object][1] == location
+        expect taken.add(location)
       }
     }
   }

@@ -349,23 +349,38 @@ fn place_at_home(store: Store, edit layouts: [Layout], group: Group) -> Bool {
   rack = group.home else return false
   if not group.racks.has(rack) { return false }
   members = group.members.sorted_by(member => -store.objects[member.object].weight)
-  var tries_left = rearrangements
-  layouts[rack] =
-    with_members_anywhere(store, layouts[rack], members, edit tries_left) else return false
-  true
+
+  // Each box takes the leftmost opening that it can, so a heavy one may take a lighter one's only
+  // place.
+  for is_by_weight in [true, false] {
+    if not is_by_weight and not layouts[rack].has_openings() { break }
+    var tries_left = rearrangements
+    layouts[rack] = with_members_anywhere(
+      store,
+      layouts[rack],
+      members,
+      is_by_weight,
+      edit tries_left,
+    ) else continue
+    return true
+  }
+
+  false
 }
 
 // Tries each member in each pose on each shelf. They come heaviest first, since a new box may need
-// a heavier one under it, and those that tie are tried in every order.
+// a heavier one under it. They're tried in every order, or with `is_by_weight` just those that tie.
 fn with_members_anywhere(
   store: Store,
   layout: Layout,
   members: [Member],
+  is_by_weight: Bool,
   edit tries_left: Int,
 ) -> Layout? {
   if members.is_empty() { return layout }
   for at, member in members {
-    if store.objects[member.object].weight < store.objects[members[0].object].weight { break }
+    is_lighter = store.objects[member.object].weight < store.objects[members[0].object].weight
+    if is_by_weight and is_lighter { break }
     for item in member.poses.filter_map(pose => posed(store, layout, member.object, pose)) {
       for spot in layout.spots(layout.bulk_of([item])) {
         if tries_left == 0 { return none }
@@ -373,7 +388,8 @@ fn with_members_anywhere(
         var trial = copy layout
         trial.add(spot, [item])
         others = members[..at] + members[at + 1..]
-        if with_members_anywhere(store, trial, others, edit tries_left) is some(filled) {
+        if with_members_anywhere(store, trial, others, is_by_weight, edit tries_left)
+            is some(filled) {
           return filled
         }
       }

@@ -307,32 +307,27 @@ test "every store gets a plan that passes the check" (drawn: DrawnStore) {
   expect make_plan(store).plan.locations.size == store.objects.size
 }
 
-// Tries every pose at the end of every shelf, and on a new top shelf at every peg.
+// Returns the shelf with the object at each index, as far left as it can be, whether it fits or
+// not.
+fn insertions(store: Store, shelf: Shelf, object: Size, pose: Pose) -> List<Shelf> {
+  edges = shelf.boxes.map(each => each.left + store.objects[each.object].extent(each.pose).width)
+  List.filled_by(shelf.boxes.size + 1, at => {
+    left = store.handling.gap + (if at > 0 { edges[at - 1] } else { 0 })
+    Shelf {
+      ..shelf,
+      boxes: shelf.boxes[..at] + [Placement { object, pose, left }] + shelf.boxes[at..],
+    }
+  })
+}
+
+// Tries every pose before and after every box, and on a new top shelf at every peg.
 fn could_be_added(checked: CheckedPlan, object: Size) -> Bool {
   store = checked.store
-  for rack, shelves in checked.plan.racks {
-    for pose in Pose.all {
-      for shelf in 0..shelves.size {
-        var plan = copy checked.plan
-        last = shelves[shelf].boxes.last() else panic("no shelf is empty")
-        left = last.left + store.objects[last.object].extent(last.pose).width + store.handling.gap
-        plan.racks[rack][shelf].boxes.push(Placement { object, pose, left })
-        plan.locations[object] =
-          :shelved(Address { rack, shelf, position: shelves[shelf].boxes.size })
-        if passes(store, plan) { return true }
-      }
-
-      var plan = copy checked.plan
-      plan.racks[rack].push(Shelf {
-        peg: 1,
-        boxes: [Placement { object, pose, left: store.handling.gap }],
-      })
-
-      plan.locations[object] = :shelved(Address { rack, shelf: shelves.size, position: 0 })
-      for peg in 1..=store.racks[rack].height {
-        plan.racks[rack][shelves.size].peg = peg
-        if passes(store, plan) { return true }
-      }
+  for at, shelves in checked.plan.racks {
+    for way in ways_to_add(store, store.racks[at], shelves, object) {
+      var racks = copy checked.plan.racks
+      racks[at] = way
+      if passes_with(checked, racks) { return true }
     }
   }
 
@@ -374,7 +369,8 @@ fn passes_with(checked: CheckedPlan, take racks: List<List<Shelf>>) -> Bool {
   passes(checked.store, Plan { racks, locations })
 }
 
-// Tries the box in its own place, at the end of every shelf, and on a new top shelf at every peg.
+// Tries the box in its own place, before and after every other, and on a new top shelf at every
+// peg.
 fn could_stand(checked: CheckedPlan, from: Address, pose: Pose) -> Bool {
   store = checked.store
   var racks = copy checked.plan.racks
@@ -386,9 +382,11 @@ fn could_stand(checked: CheckedPlan, from: Address, pose: Pose) -> Bool {
     left = rack.width - store.handling.gap - store.objects[object].extent(pose).width
     if left < 0 { continue }
     for shelf in 0..racks[at].size {
-      var trial = copy racks
-      trial[at][shelf].boxes.push(Placement { object, pose, left })
-      if passes_with(checked, trial) { return true }
+      for changed in insertions(store, racks[at][shelf], object, pose) {
+        var trial = copy racks
+        trial[at][shelf] = changed
+        if passes_with(checked, trial) { return true }
+      }
     }
 
     for peg in 1..=rack.height {
@@ -534,8 +532,11 @@ test "every addition gets a plan that passes the check" (drawn: DrawnStore, seed
   expect make_plan(store).plan.locations.size == store.objects.size
 }
 
-test "a new object outside a set isn't left out while the growing room could take it" (seed: u32) {
-  checked = make_plan(samples.some_time_later(samples.crowded_store(seed), seed))
+test "a new object outside a set isn't left out while an opening or the growing room could take it" (
+  seed: u32,
+  has_many_openings: Bool,
+) {
+  checked = make_plan(samples.addition(seed, has_many_openings))
   for at, object in checked.store.objects {
     if object.set is none and checked.plan.locations[at] is :unplaced(_) {
       expect not could_be_added(checked, at)
@@ -543,10 +544,11 @@ test "a new object outside a set isn't left out while the growing room could tak
   }
 }
 
-test "no new box lies that could stand among the installed ones" (seed: u32) {
-  expect_no_new_box_could_stand(
-    make_plan(samples.some_time_later(samples.crowded_store(seed), seed))
-  )
+test "no new box lies that could stand among the installed ones" (
+  seed: u32,
+  has_many_openings: Bool,
+) {
+  expect_no_new_box_could_stand(make_plan(samples.addition(seed, has_many_openings)))
 }
 
 fn in_set(object: Object) -> Object { Object { ..object, set: "tea" } }
@@ -584,17 +586,34 @@ test "a set's new members try the shelves that aren't their best, before they're
   expect outline(roomy + pair, racks) == "[[[0, 3], [1, 2]]]"
 }
 
+// The object as it's installed upright on the first rack's lowest peg.
+fn at_place(object: Object, position: Positive, left: Amount) -> Object {
+  Object { ..object, installed: Site { rack: 0, shelf: 1, position, peg: 1, left, pose: :upright } }
+}
+
+test "a set's heavier new member leaves an opening to a lighter one that fits nowhere else" {
+  racks = [Rack { ..samples.rack(), shelf_count: 1 }]
+  pot = in_set(at_place(box(500, 300), 2, 340))
+  pair = [box(100, 300, 2000), box(300, 100)].map(member => in_set(member))
+  expect outline([pot] + pair, racks) == "[[[2, 0, 1]]]"
+}
+
+fn has_own_numbers(store: Store, shelf: Shelf) -> Bool {
+  Set.of(rules.position_numbers(store.objects, shelf)).size == shelf.boxes.size
+}
+
 // Returns the rack's shelves with the object added, in each way that keeps the rules and moves
 // nothing.
 fn ways_to_add(store: Store, rack: Rack, shelves: [Shelf], object: Size) -> List<List<Shelf>> {
   var ways = List<List<Shelf>>()
   for pose in Pose.all {
     for level, shelf in shelves {
-      last = shelf.boxes[shelf.boxes.size - 1]
-      left = last.left + store.objects[last.object].extent(last.pose).width + store.handling.gap
-      var trial = copy shelves
-      trial[level].boxes.push(Placement { object, pose, left })
-      ways.push(trial)
+      for changed in insertions(store, shelf, object, pose) {
+        if not has_own_numbers(store, changed) { continue }
+        var trial = copy shelves
+        trial[level] = changed
+        ways.push(trial)
+      }
     }
 
     boxes: List<Placement> = [Placement { object, pose, left: store.handling.gap }]
@@ -604,8 +623,11 @@ fn ways_to_add(store: Store, rack: Rack, shelves: [Shelf], object: Size) -> List
   ways.filter(way => rules.is_safe(store, rack, way))
 }
 
-test "two new members aren't left out while their set's rack could take both" (seed: u32) {
-  var store = samples.some_time_later(samples.crowded_store(seed), seed)
+test "two new members aren't left out while their set's rack could take both" (
+  seed: u32,
+  has_many_openings: Bool,
+) {
+  var store = samples.addition(seed, has_many_openings)
   store.objects = store.objects.map(object => Object { ..object, set: none })
   first = store.objects.find_where(object => not object.is_new()) else return
   store.objects[first].set = "tea"
@@ -628,5 +650,35 @@ test "two new members aren't left out while their set's rack could take both" (s
         expect ways_to_add(store, rack, way, other).is_empty()
       }
     }
+  }
+}
+
+// Returns whether a new box outside a set could move to an earlier opening on its shelf.
+fn could_move_left(checked: CheckedPlan, from: Address) -> Bool {
+  var racks = copy checked.plan.racks
+  moved = racks[from.rack][from.shelf].boxes.remove(from.position)
+  trials = insertions(checked.store, racks[from.rack][from.shelf], moved.object, moved.pose)
+  for changed in trials[..from.position] {
+    racks[from.rack][from.shelf] = changed
+    if passes_with(checked, racks) { return true }
+  }
+
+  false
+}
+
+test "each new box is as far left as it can be, in the leftmost opening that could take it" (
+  seed: u32,
+  has_many_openings: Bool,
+) {
+  checked = make_plan(samples.addition(seed, has_many_openings))
+  for at, object in checked.store.objects {
+    :shelved(address) = checked.plan.locations[at] else continue
+    if not object.is_new() { continue }
+    shelf = checked.plan.racks[address.rack][address.shelf]
+    placed = shelf.boxes[address.position]
+    expect insertions(
+      checked.store, shelf, at, placed.pose,
+    )[address.position].boxes[address.position] == placed
+    if object.set is none { expect not could_move_left(checked, address) }
   }
 }

@@ -205,3 +205,40 @@ pub fn some_time_later(store: Store, seed: u32) -> Store {
 
   Store { ..store, objects }
 }
+
+// A store of one climate that was filled, and has since lost half of its boxes. So it has many
+// openings, and most of what arrives has nowhere else to go.
+pub fn store_with_openings(seed: u32) -> Store {
+  var store = crowded_store(seed), rng = random.new(seed)
+  store.racks = store.racks[..2].map(each => Rack {
+    ..each,
+    climate: "cool",
+    width: each.width + 6,
+    shelf_limit: 2 * each.shelf_limit,
+    rack_limit: 3 * each.rack_limit,
+  })
+
+  for edit object in store.objects { object.climate = none }
+  arrivals = store.objects.map(object => Object { ..object, id: "new {object.id}", set: none })
+  store.objects += crowded_store(seed +% 1).objects
+    .map(object => Object { ..object, id: "{object.id}b", climate: none, may_lie: false })
+
+  first = planner.make_plan(store)
+  var objects = List<Object>()
+  for at, object in store.objects {
+    if rng.below(2) == 0 {
+      objects.push(Object { ..object, installed: site_in(first.plan, at) })
+    }
+  }
+
+  Store { ..store, objects: objects + arrivals }
+}
+
+// Either kind of installed store, with some objects to add.
+pub fn addition(seed: u32, has_many_openings: Bool) -> Store {
+  if has_many_openings {
+    store_with_openings(seed)
+  } else {
+    some_time_later(crowded_store(seed), seed)
+  }
+}
