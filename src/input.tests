@@ -355,6 +355,8 @@ test "a plan's CSV reads back, and so does that of an addition" (drawn: DrawnSto
     expect_csv_to_read_back(store)
     expect_csv_to_read_back(samples.some_time_later(store, seed))
   }
+
+  expect_csv_to_read_back(samples.store_with_openings(seed))
 }
 
 const awkward_pieces: List<Text> = [

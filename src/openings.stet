@@ -1,7 +1,7 @@
 // The free width that departures leave on a shelf, to the left of an installed box.
 import ./plan { Shelf }
 import ./rules
-import ./store { Store, max_amount }
+import ./store { Rack, Store, max_amount }
 
 // `position` is the index of that installed box, and `left` is where the next new box would stand.
 // `run` is the width for boxes with a gap after each. Each box also needs a position number of its
@@ -42,4 +42,14 @@ pub fn on_shelf(store: Store, shelf: Shelf) -> List<Opening> {
   }
 
   openings
+}
+
+// The right-hand end of a shelf is like an opening whose numbers never run out.
+pub fn at_end(store: Store, rack: Rack, shelf: Shelf) -> Opening {
+  var left: Int = store.handling.gap
+  if shelf.boxes.last() is some(box) {
+    left += box.left + store.objects[box.object].extent(box.pose).width
+  }
+
+  Opening { position: shelf.boxes.size, left, run: rack.width - left, numbers: Int.max_value() }
 }

@@ -7,6 +7,7 @@ import random
 import ./fit
 import ./installed
 import ./layout { Item, Layout, Spot }
+import ./openings { Opening }
 import ./plan { Address, Location, Placement, Plan, Shelf }
 import ./room { Room }
 import ./rules { CheckedPlan }

@@ -666,11 +666,7 @@ fn could_move_left(checked: CheckedPlan, from: Address) -> Bool {
   false
 }
 
-test "each new box is as far left as it can be, in the leftmost opening that could take it" (
-  seed: u32,
-  has_many_openings: Bool,
-) {
-  checked = make_plan(samples.addition(seed, has_many_openings))
+fn expect_new_boxes_to_be_leftmost(checked: CheckedPlan) {
   for at, object in checked.store.objects {
     :shelved(address) = checked.plan.locations[at] else continue
     if not object.is_new() { continue }
@@ -680,5 +676,70 @@ test "each new box is as far left as it can be, in the leftmost opening that cou
       checked.store, shelf, at, placed.pose,
     )[address.position].boxes[address.position] == placed
     if object.set is none { expect not could_move_left(checked, address) }
+  }
+}
+
+test "each new box is as far left as it can be, in the leftmost opening that could take it" (
+  seed: u32,
+  has_many_openings: Bool,
+) {
+  expect_new_boxes_to_be_leftmost(make_plan(samples.addition(seed, has_many_openings)))
+}
+
+// Few finished plans have had a box stood up, so this starts by laying down all that it can.
+test "boxes are stood up in openings too, and the others close up behind them" (seed: u32) {
+  store = samples.store_with_openings(seed)
+  groups = find_groups(store)
+  var layouts = search(
+    store,
+    base_layouts(store),
+    groups.filter(group => not group.racks.is_empty()),
+    :laid,
+  ).layouts
+  _ = stand_up(store, groups, edit layouts)
+  checked = rules.check(store, finish(store, layouts, left_out_of(layouts, groups)))
+  expect_no_new_box_could_stand(checked)
+  expect_new_boxes_to_be_leftmost(checked)
+}
+
+// Adds these runs of new boxes to the only shelf, where object 0 lies on its side, and stands it
+// up.
+fn outline_after_standing_beside(objects: [Object], runs: [List<Size>]) -> Text {
+  store = store_of(objects, [Rack { ..samples.rack(), shelf_count: 1 }])
+  var layouts = base_layouts(store)
+  for run in runs {
+    items =
+      run.filter_map(at => posed(store, layouts[0], at, if at == 0 { :on_side } else { :upright }))
+    layouts[0].add(Spot { level: 0, move: :join_shelf, waste: 0 }, items)
+  }
+
+  expect stand_up(store, find_groups(store), edit layouts)
+  outline_of([layouts[0].shelves()])
+}
+
+test "a box that's wider upright moves to another opening, and the next box takes its place" {
+  tray = Object { ..box(300, 100), may_lie: true }
+  old_boxes = [at_place(box(100, 400), 2, 140), at_place(box(280, 400), 5, 700)]
+  expect outline_after_standing_beside([tray, box(100, 100)] + old_boxes, [[0], [1]])
+    == "[[[1, 2, 0, 3]]]"
+}
+
+test "a member that's stood up stays beside its set, though an earlier opening could take it" {
+  pair = [Object { ..box(150, 100), may_lie: true }, box(100, 100)].map(member => in_set(member))
+  urn = at_place(box(100, 400), 5, 190)
+  expect outline_after_standing_beside(pair + [urn], [[0, 1]]) == "[[[2, 1, 0]]]"
+}
+
+test "a box that's too tall for its shelf stands in an opening of another, if it has a number" {
+  vase = Object { ..box(100, 400), may_lie: true }
+  for (position, expected) in [(2, "[[[1], [0, 2]]]"), (1, "[[[1, 0], [2]]]")] {
+    site = Site { rack: 0, shelf: 2, position, peg: 5, left: 140, pose: :upright }
+    objects = [vase, on_peg(box(100, 100), 1), Object { ..box(840, 1500), installed: site }]
+    store = store_of(objects)
+    var layouts = base_layouts(store)
+    item = posed(store, layouts[0], 0, :on_side) else panic("the vase can lie")
+    layouts[0].add(Spot { level: 0, move: :join_shelf, waste: 0 }, [item])
+    _ = stand_up(store, find_groups(store), edit layouts)
+    expect outline_of([layouts[0].shelves()]) == expected
   }
 }

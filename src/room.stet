@@ -28,13 +28,18 @@ pub fn on_shelf(store: Store, rack: Rack, shelves: [Shelf], level: Size) -> Room
       == (result is some(room) and room.holds(extra))
   }
 
-  shelf = shelves[level]
-  right_edge = if shelf.boxes.last() is some(box) {
+  right_edge = if shelves[level].boxes.last() is some(box) {
     box.left + store.objects[box.object].extent(box.pose).width
   } else {
     0
   }
 
+  of_width(store, rack, shelves, level, rack.width - right_edge - 2 * store.handling.gap)
+}
+
+// Returns the room in this much free width on a shelf.
+pub fn of_width(store: Store, rack: Rack, shelves: [Shelf], level: Size, width: Int) -> Room? {
+  shelf = shelves[level]
   ceiling = if shelves.get(level + 1) is some(above) {
     rack.peg_height(above.peg)
   } else {
@@ -42,7 +47,7 @@ pub fn on_shelf(store: Store, rack: Rack, shelves: [Shelf], level: Size) -> Room
   }
 
   room_of(
-    rack.width - right_edge - 2 * store.handling.gap,
+    width,
     ceiling - rack.surface(shelf.peg) - store.handling.clearance,
     min(rack.shelf_limit - shelf_load(store.objects, shelf), spare_load(store, rack, shelves)),
   )

@@ -1,22 +1,23 @@
 // Lying down is a last resort for each new box. So after a search, each one that can stand with no
-// other box moved is stood up, in its own place or in the growing room of a rack.
+// other box moved is stood up, in its own place, in an opening or in the growing room of a rack.
 part of planner
 
-// Growing room on a shelf, or on a new one. Its load is the most that a single box there may weigh.
-type Opening { level: Size, is_new: Bool, room: Room }
+// The widest room on a shelf, which may be a new one. Its load is the most that a single box there
+// may weigh.
+type Vacancy { level: Size, is_new: Bool, room: Room }
 
 // Returns whether any box was stood up.
 fn stand_up(store: Store, groups: [Group], edit layouts: [Layout]) -> Bool {
   var lying = find_lying(store, groups, layouts)
-  var openings = layouts.map(layout => openings_of(store, layout))
+  var vacancies = layouts.map(layout => vacancies_of(store, layout))
   lying_at_first = lying.size
 
   // A box that stands may leave room for one that was tried before it.
   loop {
     waiting = lying.size
     lying.retain(box => {
-      rack = stand(store, edit layouts, openings, box) else return true
-      for changed in [box.rack, rack] { openings[changed] = openings_of(store, layouts[changed]) }
+      rack = stand(store, edit layouts, vacancies, box) else return true
+      for changed in [box.rack, rack] { vacancies[changed] = vacancies_of(store, layouts[changed]) }
       false
     })
 
@@ -57,7 +58,7 @@ fn find_lying(store: Store, groups: [Group], layouts: [Layout]) -> List<Lying> {
 }
 
 // Returns the rack that the box now stands in. The others then close up any gap that it has left.
-fn stand(store: Store, edit layouts: [Layout], openings: [List<Opening>], box: Lying) -> Size? {
+fn stand(store: Store, edit layouts: [Layout], vacancies: [List<Vacancy>], box: Lying) -> Size? {
   home = store.racks[box.rack]
   var shelves = layouts[box.rack].shelves()
   (level, position) = find_box(shelves, box.member.object)
@@ -70,13 +71,13 @@ fn stand(store: Store, edit layouts: [Layout], openings: [List<Opening>], box: L
   shelves.retain(shelf => not shelf.boxes.is_empty())
 
   // Its shelf may be left with only lighter boxes than a new one above, and then it has to stay.
-  home_openings = try openings_in(store, home, shelves)
+  home_vacancies = try vacancies_in(store, home, shelves)
 
   var best: (Size, Spot, Item)? = none
   for rack in box.racks {
-    for opening in if rack == box.rack { home_openings } else { openings[rack] } {
-      item = opening.fitting(store, layouts[rack], box.member) else continue
-      spot = opening.spot_for(item)
+    for vacancy in if rack == box.rack { home_vacancies } else { vacancies[rack] } {
+      item = vacancy.fitting(store, layouts[rack], box.member) else continue
+      spot = vacancy.spot_for(item)
       if best is some((_, other, _)) and not spot.is_better_than(other) { continue }
       best = (rack, spot, item)
     }
@@ -97,7 +98,13 @@ fn find_box(shelves: [Shelf], object: Size) -> (Size, Size) {
   panic("a box stays in its rack until it's stood up")
 }
 
-// Tries the box in its own place, and at the right-hand end of its shelf.
+// Returns a shelf's openings, and then its right-hand end.
+fn free_widths(store: Store, rack: Rack, shelf: Shelf) -> List<Opening> {
+  openings.on_shelf(store, shelf) + [openings.at_end(store, rack, shelf)]
+}
+
+// Tries the box in its own place, and then elsewhere on its shelf. The nearest room on its right
+// comes first, since that may be beside its set.
 fn stood_on_own_shelf(
   store: Store,
   rack: Rack,
@@ -112,30 +119,38 @@ fn stood_on_own_shelf(
     trial[level].boxes[position].pose = pose
     if rules.is_safe(store, rack, trial) { return trial }
 
-    width = store.objects[box.object].extent(pose).width
-    left = Amount.of(rack.width - store.handling.gap - width) else continue
     _ = trial[level].boxes.remove(position)
-    trial[level].boxes.push(Placement { object: box.object, pose, left })
+    run = store.objects[box.object].extent(pose).width + store.handling.gap
+    fitting = free_widths(store, rack, trial[level]).filter(each => each.can_take(run, 1))
+    free = fitting.first_where(each => each.position >= position) else fitting.first() else continue
+    trial[level].boxes.insert(free.position, Placement {
+      object: box.object,
+      pose,
+      left: free.left,
+    })
+
     if rules.is_safe(store, rack, trial) { return trial }
   }
 
   none
 }
 
-fn openings_of(store: Store, layout: Layout) -> List<Opening> {
-  openings_in(store, layout.rack, layout.shelves()) else panic("a layout keeps the rules")
+fn vacancies_of(store: Store, layout: Layout) -> List<Vacancy> {
+  vacancies_in(store, layout.rack, layout.shelves()) else panic("a layout keeps the rules")
 }
 
 // Returns none if the shelves break a rule.
-fn openings_in(store: Store, rack: Rack, shelves: [Shelf]) -> List<Opening>? {
+fn vacancies_in(store: Store, rack: Rack, shelves: [Shelf]) -> List<Vacancy>? {
   if not rules.is_safe(store, rack, shelves) { return none }
-  var openings = List<Opening>()
+  var vacancies = List<Vacancy>()
   for level in 0..=shelves.size {
     is_new = level == shelves.size
     (peg, free) = if is_new {
       room.on_new_shelf(store, rack, shelves) else continue
     } else {
-      (shelves[level].peg, room.on_shelf(store, rack, shelves, level) else continue)
+      runs = free_widths(store, rack, shelves[level]).map(each => each.run)
+      widest = (runs.max() else panic("a shelf has an end")) - store.handling.gap
+      (shelves[level].peg, room.of_width(store, rack, shelves, level, widest) else continue)
     }
 
     var most: Int = free.load
@@ -145,14 +160,14 @@ fn openings_in(store: Store, rack: Rack, shelves: [Shelf]) -> List<Opening>? {
     }
 
     load = Positive.of(most) else continue
-    openings.push(Opening { level, is_new, room: Room { ..free, load } })
+    vacancies.push(Vacancy { level, is_new, room: Room { ..free, load } })
   }
 
-  openings
+  vacancies
 }
 
 // Returns the box in the first of its poses that fits here.
-fn Opening.fitting(self, store: Store, layout: Layout, member: Member) -> Item? {
+fn Vacancy.fitting(self, store: Store, layout: Layout, member: Member) -> Item? {
   if store.objects[member.object].weight > @room.load { return none }
   for pose in member.poses {
     item = posed(store, layout, member.object, pose) else continue
@@ -162,7 +177,7 @@ fn Opening.fitting(self, store: Store, layout: Layout, member: Member) -> Item? 
   none
 }
 
-fn Opening.spot_for(self, item: Item) -> Spot {
+fn Vacancy.spot_for(self, item: Item) -> Spot {
   if @is_new { return Spot { level: @level, move: :add_shelf, waste: 0 } }
   Spot { level: @level, move: :join_shelf, waste: @room.height - item.extent.height }
 }
