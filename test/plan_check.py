@@ -67,14 +67,20 @@ def check_rack(rack, boxes_by_peg, options, installed):
         kept = [installed[box["id"]] for _, box in boxes if box["id"] in installed]
         assert not (kept and has_new_shelf), rack
         shelf, position = int(kept[0]["shelf"]) if kept else shelf + 1, 0
+        widest_opening = 0
         for row, box in boxes:
             across, into, upward = posed_sizes(row, box)
             if before := installed.get(box["id"]):
                 assert all(row[column] == before[column] for column in SITE_COLUMNS), row
                 assert int(before["position"]) > position, row
+                if int(before["position"]) > position + 1:
+                    width = int(row["from_left_mm"]) - right - 2 * options["gap"]
+                    widest_opening = max(widest_opening, width)
                 position = int(before["position"])
             else:
                 assert box["weight_g"] <= heaviest_below, row
+                assert int(row["from_left_mm"]) == right + options["gap"], row
+                assert across > widest_opening or box["set"], row
                 position += 1
             assert row["location"] == f"{rack['id']}/{shelf}/{position}", row
             assert (row["shelf"], row["position"]) == (str(shelf), str(position)), row
