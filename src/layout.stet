@@ -30,13 +30,14 @@ fn Bulk.plus(self, other: Bulk) -> Bulk {
 // `items` has just the new boxes, each with its distance from the left. On an installed shelf,
 // `bulk` also covers the installed ones, the openings, and all the height up to any installed shelf
 // above.
-type Row { bulk: Bulk, items: List<(Item, Int)> = [], openings: List<Opening> = [] }
+type Row { bulk: Bulk, items: List<(Item, Int)> = [] }
 
 pub type Layout {
   pub readonly rack: Rack,
   handling: Handling,
   rows: List<Row> = [],
-  installed: List<Shelf> = [],  // One for each of the lowest rows.
+  installed: List<Shelf> = [],         // One for each of the lowest rows.
+  openings: List<List<Opening>> = [],  // Those of each installed shelf.
   pub readonly load: Int = 0,
 }
 
@@ -108,14 +109,15 @@ fn Layout.install(edit self, store: Store, shelf: Shelf) {
   if @installed.last() is some(below) { @rows[@rows.size - 1].bulk.pegs = shelf.peg - below.peg }
   last = items.size - 1
   bulk = Bulk { ..@bulk_of(items), run: shelf.boxes[last].left + items[last].extent.width }
-  @rows.push(Row { bulk, openings: openings.on_shelf(store, shelf) })
+  @rows.push(Row { bulk })
+  @openings.push(openings.on_shelf(store, shelf))
   @installed.push(shelf)
   @load += @rack.shelf_weight + bulk.load
 }
 
 pub fn Layout.is_empty(self) -> Bool { @rows.is_empty() }
 
-pub fn Layout.has_openings(self) -> Bool { @rows.any(row => not row.openings.is_empty()) }
+pub fn Layout.has_openings(self) -> Bool { @openings.any(each => not each.is_empty()) }
 
 // Returns the new boxes.
 pub fn Layout.items(self) -> List<Item> {
@@ -188,7 +190,8 @@ pub fn Layout.add(edit self, spot: Spot, items: [Item]) {
 
   var row = @rows.remove(spot.level)
   var left = @handling.gap + row.bulk.run
-  if edit row.openings.first_where(each => each.can_take(bulk.run, bulk.count)) is some(opening) {
+  if @opening_for(spot.level, bulk) is some(at) {
+    edit opening = @openings[spot.level][at]
     left = opening.left
     opening.fill(bulk.run, bulk.count)
     bulk.run = 0  // They take none of the right-hand end.
@@ -238,14 +241,15 @@ fn Layout.spot_at(self, level: Size, bulk: Bulk) -> Spot {
 fn Layout.has_width_and_strength(self, level: Size, bulk: Bulk) -> Bool {
   is_new = level == @rows.size
   if is_new and @rack.shelf_count is some(count) and level >= count { return false }
-  joined = @bulk_at(level).plus(bulk)
-  (@handling.gap + joined.run <= @rack.width or @has_opening_for(level, bulk))
-    and joined.load <= @rack.shelf_limit
+  held = @bulk_at(level)
+  (@handling.gap + held.run + bulk.run <= @rack.width or @opening_for(level, bulk) is not none)
+    and held.load + bulk.load <= @rack.shelf_limit
     and @load + bulk.load + (if is_new { @rack.shelf_weight } else { 0 }) <= @rack.rack_limit
 }
 
-fn Layout.has_opening_for(self, level: Size, bulk: Bulk) -> Bool {
-  level < @installed.size and @rows[level].openings.any(each => each.can_take(bulk.run, bulk.count))
+// Returns the index of the shelf's leftmost opening that can take these boxes.
+fn Layout.opening_for(self, level: Size, bulk: Bulk) -> Size? {
+  (try @openings.get(level)).find_where(each => each.can_take(bulk.run, bulk.count))
 }
 
 // Returns the level that a shelf moves down to, so that it's under those with only lighter boxes.
