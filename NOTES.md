@@ -72,9 +72,9 @@ are unused numbers in it, however wide it is. Using the rest would take numbers 
 - Nothing stands on the floor. Empty racks get no shelves and no drawing.
 - The same files and options always give the same plan. Without `--installed`, a run starts from
   empty racks, so adding an object may move others.
-- Growing room is what could be added without moving a shelf or a box. Its weight is the total that
-  could be added, and a heavy box still has to go low. The spare load of a rack or a climate is
-  just what's left of the racks' limits, even where no shelf could take it.
+- Growing room is what could be added without moving a shelf or a box, apart from in openings. Its
+  weight is the total that could be added, and a heavy box still has to go low. The spare load of a
+  rack or a climate is just what's left of the racks' limits, even where no shelf could take it.
 - Climates, set names and column headings ignore case, and ids don't. All of them ignore extra
   spaces, zero-width characters and how an accent was typed, so two ids can't differ only by those.
 - The marks that set the direction of text (U+061C, U+200E, U+200F, U+202A to U+202E, U+2066 to

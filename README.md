@@ -33,7 +33,7 @@ pipe, as after `| head`, gives 141.
 
 Lying down is a last resort. Each climate is planned on its own merits, upright and with its racks
 filled in order if it fits that way. No new box is left lying that could stand with every other box
-where it is, either in its own place or in the growing room of a rack that suits it.
+where it is: in its own place, or in an opening or the growing room of a rack that suits it.
 
 To see the CSV in a spreadsheet, import it as UTF-8 with its columns as text. If it's just opened,
 the id 1990.10 may become 1990.1, and the location 1/2/3 a date.
@@ -65,9 +65,16 @@ empties it before it's read, and your record of the locations is lost.
   installed file. When one leaves, delete its row from both.
 - Installed boxes keep their locations and poses, so shelf and position numbers may skip. A shelf
   with no rows counts as removed.
-- New boxes go to the right of a shelf's last box, on new shelves above a rack's top one, or in
-  empty racks. **Gaps between installed boxes aren't reused,** and nor is the room to their left, or
-  where a lower shelf was removed.
+- New boxes go in openings, to the right of a shelf's last box, on new shelves above a rack's top
+  one, or in empty racks. **A shelf that was removed isn't put back.**
+- An opening is the free width between two installed boxes, or left of a shelf's first one. On the
+  shelf that's chosen for it, a box goes as far left as it can in the leftmost opening that can take
+  it, and at the right-hand end only if none can. New members of a set that stand side by side go in
+  one opening, or at the end.
+- A new box's position number is one more than that of the box on its left, or 1. No two boxes may
+  share a location, so **an opening takes only as many boxes as it has unused numbers.** Between
+  positions 2 and 5 that's at most two, however narrow they are.
+- The growing room's widths count just the right-hand end of each shelf, and not its openings.
 - Only a new box needs one at least as heavy on each shelf under it, so a rack isn't restacked when
   a heavy box leaves. The heavy height applies to every box.
 - The new members of an installed set all go in its rack, or are all unplaced.
@@ -117,23 +124,26 @@ printing one that fails. It's **proved** that in a plan which passes that check:
 - Each object stands at its one location and nowhere else, or is unplaced and on no shelf.
 - No object is laid down without permission, or is in the wrong climate.
 - Each shelf has a peg of its own that exists, and no rack has more shelves than it's given.
-- Each box is inside its rack, with the clearance above it and the gap on either side.
+- Each box is inside its rack, with the clearance above it and the gap on either side. That includes
+  a box in an opening, and its neighbours.
 - No shelf or rack is over its load limit.
 - The members of a set that are placed are in one rack, and its new ones are all placed or all
   unplaced. Without `--installed`, every object is new.
 - No heavy box is above the set height, and each shelf under a new box has one at least as heavy.
 - Each installed box has the rack, peg, distance from the left and pose that were read for it. No
-  new box is to its left, and no new shelf is under it.
+  new shelf is under it.
+- Position numbers rise along each shelf, so no two boxes there share one. An installed box has the
+  one that was read for it, and a new box has one more than the box on its left, or 1.
 
 It's also proved that the check refuses no plan that keeps these rules. Four more things are
 **proved**, and each stops somewhere:
 
 | Proved | Only tested |
 |-|-|
-| The growing room on each shelf is really there, and there's no more. A future shelf is on the lowest real peg that clears the boxes under it. The limit on a heavy box's height isn't counted. | The totals for racks and climates, and printing the figures |
+| The growing room at the right-hand end of each shelf is really there, and there's no more at that end. A future shelf is on the lowest real peg that clears the boxes under it. The limit on a heavy box's height isn't counted. | The totals for racks and climates, and printing the figures |
 | A reason about an object's climate, size or weight, about racks without shelves, or about another member of its set, is true. "No room" is said only of what could stand in an empty rack piece by piece, keeping the rules above, or when there are no racks. | That each reason is listed against its own object, and in the right words. Saying that a set's rack can't take its new members. That and "no room" don't rule out a better plan. |
 | The words for a pose say which of a box's sizes points up, and which runs along the shelf. A box that lies is never called upright. | That each box is printed with the words and sizes of its own pose |
-| When the search gives a box, or a set side by side, a shelf, none of the racks that it's choosing among had a better one at that moment. Joining a shelf beats adding one, which beats raising one, and then the least wasted height wins. | Working out which shelves have room and how much height each would waste, which climate's racks it's choosing among, the order in which boxes are placed, where the members of a set go if they aren't side by side, and where a box goes when it's stood up |
+| When the search gives a box, or a set side by side, a shelf, none of the racks that it's choosing among had a better one at that moment. Joining a shelf beats adding one, which beats raising one, and then the least wasted height wins. | Working out which shelves have room, in an opening or at the end, and how much height each would waste, which climate's racks it's choosing among, the order in which boxes are placed, where the members of a set go if they aren't side by side, and where a box goes when it's stood up |
 
 The compiler checks that the search uses no clock and no fresh random numbers, so a store always
 gets the same plan.
@@ -145,19 +155,24 @@ Everything else is **only tested**:
   the spellings of a set's name make one set.
 - That a CSV reads back as it was written, and prints the same again if it placed everything. That
   installed boxes are refused just when they break a rule, and that the message names the right box.
-- The shelf and position numbers: that installed boxes keep theirs, and new ones are numbered on.
+- The shelf numbers: that installed shelves keep theirs, and new ones are numbered on. That each
+  box is printed with its own shelf and position numbers.
+- That a new box goes in the leftmost opening that can take it, and as far left there as it can.
 - Printing. Tests rebuild each rack from its printed tables, and compare that and the lists with the
   plan. The pictures are compared with two examples.
 - That the search passes the check and packs well. It's a heuristic, so when a store is nearly full,
   or a set nearly fills a rack, a better plan may exist.
-- That no new box lies that could stand, and that no new object outside a set is unplaced while the
-  growing room could take it. Tests try each one in every place, in generated stores.
+- That no new box lies that could stand, and that no new object outside a set is unplaced while an
+  opening or the growing room could take it. Tests try each one in every place, in generated
+  stores.
 - That climates are planned on their own merits, and that this places no fewer objects than
   searching the whole store in any one way.
 
 A separate check in Python runs the built program on 400 small stores with varied options, pegs and
 shelves, and on 15 large ones. It holds the CSV to the rules, and the drawings' tables to the CSV.
 It does the same for three rounds of additions to 200 small stores, and one to a large store.
+It also has 150 of 2,340 objects leave and 150 arrive, ten times over. They start in 91 racks and
+end in 116, where without the openings they'd take 142.
 
 A store of 20,000 objects and 800 racks takes a few seconds, and one of 100,000 and 4,000 up to a
 minute. It's about three times as long if every climate is short of room. Sets that fit no rack are

@@ -1,4 +1,5 @@
-// The growing room in a plan, which is what could be added without moving any shelf or box.
+// The growing room in a plan, which is what could be added without moving any shelf or box. It
+// leaves out the openings between installed boxes.
 import unicode
 import ./plan { Shelf }
 import ./promises
