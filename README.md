@@ -129,21 +129,27 @@ printing one that fails. It's **proved** that in a plan which passes that check:
 - No shelf or rack is over its load limit.
 - The members of a set that are placed are in one rack, and its new ones are all placed or all
   unplaced. Without `--installed`, every object is new.
-- No heavy box is above the set height, and each shelf under a new box has one at least as heavy.
-- Each installed box has the rack, peg, distance from the left and pose that were read for it. No
-  new shelf is under it.
-- Position numbers rise along each shelf, so no two boxes there share one. An installed box has the
-  one that was read for it, and a new box has one more than the box on its left, or 1.
+- No heavy box is on a shelf above `--heavy-height`. Each shelf under a new box holds a box that's
+  at least as heavy as the new one.
+- Each installed box keeps its rack, peg, distance from the left and pose. No new shelf is under it.
+- Position numbers rise along each shelf, so no two boxes there share one. An installed box keeps
+  its number, and a new box has one more than the box on its left, or 1.
+
+These rules count only the shelves that hold a box. **Take out a shelf once its last box has left,**
+or the plan may use its space and its share of the rack's load.
 
 It's also proved that the check refuses no plan that keeps these rules. Four more things are
-**proved**, and each stops somewhere:
+**proved** in part:
 
 | Proved | Only tested |
 |-|-|
-| The growing room at the right-hand end of each shelf is really there, and there's no more at that end. A future shelf is on the lowest real peg that clears the boxes under it. The limit on a heavy box's height isn't counted. | The totals for racks and climates, and printing the figures |
-| A reason about an object's climate, size or weight, about racks without shelves, or about another member of its set, is true. "No room" is said only of what could stand in an empty rack piece by piece, keeping the rules above, or when there are no racks. | That each reason is listed against its own object, and in the right words. Saying that a set's rack can't take its new members. That and "no room" don't rule out a better plan. |
+| The growing room at the right-hand end of each shelf is really there, and there's no more at that end. A future shelf is on the lowest real peg that clears the boxes under it. The two rules on heavy boxes aren't counted, so one box may be refused though it's within the grams shown. | The totals for racks and climates, and printing the figures |
+| When an object is unplaced for its climate, size or weight, for racks without shelves, or for another member of its set, that reason is true. "No room" is said only if each box would fit some empty rack by itself, or there are no racks. | That each reason is listed against its own object, and in the right words. The reason that a set's rack can't take its new members. Neither that nor "no room" rules out a better plan. |
 | The words for a pose say which of a box's sizes points up, and which runs along the shelf. A box that lies is never called upright. | That each box is printed with the words and sizes of its own pose |
-| When the search gives a box, or a set side by side, a shelf, none of the racks that it's choosing among had a better one at that moment. Joining a shelf beats adding one, which beats raising one, and then the least wasted height wins. | Working out which shelves have room, in an opening or at the end, and how much height each would waste, which climate's racks it's choosing among, the order in which boxes are placed, where the members of a set go if they aren't side by side, and where a box goes when it's stood up |
+| A box, or a set side by side, gets the best shelf that has room at that moment, if there's one for the pose that it tries first. Joining a shelf beats adding one, which beats raising one, and then the least wasted height wins. | Which racks are considered, which shelves have room, and how much height each would waste. The order in which boxes are placed. Where a box goes when it's stood up, or when its set isn't side by side. |
+
+A box that's laid down for lack of room to stand doesn't always get the best shelf. It may be given
+a new one, though a shelf in a later rack has room. REVIEWS.md has an example.
 
 The compiler checks that the search uses no clock and no fresh random numbers, so a store always
 gets the same plan.
