@@ -76,3 +76,79 @@ README.md or NOTES.md admits each of these, and each was seen. The racks are 1,0
   a BOM and CR LF, or swapped with another file, and one that's used with another `--gap`.
 - Adding 100 to 6,000 objects to full stores of up to 20,000, some made all of sets or of boxes
   that may lie. The slowest took 9 s, and planning that store afresh took 15 s.
+
+## 2027-01-08, a second look (90ee073)
+
+Two more bugs. Nothing panicked, and the code is the same as in the review above, whose findings
+still stand. Both bugs use this racks.csv, and `shelve objects.csv racks.csv --print csv`.
+
+    id,climate,width_mm,depth_mm,height_mm,first_peg_mm,peg_spacing_mm,shelf_thickness_mm,shelf_weight_g,shelf_limit_g,rack_limit_g
+    G,general,1000,500,2400,100,50,20,5000,80000,300000
+    H,general,1000,500,2400,100,50,20,5000,80000,300000
+
+### Bug 1: two boxes of the same weight are unplaced in an empty store
+
+    id,width_mm,depth_mm,height_mm,weight_g,climate,set
+    statue,900,500,1000,20000,general,Apollo
+    plinth,900,500,200,20000,general,Apollo
+
+- **The right answer:** the plinth at `G/1/1` on peg 1, and the statue at `G/2/1` on peg 7. Rule 7
+  asks only for a box "at least as heavy" underneath. The program prints just this plan if the plinth
+  weighs 20,001 g, and accepts it as an installed file at 20,000 g. README.md excuses a missed plan
+  when a store is nearly full or a set nearly fills a rack, but this leaves 930 mm of G and all of H.
+- **What it did:** it left both unplaced, with "no rack was found with room for its whole set".
+- **It isn't only sets.** With no set and just rack G, the plinth has "no room is left for it". With
+  50 of each box and 50 racks, 50 boxes are unplaced, and none if the plinths weigh a gram more.
+  Light boxes meet it too, in a rack whose `pegs` stop short. Estimated weights often tie.
+
+Of 1,280 generated pairs with round weights that fit one rack, 57 weren't both placed. Of 1,271
+pairs whose weights differed, all were.
+
+### Bug 2: a set whose Turkish name is also typed in capitals is split, without a warning
+
+    id,width_mm,depth_mm,height_mm,weight_g,climate,set
+    jar,900,500,1000,1000,general,İznik
+    lid,900,500,200,1000,general,İZNİK
+    chair,900,500,900,1000,general,
+
+- **The right answer:** the jar and its lid in G, and the chair in H, as it is for `Iznik` and
+  `IZNIK`. NOTES.md says that set names ignore case, and that a set is never split between racks.
+- **What it did:** it put the jar at `G/1/1` and the lid at `H/1/1`, and exited with 0. `Kırşehir`
+  and `KIRŞEHİR` are split too.
+
+### For the owner to decide
+
+Each of these was seen, and none breaks a rule in NOTES.md. Sizes are width x depth x height, and
+the racks' other figures are as above.
+
+1. **Set names that look alike are different sets, and nothing says so.** Bug 2's set is also split
+   by `Queen's` and `Queen’s`, whose apostrophes differ, and by `Αγγεία` and `ΑΓΓΕΙΑ`, since Greek
+   drops its accents in capitals. A warning of a set with only one member would show these.
+2. **An addition doesn't know the options that the store was planned with.** A 300 mm high box was
+   installed with `--clearance 150`. Adding a box without repeating the option puts a shelf on peg 9,
+   not 11, which leaves the first box 80 mm. There's no warning, and README.md's section on adding
+   doesn't say to repeat the options.
+3. **An `any` box can take the last cold place while another rack is empty.** Two cold racks are 800
+   and 700 high, and a general one is 2,400. An `any` crate of 900 x 500 x 600 takes the first, so
+   one of two cold boxes of 900 x 500 x 500 is unplaced. Marked `general`, the crate lets all in.
+4. **A box can be laid down though the whole store could stand.** G is 1,000 wide and 1,200 high,
+   and H is 600 wide. A vase of 300 x 300 x 900 and 5,000 g takes G, so a chest of 900 x 300 x 200 and
+   4,000 g lies in H. Without `may_lie`, both stand. Permission to lie also placed fewer objects in
+   381 of 10,000 small stores, though it placed more in each of six stores of 300 to 5,000.
+
+### What else was tried
+
+- 5,627 stores of two to five boxes that an exact search fits in one rack. The program missed 286 of
+  2,912 with round weights, which is how bug 1 showed, and 56 of 2,715 with no ties.
+
+The rest showed no bug:
+
+- In 10,000 small stores, and additions to them: the growing room's totals, the list of locations,
+  and the pictures' shelves and labels, against the CSV. Each climate against a run of its own. Each
+  set that was unplaced, spread or lying, against each empty rack. A second run on the CSV.
+- 386 sets made from all or most of what one rack held. Each fitted that rack again.
+- 15 stores of 20,000 objects, with tiny boxes, books, sets of up to 600, 100 climates, or 800 racks
+  that all differ. The slowest took 15 s.
+- Rack ids with slashes, quotes and formula signs, read back with the racks in another order.
+- Bad, empty and repeated options, a folder for a file, a file name that isn't UTF-8, and a full or
+  closed standard output.
