@@ -1,13 +1,5 @@
 # Notes
 
-## Open question
-
-**May a box go in an opening that has no position number left?** A box in an opening is numbered one
-more than the box on its left. Between positions 1 and 3, a second new box would then be number 3
-too, so two objects would share a location and the CSV wouldn't read back (rules 1 and 13). The
-installed box can't be renumbered (rule 11). So for now an opening takes only as many boxes as there
-are unused numbers in it, however wide it is. Using the rest would take numbers such as `2a`.
-
 ## Rules that must always hold
 
 1. Each object has exactly one location, which is its own, or is listed as unplaced.
@@ -98,6 +90,8 @@ are unused numbers in it, however wide it is. Using the rest would take numbers 
 - The rules above on choosing a shelf, on climates and on lying down are about the new boxes alone.
 - An opening counts as room when a shelf is chosen, but doesn't make that shelf a better choice. A
   box's pose is chosen first, so it isn't laid down just to fit an opening.
+- An opening with no position number to spare stays unused, however wide it is. There are no numbers
+  such as `2a`.
 - A set's new members stand side by side only if one opening, or the end of a shelf, has the width
   and the numbers for them all. Otherwise each is placed by itself, perhaps in several openings.
 - When a new box is stood up, the new ones on the shelf that it was on move to the leftmost openings
