@@ -883,3 +883,28 @@ test "new members stand side by side in one opening or at the end, and are parte
     }
   })
 }
+
+const set_heading = "id,width_mm,depth_mm,height_mm,weight_g,climate,set,may_lie"
+
+fn tall_racks(climate: Str = "general") -> List<Text> {
+  ["G", "H"].map(id => "{id},{climate},1000,500,2400,100,50,20,5000,80000,300000")
+}
+
+test "a plinth goes under its statue of the same weight, in a set or not" with scenarios {
+  with_tool(() => {
+    for (set, rack_count) in [("Apollo", 2), ("", 1)] {
+      lines: List<Text> = [
+        set_heading,
+        "statue,900,500,1000,20000,general,{set},",
+        "plinth,900,500,200,20000,general,{set},",
+      ]
+
+      stdout = csv_of([
+        "statue,,{set},G/2/1,G,2,1,7,20,upright,",
+        "plinth,,{set},G/1/1,G,1,1,1,20,upright,",
+      ])
+
+      expect run_csv(lines, tall_racks()[..rack_count]) == CommandResult { stdout }
+    }
+  })
+}

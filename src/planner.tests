@@ -743,3 +743,14 @@ test "a box that's too tall for its shelf stands in an opening of another, if it
     expect outline_of([layouts[0].shelves()]) == expected
   }
 }
+
+test "fifty racks take fifty statues and fifty plinths of the same weight" {
+  objects = List.filled(50, box(900, 1000, 20_000)) + List.filled(50, box(900, 200, 20_000))
+  expect make_plan(store_of(objects, List.filled(50, samples.rack()))).plan.unplaced_count() == 0
+}
+
+test "a light box goes under a taller one of the same weight only if the pegs stop short" {
+  objects = [box(900, 1000), box(900, 200)]
+  expect outline(objects) == "[[[0], [1]]]"
+  expect outline(objects, [Rack { ..samples.rack(), peg_count: 10 }]) == "[[[1], [0]]]"
+}
