@@ -754,3 +754,66 @@ test "a light box goes under a taller one of the same weight only if the pegs st
   expect outline(objects) == "[[[0], [1]]]"
   expect outline(objects, [Rack { ..samples.rack(), peg_count: 10 }]) == "[[[1], [0]]]"
 }
+
+// Gives each of these objects a shelf, from the bottom up, on the lowest peg that clears the last.
+fn stack(store: Store, objects: [Size], poses: [Pose]) -> List<Shelf> {
+  rack = store.racks[0]
+  var shelves = List<Shelf>(), peg = 1
+  for object in objects {
+    pose = poses[object]
+    shelves.push(Shelf { peg, boxes: [Placement { object, pose, left: store.handling.gap }] })
+    peg += opening_for(store, rack, store.objects[object].extent(pose).height) / rack.peg_spacing
+  }
+
+  shelves
+}
+
+fn orders_of(count: Size) -> List<List<Size>> {
+  if count == 0 { return [[]] }
+  last: Size = count - 1
+  orders_of(last).flat_map(order => List.filled_by(count, at => order[..at] + [last] + order[at..]))
+}
+
+// Whether the first rack takes all the objects in these poses, one above another in some order.
+fn could_be_stacked(store: Store, poses: [Pose]) -> Bool {
+  orders_of(poses.size)
+    .any(order => rules.is_safe(store, store.racks[0], stack(store, order, poses)))
+}
+
+test "a box is refused a shelf only if the rack's shelves fit in no order" (seed: u32) {
+  var rng = random.new(seed)
+  for _ in 0..10 {
+    var store = store_of([], [Rack { ..samples.rack(), peg_count: 10 + rng.below(30) }])
+    var layouts = base_layouts(store)
+    for count in 1..=5 {
+      weight = [1000, 2000, 20_000, 30_000][rng.below(4)]
+      store.objects.push(box(900, 50 + rng.below(700), weight))
+      is_placed = place(store, edit layouts, find_groups(store)[count - 1], :in_order)
+      expect is_placed == could_be_stacked(store, List.filled(count, Pose.upright))
+      expect rules.is_safe(store, store.racks[0], layouts[0].shelves())
+      if not is_placed { break }
+    }
+  }
+}
+
+test "two boxes of one weight are placed if their rack takes them, in any order and poses" (
+  seed: u32,
+) {
+  var rng = random.new(seed)
+  for _ in 0..20 {
+    weight = [1000, 20_000][rng.below(2)]
+    set: Text? = if rng.below(4) == 0 { "pair" } else { none }
+    objects = List.filled_by(2, _ => Object {
+      ..box(300 + rng.below(660), 50 + rng.below(1200), weight),
+      depth: 50 + rng.below(450),
+      set,
+      may_lie: rng.below(2) == 0,
+    })
+
+    rack = Rack { ..samples.rack(), height: 600 + rng.below(1800), peg_count: 2 + rng.below(30) }
+    store = store_of(objects, [rack])
+    if Pose.all.any(one => Pose.all.any(other => could_be_stacked(store, [one, other]))) {
+      expect make_plan(store).plan.unplaced_count() == 0
+    }
+  }
+}
