@@ -36,6 +36,8 @@
   otherwise it's spread over one rack.
 - A box joins the shelf, in any rack that's being planned, that has the least height to spare over
   it. If none has room, a shelf is added, and only failing that is one raised.
+- New shelves whose heaviest boxes weigh the same may go in either order. They stay in the order in
+  which they were started, which is mostly tall under short, unless the rack needs another.
 - Any box may be given a quarter turn on the shelf, so that it takes less of the front.
 - On its side, a box's width points up, and on its back its depth does. "Turned" is a quarter turn
   after that.

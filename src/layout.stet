@@ -1,6 +1,7 @@
 // One rack while it's being filled. Its shelves have no pegs yet: they're kept in the order of
 // their heaviest boxes, and each will go on the lowest peg that clears the one below. So a shelf
-// can still grow taller or move down, as long as the whole stack fits afterward.
+// can still grow taller or move down, as long as the whole stack fits afterward. Shelves whose
+// heaviest boxes weigh the same are tied, and change places if the stack fits only that way.
 //
 // Installed shelves are the exception. They're the lowest, and they and their boxes never move.
 import ./openings { Opening }
@@ -25,6 +26,14 @@ fn Bulk.plus(self, other: Bulk) -> Bulk {
     load: @load + other.load,
     heaviest: max(@heaviest, other.heaviest),
   }
+}
+
+// How high the next shelf's peg would be, in millimetres, if this shelf were as high as it may go.
+fn Bulk.reach(self, rack: Rack, handling: Handling) -> Int {
+  var surface = rack.height - @tallest - handling.clearance
+  if rack.peg_count is some(last) { surface = min(surface, rack.surface(last)) }
+  if @heaviest >= handling.heavy_weight { surface = min(surface, handling.heavy_height) }
+  surface - rack.shelf_thickness + @pegs * rack.peg_spacing
 }
 
 // `items` has just the new boxes, each with its distance from the left. On an installed shelf,
@@ -205,6 +214,11 @@ pub fn Layout.add(edit self, spot: Spot, items: [Item]) {
   row.bulk = row.bulk.plus(bulk)
   @load += bulk.load
   @rows.insert(@sinks_to(spot.level, row.bulk), row)
+  if not @fits_in_this_order() {
+    @rows[@installed.size..].sort_by(
+      each => (-each.bulk.heaviest, each.bulk.reach(@rack, @handling))
+    )
+  }
 }
 
 // Sets each shelf on its peg, and each box in its place along the shelf.
@@ -269,11 +283,13 @@ fn Layout.would_move_installed(self, level: Size, bulk: Bulk) -> Bool {
 }
 
 // Goes up the stack as it would be with these boxes added, and tests that every shelf still fits.
+// Tied shelves end at the same peg in any order, and all fit if their top one does. So they're
+// tested together, as if the one with the greatest reach were on top.
 fn Layout.has_height(self, level: Size, bulk: Bulk) -> Bool {
   if @would_move_installed(level, bulk) { return false }
   joined = @bulk_at(level).plus(bulk)
   new_level = @sinks_to(level, joined)
-  var peg = @lowest_peg()
+  var peg = @lowest_peg(), reach = Int.max_value(), weight_below = 0
   for at in 0..max(@rows.size, level + 1) {
     shelf = if at == new_level {
       joined
@@ -283,16 +299,23 @@ fn Layout.has_height(self, level: Size, bulk: Bulk) -> Bool {
       @rows[at].bulk
     }
 
-    if not @can_sit_at(peg, shelf) { return false }
+    is_tied = at > @installed.size and shelf.heaviest == weight_below
+    if not is_tied and @rack.peg_height(peg) > reach { return false }
+    own_reach = shelf.reach(@rack, @handling)
+    reach = if is_tied { max(reach, own_reach) } else { own_reach }
+    weight_below = shelf.heaviest
     peg += shelf.pegs
   }
 
-  true
+  @rack.peg_height(peg) <= reach
 }
 
-fn Layout.can_sit_at(self, peg: Int, shelf: Bulk) -> Bool {
-  surface = @rack.surface(peg)
-  @rack.has_peg(peg)
-    and surface + shelf.tallest + @handling.clearance <= @rack.height
-    and (shelf.heaviest < @handling.heavy_weight or surface <= @handling.heavy_height)
+fn Layout.fits_in_this_order(self) -> Bool {
+  var peg = @lowest_peg()
+  for row in @rows {
+    peg += row.bulk.pegs
+    if @rack.peg_height(peg) > row.bulk.reach(@rack, @handling) { return false }
+  }
+
+  true
 }

@@ -71,7 +71,12 @@ test "loads are filled to the last gram, and a shelf's own weight counts toward 
 test "no shelf is added above the last peg" {
   var layout = empty(Rack { ..samples.rack(), peg_count: 6 })
   _ = layout.try_box(960, 225)
-  expect layout.try_box(100, 100) is none
+  expect layout.try_box(100, 100, 999) is none
+
+  // A box of the same weight can go underneath, if that leaves the other a peg.
+  expect layout.try_box(100, 176) is none
+  expect layout.try_box(100, 175) == :add_shelf
+  expect layout.outline() == "peg 1: [1], peg 6: [0]"
 }
 
 // Installs a shelf on each of these pegs, with a box of this weight that's 100 mm wide and high,
