@@ -25,6 +25,8 @@
     CSV.
 14. No new object outside a set is left unplaced if the finished plan's openings or growing room
     could take it, keeping these rules.
+15. Two boxes of the same weight, alone with a rack that takes them one above the other in either
+    order, are both placed.
 
 ## Other rules
 
@@ -58,6 +60,8 @@
 - A box that's stood up stays on its shelf if it can. Otherwise it goes to the shelf with room that
   has the least height to spare, and last to a new shelf in the first rack with room. A member of a
   set stays in its rack. The gap that it leaves is closed up, and what was left out is tried again.
+- A box that may lie and has a rack to itself is laid flat, if that lets in one of the same weight
+  that was left out.
 - A box stays lying if taking it away would leave its shelf with only lighter boxes than one above.
 - Objects with the fewest racks to choose from are placed first, then heavy ones, then tall ones. So
   it's mostly small, light things that are left out of a full store.

@@ -60,7 +60,8 @@ fn plan_climates(store: Store, base: [Layout], groups: [Group], start: Attempt) 
     waiting = left_out_of(layouts, groups)
     left_out = fill(store, edit layouts, waiting, :in_order)
     has_stood_any = stand_up(store, groups, edit layouts)
-    if left_out.size == waiting.size and not has_stood_any { return layouts }
+    if left_out.size < waiting.size or has_stood_any { continue }
+    if left_out.is_empty() or not make_room(store, base, groups, edit layouts) { return layouts }
   }
 }
 

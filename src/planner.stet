@@ -1,7 +1,7 @@
 // The search for a plan. It places the hardest things first and then goes from tall to short, so
 // each shelf is started by its tallest box and filled with those that are closest in height. It
 // places only the new objects, and `base` is always the racks with just what's installed.
-part climates, standing
+part climates, making_room, standing
 
 import random
 import ./fit
@@ -34,6 +34,11 @@ fn Group.climate(self, store: Store) -> Str? {
   none
 }
 
+// Its racks are in rising order.
+fn Group.suits(self, rack: Size) -> Bool {
+  @racks.get(@racks.partition_point(each => each < rack)) == rack
+}
+
 fn Group.may_lie(self) -> Bool {
   @members.any(member => member.poses.any(pose => not pose.is_upright))
 }
@@ -42,6 +47,15 @@ fn Group.upright(self) -> Group {
   members =
     @members.map(member => Member { ..member, poses: member.poses.filter(pose => pose.is_upright) })
   Group { members, racks: @racks, home: @home }
+}
+
+// Leaves a single box just the poses of this height, which differ by a quarter turn.
+fn Group.with_height(self, store: Store, height: Positive) -> Group {
+  require @members.size == 1
+
+  object = @members[0].object
+  poses = @members[0].poses.filter(pose => store.objects[object].extent(pose).height == height)
+  Group { members: [Member { object, poses }], racks: @racks, home: @home }
 }
 
 // The ways to search, in order of preference.

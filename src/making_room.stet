@@ -1,0 +1,48 @@
+// A search never goes back on a box that it has placed. So afterward, one may be moved to let in a
+// box that was left out. Neither is ever one of a set's several new members.
+part of planner
+
+// The groups of one box, by their objects, each with its upright poses first.
+type Singles = Map<Size, Group>
+
+// Returns whether any box got in.
+fn make_room(store: Store, base: [Layout], groups: [Group], edit layouts: [Layout]) -> Bool {
+  var ranked = groups.filter(group => group.members.size == 1)
+  for edit group in ranked { rank_poses(store, edit group.members[0], :in_order) }
+  singles = Map.of(ranked, group => (group.members[0].object, group))
+  var waiting = left_out_of(layouts, ranked).sorted_by(group => priority(store, group))
+  waiting_at_first = waiting.size
+  lay_lone_boxes_flat(store, base, singles, edit layouts, edit waiting)
+  waiting.size < waiting_at_first
+}
+
+// Lays a box flat if it has a rack to itself, and that lets in another of the same weight.
+fn lay_lone_boxes_flat(
+  store: Store,
+  base: [Layout],
+  singles: Singles,
+  edit layouts: [Layout],
+  edit waiting: List<Group>,
+) {
+  for rack, bare in base {
+    if not bare.is_empty() { continue }
+    [lone] = layouts[rack].items() else continue
+    group = singles[lone.object]
+    items = group.members[0].poses.filter_map(pose => posed(store, bare, lone.object, pose))
+    lowest = items.map(item => item.extent.height).min() else panic("a box fits its rack")
+    if lowest == lone.extent.height { continue }
+
+    flat = group.with_height(store, lowest)
+    trial = with_members(store, bare, flat.members) else panic("a lower box fits the same rack")
+    at = waiting.find_where(other => {
+      store.objects[other.members[0].object].weight == lone.weight
+        and other.suits(rack)
+        and spot_for(store, trial, other.members[0]) is not none
+    }) else continue
+
+    layouts[rack] = bare
+    for each in [flat, waiting.remove(at)] {
+      if not place(store, edit layouts, each, :in_order) { panic("this rack has room for both") }
+    }
+  }
+}
