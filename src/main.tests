@@ -908,3 +908,58 @@ test "a plinth goes under its statue of the same weight, in a set or not" with s
     }
   })
 }
+
+// Plans a jar, its lid and a chair. The chair takes the place over the jar unless the lid has it.
+fn run_jar_and_lid(jar_set: Str, lid_set: Str, lid_climate: Str = "serin") -> CommandResult {
+  lines: List<Text> = [
+    set_heading,
+    "jar,900,500,1000,2000,serin,{jar_set},",
+    "lid,900,500,200,1000,{lid_climate},{lid_set},",
+    "chair,900,500,900,1500,serin,,",
+  ]
+
+  run_csv(lines, tall_racks("Serin"))
+}
+
+test "Turkish and Greek capitals and curly apostrophes split no set or climate" with scenarios {
+  with_tool(() => {
+    for (first, second) in [
+      ("İznik", "İZNİK"),
+      ("Kırşehir", "KIRŞEHİR"),
+      ("Αγγεία", "ΑΓΓΕΙΑ"),
+      ("Queen's", "Queen’s"),
+      ("Queen's Αγγεία", "QUEEN’S ΑΓΓΕΙΑ"),
+    ] {
+      stdout = csv_of([
+        "jar,,{first},G/1/1,G,1,1,1,20,upright,",
+        "lid,,{first},G/2/1,G,2,1,23,20,upright,",
+        "chair,,,H/1/1,H,1,1,1,20,upright,",
+      ])
+
+      expect run_jar_and_lid(first, second) == CommandResult { stdout }
+      expect run_jar_and_lid(first, second, "SERİN") == CommandResult { stdout }
+    }
+  })
+}
+
+test "an accent on a Latin letter makes another set" with scenarios {
+  stdout = csv_of([
+    "jar,,Rose,G/1/1,G,1,1,1,20,upright,",
+    "lid,,Rosé,H/1/1,H,1,1,1,20,upright,",
+    "chair,,,G/2/1,G,2,1,23,20,upright,",
+  ])
+
+  with_tool(() => {
+    expect run_jar_and_lid("Rose", "Rosé") == CommandResult { stdout }
+  })
+}
+
+test "a set that's installed in two racks under two spellings is refused" with scenarios {
+  object_rows: List<Text> = ["a,1,1,1,1,general,İznik,", "b,1,1,1,1,general,İZNİK,"]
+  with_tool(() => {
+    expect refusal_of(["a,,,,G,1,1,1,20,upright,", "b,,,,H,1,1,1,20,upright,"], object_rows) == [
+      "installed.csv:2: a in rack G is in the set İznik, which also has members in rack H",
+      "installed.csv:3: b in rack H is in the set İznik, which also has members in rack G",
+    ]
+  })
+}
