@@ -1,5 +1,7 @@
 // These tests run the real main on a simulated machine.
 import csv
+import random
+import unicode
 import server/scenarios { CommandResult, run_command, start_command, write_file }
 import ./store { Object, Rack, max_amount }
 
@@ -961,5 +963,70 @@ test "a set that's installed in two racks under two spellings is refused" with s
       "installed.csv:2: a in rack G is in the set İznik, which also has members in rack H",
       "installed.csv:3: b in rack H is in the set İznik, which also has members in rack G",
     ]
+  })
+}
+
+// Each row has the ways to type one letter or mark in a name, and no two rows are the same one.
+const letters: List<List<Text>> = [
+  ["i", "I", "ı", "İ", "I\u{307}", "i\u{307}"],
+  ["í", "Í", "i\u{301}", "ı\u{301}"],
+  ["ï", "Ï"],
+  ["e", "E"],
+  ["é", "É", "e\u{301}"],
+  ["ė", "Ė", "e\u{307}"],
+  ["s", "S"],
+  ["ş", "Ş"],
+  ["a", "A"],
+  ["α", "Α", "ά", "Ά", "α\u{301}", "ὰ", "ᾶ", "Ἄ"],
+  ["ι", "Ι", "ί", "Ί", "ϊ", "Ϊ", "ΐ"],
+  ["ρ", "Ρ", "ῥ"],
+  ["σ", "ς", "Σ"],
+  ["и", "И"],
+  ["й", "Й", "и\u{306}"],
+  ["'", "‘", "’"],
+  ["`"],
+  ["ʼ"],
+]
+
+fn spelled(name: [Int], edit rng: random.Rng) -> Text {
+  name.map(letter => letters[letter][rng.below(letters[letter].size)]).join("")
+}
+
+test "names are one set and one climate just if they have the same letters" (seed: u32)
+    with scenarios {
+  // These differ in just their middle letter. Each has a rack, and several boxes that spell it
+  // anew.
+  var rng = random.new(seed)
+  (first, last) = (rng.below(letters.size), rng.below(letters.size))
+  var lines: List<Text> = [set_heading], rack_rows = List<Text>()
+  var expected = List<(Text, Text)>(), headings = List<Text>()
+  for middle in 0..letters.size {
+    name = [first, middle, last]
+    climate = "x{spelled(name, edit rng)}"
+    rack_rows.push(general_rack.replace("G,general", "R{middle},{climate}"))
+    headings.push("\nRack R{middle} ({unicode.name_key(climate)}): ")
+    sets = List.filled_by(4, _ => "x{spelled(name, edit rng)}")
+    for set in sets {
+      lines.push("o{lines.size},1,1,1,1,x{spelled(name, edit rng)},{set},")
+      expected.push((sets[0], "R{middle}"))
+    }
+  }
+
+  with_tool(() => {
+    rows = csv.rows(run_csv(lines, rack_rows).stdout, ',')
+    expect rows[1..].map(row => (row[2], row[4])) == expected
+
+    // A climate is printed in lower case, with its accents and dots as the rack has them.
+    drawings = run_command("objects.csv racks.csv --print drawings").stdout
+    for heading in headings { expect drawings.contains(heading) }
+  })
+}
+
+test "ids are different though they'd match as names" with scenarios {
+  ids = ["i", "ı", "İ", "α", "ά", "a'", "a’"]
+  with_tool(() => {
+    lines: List<Text> = [set_heading]
+    rack_rows = ids.map(id => general_rack.replace("G", id))
+    expect run_csv(lines + ids.map(id => "{id},1,1,1,1,any,,"), rack_rows).exit_code == 0
   })
 }
