@@ -8,7 +8,8 @@
    handling clearance above it and a gap on either side.
 4. No shelf or rack carries more than its load limit in grams.
 5. No object is put in a climate other than the one it needs.
-6. A set is never split between racks. Its new members are all placed, or all unplaced.
+6. A set is never split between racks. Its new members are all placed, or all unplaced. Objects are
+   in one set if their set names match by the rule in README.md.
 7. Heavy things are low: no heavy box is above the heavy height, and each shelf under a new box has
    one that's at least as heavy. Without `--installed`, every box is new.
 8. Several lines of a file are never read as one row without the manager being told.
@@ -75,6 +76,9 @@
   rack or a climate is just what's left of the racks' limits, even where no shelf could take it.
 - Climates, set names and column headings ignore case, and ids don't. All of them ignore extra
   spaces, zero-width characters and how an accent was typed, so two ids can't differ only by those.
+- The Greek accents that set names and climates ignore include breathings and the diaeresis. An iota
+  subscript counts as an iota, as it does in capitals.
+- A climate is printed in lower case, as its first rack spells it.
 - The marks that set the direction of text (U+061C, U+200E, U+200F, U+202A to U+202E, U+2066 to
   U+2069) are dropped from every cell. Any other control character in a cell is a mistake.
 - A blank climate is a mistake, and no rack's climate can be `any`.

@@ -113,6 +113,16 @@ is a mistake outside quotes, and just a space inside them.
 | `rack_limit_g` | The most that the rack may carry, counting its shelves |
 | `pegs`, `shelves` | Optional. How many there are, if the pegs stop short or shelves are scarce. |
 
+Set names match whatever their case, and so do climates. When they're compared:
+
+- `i`, `I`, `ı` and `İ` are one letter, so `Kırşehir` is `KIRŞEHİR`.
+- Accents on Greek letters are ignored, so `Αγγεία` is `ΑΓΓΕΙΑ`. Other accents count, so `Rose`
+  isn't `Rosé`.
+- `'`, `‘` and `’` are one mark, so `Queen's` is `Queen’s`.
+
+**Other names that look alike are different,** such as one with a Latin `A` and one with a Greek
+`Α`, and there's no warning. A set is printed with its first spelling.
+
 The installed file needs `id`, `rack`, `shelf`, `position`, `peg`, `from_left_mm` and `pose`. The
 other columns of `--print csv` are ignored.
 

@@ -79,17 +79,25 @@ pub fn decode(contents: [u8]) -> Str {
 }
 
 pub fn read_objects(text: Str) -> Sheet<Object> {
-  // A set goes by the first spelling of its name.
-  var set_names = Map<Text, Text>()
+  var sets = Names {}
   read_sheet(text, objects_format, row => {
     var object = read_object(row)
-    if object.set is some(name) { object.set = set_names.get_or_insert(name_key(name), name) }
+    if object.set is some(name) { object.set = sets.first_spelling(name) }
 
     object
   })
 }
 
 pub fn read_racks(text: Str) -> Sheet<Rack> { read_sheet(text, racks_format, read_rack) }
+
+// Gives each climate one spelling in both files, which is that of its first rack if it has any.
+pub fn match_climates(edit store: Store) {
+  var climates = Names {}
+  for edit rack in store.racks { rack.climate = climates.first_spelling(rack.climate) }
+  for edit object in store.objects {
+    if object.climate is some(name) { object.climate = climates.first_spelling(name) }
+  }
+}
 
 // Returns the store's objects, each with its site if it's installed.
 pub fn read_installed(text: Str, take store: Store) -> Sheet<Object> {
@@ -401,6 +409,43 @@ fn visible(text: Str) -> Text {
 fn looks_blank(text: Str) -> Bool { visible(text).is_empty() }
 
 fn name_key(name: Str) -> Text { unicode.name_key(visible(name)) }
+
+// The names of sets, or of climates. Each goes by its first spelling, so that the rest of the
+// program can compare them with `==`, and print them.
+type Names { by_key: Map<Text, Text> = Map() }
+
+fn Names.first_spelling(edit self, name: Str) -> Text {
+  @by_key.get_or_insert(matching_key(name), name)
+}
+
+// Case isn't all that varies. Turkish pairs i with İ and ı with I, Greek drops its accents in
+// capitals, and word processors curl apostrophes.
+fn matching_key(name: Str) -> Text {
+  var key = "", base: Char = ' '
+  for c in unicode.nfd(name_key(name)).chars {
+    if unicode.category(c) is :nonspacing_mark {
+      if not is_ignored_accent(base, c) { key.push_char(c) }
+      continue
+    }
+
+    base = match c {
+      'ı' => 'i'
+      '‘' | '’' => '\''
+      else => c
+    }
+
+    key.push_char(base)
+  }
+
+  key
+}
+
+// In lower case, İ is an i with this mark.
+const dot_above: Char = '\u{307}'
+
+fn is_ignored_accent(base: Char, accent: Char) -> Bool {
+  unicode.script(base) is :greek or (base == 'i' and accent == dot_above)
+}
 
 // Returns the cell's words with single spaces between them. A column that's left out is blank.
 fn cell(row: Row, column: Str) -> Text {

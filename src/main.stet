@@ -88,6 +88,7 @@ fn load_store(options: Options) -> Store? {
   }
 
   var store = Store { objects: try objects, racks: try racks, handling }
+  input.match_climates(edit store)
   if options.installed is some(file) {
     store.objects = try load(file, text => input.read_installed(text, store))
   }
