@@ -1030,3 +1030,69 @@ test "ids are different though they'd match as names" with scenarios {
     expect run_csv(lines + ids.map(id => "{id},1,1,1,1,any,,"), rack_rows).exit_code == 0
   })
 }
+
+test "the installers are told to take out the emptied shelf that a new box is drawn through"
+    with scenarios {
+  expected = """
+    Placed 3 of 3 objects, on 2 shelves in 1 of 1 rack.
+    Kept 2 objects, and added 1 object and 0 shelves.
+
+    INSTALLATION DRAWINGS (from the front, with pegs counted from the bottom)
+    First take out any empty shelf that a rack's drawing doesn't show.
+
+    Rack G (general): 1000 wide x 500 deep x 700 high, carrying 16,000 of 300,000 g
+
+    ╓┄┄┄┄┄┄┄┄┄┄┄┄┄┄┄┄┄┄┄┄┄┄┄┄┄┄┄┄┄┄┄┄┄┄┄┄┄┄┄┄┄┄┄┄┄┄┄┄┄┄┄┄┄┄┄┄┄┄┄┄╖
+    ║                                                            ║
+    ║                                                            ║
+    ║                                                            ║
+    ║ ┌────────────────────────────────────────────────────┐     ║
+    ║ │                                                    │     ║
+    ║ │                         1                          │     ║
+    ║ │                                                    │     ║
+    ║ │                                                    │     ║
+    ╠════════════════════════════════════════════════════════════╣ shelf 3, peg 9
+    ║                                                            ║
+    ║                                                            ║
+    ║                                                            ║
+    ║                    ┌────────────────┐                      ║
+    ║                    │                │                      ║
+    ║                    │                │                      ║
+    ║                    │                │                      ║
+    ║                    │                │                      ║
+    ║                    │                │                      ║
+    ║                    │                │                      ║
+    ║                    │       2        │                      ║
+    ║                    │                │                      ║
+    ║ ┌────────────────┐ │                │                      ║
+    ║ │                │ │                │                      ║
+    ║ │       1        │ │                │                      ║
+    ║ │                │ │                │                      ║
+    ║ │                │ │                │                      ║
+    ╠════════════════════════════════════════════════════════════╣ shelf 1, peg 1
+    ╨                                                            ╨
+
+    Shelf  Peg  Peg height mm           Load g  Growing room                   Status
+        3    9            500  1,000 of 80,000  40 wide x 130 high, 79,000 g
+        1    1            100  5,000 of 80,000  320 wide x 330 high, 75,000 g
+
+    Location  Object  From left mm  W x D x H mm     Weight g  Pose     Name  Status
+    G/3/1     c                 20  900 x 500 x 100     1,000  upright
+    G/1/1     a                 20  300 x 300 x 100     4,000  upright
+    G/1/2     n                340  300 x 300 x 300     1,000  upright        new
+
+    """
+
+  installed_rows: List<Text> = ["a,,,,G,1,1,1,20,upright,", "c,,,,G,3,1,9,20,upright,"]
+  object_rows: List<Text> = [
+    "a,300,300,100,4000,general,,",
+    "c,900,500,100,1000,general,,",
+    "n,300,300,300,1000,general,,",
+  ]
+
+  rack_rows: List<Text> = ["G,general,1000,500,700,100,50,20,5000,80000,300000,"]
+  with_tool(() => {
+    expect add_to(installed_rows, object_rows, rack_rows, "work")
+      == CommandResult { stdout: expected }
+  })
+}
