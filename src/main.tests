@@ -1096,3 +1096,24 @@ test "the installers are told to take out the emptied shelf that a new box is dr
       == CommandResult { stdout: expected }
   })
 }
+
+const drawings_heading = "INSTALLATION DRAWINGS (from the front, with pegs counted from the bottom)"
+const take_out_line = "First take out any empty shelf that a rack's drawing doesn't show."
+
+test "all drawings for an installed store say to take out empty shelves, and no others do"
+    with scenarios {
+  // The file can't show that a top shelf was emptied, or a whole rack.
+  kept = ["a,,,,G,1,1,1,20,upright,", "b,,,,G,2,1,9,20,upright,", "c,,,,G,4,1,25,20,upright,"]
+  installed_rows = kept[..each(0..=kept.size)].map(row => copy row)
+  part = each("all", "drawings", "work", "locations", "room", "csv")
+  with_tool(() => {
+    added = add_to(installed_rows, three_objects, part: part).stdout
+    headings = added.count(drawings_heading)
+    expect headings == if part is "all" | "drawings" | "work" { 1 } else { 0 }
+    expect added.count("\n{drawings_heading}\n{take_out_line}\n") == headings
+    expect added.count(take_out_line) == headings
+
+    afresh = run_command("objects.csv racks.csv --print {part}").stdout
+    expect afresh.count(drawings_heading) == headings and not afresh.contains(take_out_line)
+  })
+}
