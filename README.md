@@ -64,7 +64,8 @@ empties it before it's read, and your record of the locations is lost.
 - The objects file still lists everything. An object is new if it has no row with a `rack` in the
   installed file. When one leaves, delete its row from both.
 - Installed boxes keep their locations and poses, so shelf and position numbers may skip. A shelf
-  with no rows counts as removed.
+  with no rows counts as removed, so the drawings always begin with `First take out any empty shelf
+  that a rack's drawing doesn't show.`
 - New boxes go in openings, to the right of a shelf's last box, on new shelves above a rack's top
   one, or in empty racks. **A shelf that was removed isn't put back.**
 - An opening is the free width between two installed boxes, or left of a shelf's first one. On the

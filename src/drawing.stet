@@ -13,19 +13,25 @@ const picture_columns = 60
 const picture_rows = 32
 const least_box_rows = 2
 
-// `marks_new` adds a column to the tables, and `only_changed` leaves out racks that gain no box.
-pub fn report(checked: CheckedPlan, marks_new: Bool = false, only_changed: Bool = false) -> Text {
+// An addition's tables mark what's new, and `only_changed` leaves out racks that gain no box.
+pub fn report(checked: CheckedPlan, is_addition: Bool = false, only_changed: Bool = false) -> Text {
   var sheets: List<Text> = [
     "INSTALLATION DRAWINGS (from the front, with pegs counted from the bottom)\n",
   ]
+
+  // The installed file can't always show that a shelf was emptied, so every addition says this.
+  if is_addition {
+    sheets[0].add("First take out any empty shelf that a rack's drawing doesn't show.\n")
+  }
+
   for at, shelves in checked.plan.racks {
     if shelves.is_empty() or (only_changed and not gains_box(checked.store, shelves)) { continue }
     rack = checked.store.racks[at]
     numbers = listing.numbers_of(checked.store, shelves)
     sheets.push(heading(checked.store, rack, shelves))
     sheets.push(picture(checked.store, rack, shelves, numbers))
-    sheets.push(shelf_table(checked.store, rack, shelves, numbers, marks_new))
-    sheets.push(box_table(checked.store, rack, shelves, numbers, marks_new))
+    sheets.push(shelf_table(checked.store, rack, shelves, numbers, marks_new: is_addition))
+    sheets.push(box_table(checked.store, rack, shelves, numbers, marks_new: is_addition))
   }
 
   sheets.join("\n")

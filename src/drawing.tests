@@ -251,8 +251,8 @@ test "numbers skip where shelves and boxes have left, and the room under them is
 }
 
 test "the tables mark each new shelf and box, and no other" {
-  lines = report(after_some_have_left(), marks_new: true).lines().map(line => copy line)
-  expect lines[37..46].join("\n") == """
+  lines = report(after_some_have_left(), is_addition: true).lines().map(line => copy line)
+  expect lines[38..47].join("\n") == """
      Shelf  Peg  Peg height mm           Load g  Growing room                   Status
     future   15            800                   960 wide x 225 high, 60,000 g
          4   11            600  1,000 of 60,000  40 wide x 425 high, 59,000 g   new
@@ -284,7 +284,7 @@ test "a box in an opening is drawn where it stands and marked new, though its sh
 
   checked = rules.check(store_of(objects), plan)
   expect listing.changes(checked) == "Kept 1 object, and added 1 object and 0 shelves.\n"
-  lines = report(checked, marks_new: true, only_changed: true).lines().map(line => copy line)
+  lines = report(checked, is_addition: true, only_changed: true).lines().map(line => copy line)
   expect lines.last_items(12).join("\n") == """
     ║ ┌────────────────┐           ┌────────────────┐            ║
     ║ │       1        │           │       4        │            ║

@@ -98,13 +98,9 @@ fn load_store(options: Options) -> Store? {
 
 fn report(checked: CheckedPlan, part: Part, is_addition: Bool = false) -> Text {
   var sections: List<Text> = match part {
-    :all => [
-      drawing.report(checked, marks_new: is_addition),
-      listing.locations(checked),
-      room.report(checked),
-    ]
-    :drawings => [drawing.report(checked, marks_new: is_addition)]
-    :work => [drawing.report(checked, marks_new: is_addition, only_changed: true)]
+    :all => [drawing.report(checked, is_addition), listing.locations(checked), room.report(checked)]
+    :drawings => [drawing.report(checked, is_addition)]
+    :work => [drawing.report(checked, is_addition, only_changed: true)]
     :locations => [listing.locations(checked)]
     :room => [room.report(checked)]
     :csv => return listing.locations_csv(checked)
