@@ -1117,3 +1117,26 @@ test "all drawings for an installed store say to take out empty shelves, and no 
     expect afresh.count(drawings_heading) == headings and not afresh.contains(take_out_line)
   })
 }
+
+test "a crate that may go anywhere leaves the last cold place to a film" with scenarios {
+  rack_rows: List<Text> = [
+    "C1,cold,1000,500,800,100,50,20,5000,80000,300000",
+    "C2,cold,1000,500,700,100,50,20,5000,80000,300000",
+    tall_racks()[0],
+  ]
+
+  lines: List<Text> = [
+    set_heading,
+    "crate,900,500,600,5000,{each("general", "any")},,",
+    "film1,900,500,500,3000,cold,,",
+    "film2,900,500,500,2000,cold,,",
+  ]
+
+  stdout = csv_of([
+    "crate,,,G/1/1,G,1,1,1,20,upright,",
+    "film1,,,C1/1/1,C1,1,1,1,20,upright,",
+    "film2,,,C2/1/1,C2,1,1,1,20,upright,",
+  ])
+
+  with_tool(() => { expect run_csv(lines, rack_rows) == CommandResult { stdout } })
+}
