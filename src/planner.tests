@@ -817,3 +817,35 @@ test "two boxes of one weight are placed if their rack takes them, in any order 
     }
   }
 }
+
+// Takes out each new `any` box that an empty rack could hold, and tries each unplaced object in
+// every place in the rack that it has left.
+fn expect_no_any_box_in_the_way(checked: CheckedPlan) {
+  store = checked.store
+  racks = checked.plan.racks
+  for at, object in store.objects {
+    :shelved(from) = checked.plan.locations[at] else continue
+    if not object.is_new() or object.climate is not none or object.set is not none { continue }
+    could_move = any spare, rack in store.racks {
+      racks[spare].is_empty() and not ways_to_add(store, rack, [], at).is_empty()
+    }
+
+    if not could_move { continue }
+    var shelves = copy racks[from.rack]
+    _ = shelves[from.shelf].boxes.remove(from.position)
+    held = shelves.filter(shelf => not shelf.boxes.is_empty())
+    for other, location in checked.plan.locations {
+      if location is :shelved(_) or store.objects[other].set is not none { continue }
+      expect ways_to_add(store, store.racks[from.rack], shelves, other).is_empty()
+      expect ways_to_add(store, store.racks[from.rack], held, other).is_empty()
+    }
+  }
+}
+
+test "no object is left out that could replace an `any` box that an empty rack would take" (
+  seed: u32,
+) {
+  store = samples.store_with_spare_racks(seed)
+  expect_no_any_box_in_the_way(make_plan(store))
+  expect_no_any_box_in_the_way(make_plan(samples.some_time_later(store, seed)))
+}

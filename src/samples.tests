@@ -242,3 +242,22 @@ pub fn addition(seed: u32, has_many_openings: Bool) -> Store {
     some_time_later(crowded_store(seed), seed)
   }
 }
+
+// A cold room that's short of space, and two spare racks of another climate. Some boxes may go in
+// either. They're too large for all but one cold rack, so they have first call on that one.
+pub fn store_with_spare_racks(seed: u32) -> Store {
+  var store = crowded_store(seed), rng = random.new(seed)
+  first = store.racks[0]
+  deep = Rack { ..first, climate: "cold", width: first.width + 6, depth: 9 }
+  small = Rack { ..deep, width: 7, depth: 7, shelf_count: 1 }
+  spare = Rack { ..deep, climate: "dry" }
+  store.racks = [deep, small, small, small, spare, spare]
+  for at, edit object in store.objects {
+    object.climate = "cold"
+    if at <= rng.below(4) {
+      object = Object { ..object, climate: none, width: object.width + rng.below(5), depth: 9 }
+    }
+  }
+
+  store
+}
