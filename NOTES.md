@@ -28,6 +28,8 @@
     could take it, keeping these rules.
 15. Two boxes of the same weight, alone with a rack that takes them one above the other in either
     order, are both placed.
+16. No new object is left unplaced if, keeping these rules, it could take the place of one new `any`
+    box that could go in an empty rack. This doesn't cover members of sets.
 
 ## Other rules
 
@@ -66,7 +68,8 @@
 - A box stays lying if taking it away would leave its shelf with only lighter boxes than one above.
 - Objects with the fewest racks to choose from are placed first, then heavy ones, then tall ones. So
   it's mostly small, light things that are left out of a full store.
-- An object whose climate is `any` may fill a gap in any rack, even a cold one.
+- An object whose climate is `any` may fill a gap in any rack, even a cold one. If it gives up its
+  place by rule 16, it gets another in the usual way, which needn't be in the empty rack.
 - A rack whose `shelves` is 0 holds nothing. An object that suits only such racks is told so.
 - Nothing stands on the floor. Empty racks get no shelves and no drawing.
 - The same files and options always give the same plan. Without `--installed`, a run starts from

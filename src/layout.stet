@@ -221,6 +221,85 @@ pub fn Layout.add(edit self, spot: Spot, items: [Item]) {
   }
 }
 
+// Replaces a new box with the first of these that has room once it's gone, on any shelf. Returns
+// the object that has come in, or changes nothing and returns none.
+pub fn Layout.exchange(edit self, store: Store, object: Size, offers: [(Item, Bulk)]) -> Size? {
+  var rest = copy self
+  level = rest.remove(store, object)
+  lacking = rest.weight_lacking(level)
+  for (item, bulk) in offers {
+    if item.weight < lacking { continue }
+    spot = (if lacking == 0 {
+      rest.best_spot(bulk)
+    } else {
+      rest.spots(bulk).first_where(each => each.level == level)
+    }) else continue
+
+    rest.add(spot, [item])
+    self = Layout.of(store, @rack, rest.shelves())
+    return item.object
+  }
+
+  none
+}
+
+// Takes out a new box, and returns the level that it was on. The boxes that followed it in its
+// opening, or at the end, slide left. What's left may break a rule until another box is added.
+fn Layout.remove(edit self, store: Store, object: Size) -> Size {
+  (level, at) = @find(object)
+  var row = @rows.remove(level)
+  (gone, left) = row.items.remove(at)
+  run = gone.extent.width + @handling.gap
+  kept: List<Placement> = if level < @installed.size { @installed[level].boxes } else { [] }
+  position = kept.count(box => box.left < left)
+  edge = kept.get(position)?.left else @rack.width
+  for edit other in row.items {
+    if left < other.1 < edge { other.1 -= run }
+  }
+
+  staying = kept.map(box => item_of(store, box)) + row.items.map(((item, _)) => item)
+  var bulk = Bulk { ..@bulk_of(staying), run: row.bulk.run }
+  if level + 1 < @installed.size { bulk.pegs = row.bulk.pegs }
+  if position == kept.size {
+    bulk.run -= run
+  } else {
+    edit opening = @openings[level].first_where(each => each.position == position)
+      else panic("a box left of an installed one is in an opening")
+    opening.give_back(run)
+  }
+
+  @load -= gone.weight
+  if staying.is_empty() {
+    @load -= @rack.shelf_weight
+  } else {
+    @rows.insert(level, Row { ..row, bulk })
+    @rows[@installed.size..].sort_by(each => -each.bulk.heaviest)
+  }
+
+  level
+}
+
+// Returns the level of a new box, and its index in that row's items.
+fn Layout.find(self, object: Size) -> (Size, Size) {
+  for level, row in @rows {
+    if row.items.find_where(((item, _)) => item.object == object) is some(at) { return (level, at) }
+  }
+
+  panic("the box is in this rack")
+}
+
+// An installed shelf can't rise above heavier ones when it has lost a box. Returns what its next
+// box has to weigh, for the sake of the new ones above it, or 0 if it has one that's enough.
+fn Layout.weight_lacking(self, level: Size) -> Int {
+  if level >= @installed.size { return 0 }
+  var needed = 0
+  for row in @rows[level + 1..] {
+    for (item, _) in row.items { needed = max(needed, item.weight) }
+  }
+
+  if needed > @rows[level].bulk.heaviest { needed } else { 0 }
+}
+
 // Sets each shelf on its peg, and each box in its place along the shelf.
 pub fn Layout.shelves(self) -> List<Shelf> {
   var shelves = List<Shelf>(), peg = @lowest_peg()

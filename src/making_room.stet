@@ -12,8 +12,54 @@ fn make_room(store: Store, base: [Layout], groups: [Group], edit layouts: [Layou
   singles = Map.of(ranked, group => (group.members[0].object, group))
   var waiting = left_out_of(layouts, ranked).sorted_by(group => priority(store, group))
   waiting_at_first = waiting.size
+  move_any_boxes(store, singles, edit layouts, edit waiting)
   lay_lone_boxes_flat(store, base, singles, edit layouts, edit waiting)
   waiting.size < waiting_at_first
+}
+
+// A box that needs no climate gives up its place to one that's waiting, if an empty rack suits it.
+fn move_any_boxes(
+  store: Store,
+  singles: Singles,
+  edit layouts: [Layout],
+  edit waiting: List<Group>,
+) {
+  for rack in 0..layouts.size {
+    movers = layouts[rack].items()
+      .filter_map(item => singles.get(item.object))
+      .filter(group => can_move_out(store, layouts, group))
+    if movers.is_empty() { continue }
+    var offers = offers_for(store, layouts, rack, waiting)
+    for mover in movers {
+      // The one before may have taken the last empty rack.
+      if not can_move_out(store, layouts, mover) { continue }
+      object = layouts[rack].exchange(store, mover.members[0].object, offers) else continue
+      offers.retain(((item, _)) => item.object != object)
+      waiting.retain(group => group.members[0].object != object)
+      if not place(store, edit layouts, mover, :in_order) { panic("an empty rack suits the box") }
+    }
+  }
+}
+
+fn can_move_out(store: Store, layouts: [Layout], group: Group) -> Bool {
+  group.climate(store) is none and group.racks.any(rack => layouts[rack].is_empty())
+}
+
+// Returns each waiting box that the rack suits, in each pose that's the narrowest for its height.
+fn offers_for(store: Store, layouts: [Layout], rack: Size, waiting: [Group]) -> List<(Item, Bulk)> {
+  layout = layouts[rack]
+  var offers = List<(Item, Bulk)>()
+  for group in waiting {
+    if not group.suits(rack) { continue }
+    first = offers.size
+    for pose in group.members[0].poses {
+      item = posed(store, layout, group.members[0].object, pose) else continue
+      if offers[first..].any(((other, _)) => other.extent.height == item.extent.height) { continue }
+      offers.push((item, layout.bulk_of([item])))
+    }
+  }
+
+  offers
 }
 
 // Lays a box flat if it has a rack to itself, and that lets in another of the same weight.

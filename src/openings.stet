@@ -18,6 +18,13 @@ pub fn Opening.fill(edit self, run: Int, count: Int) {
   @numbers -= count
 }
 
+// Undoes `fill`, for one box.
+pub fn Opening.give_back(edit self, run: Int) {
+  @left -= run
+  @run += run
+  @numbers += 1
+}
+
 // Returns the openings that could take another box, from the left.
 pub fn on_shelf(store: Store, shelf: Shelf) -> List<Opening> {
   gap = store.handling.gap

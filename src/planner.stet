@@ -6,7 +6,7 @@ part climates, making_room, standing
 import random
 import ./fit
 import ./installed
-import ./layout { Item, Layout, Spot }
+import ./layout { Bulk, Item, Layout, Spot }
 import ./openings { Opening }
 import ./plan { Address, Location, Placement, Plan, Shelf }
 import ./room { Room }

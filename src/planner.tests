@@ -849,3 +849,33 @@ test "no object is left out that could replace an `any` box that an empty rack w
   expect_no_any_box_in_the_way(make_plan(store))
   expect_no_any_box_in_the_way(make_plan(samples.some_time_later(store, seed)))
 }
+
+// Few finished plans have had an exchange, so here spare racks come only once the others are full.
+test "boxes are exchanged in openings too, and the others close up behind them" (seed: u32) {
+  var store = samples.store_with_openings(seed)
+  in_use = find_groups(store).filter(group => not group.racks.is_empty())
+  var layouts = search(store, base_layouts(store), in_use, :in_order).layouts
+  for _ in 0..30 {
+    spare = Rack { ..store.racks[0], shelf_count: 1 }
+    store.racks.push(spare)
+    layouts.push(Layout(spare, store.handling))
+  }
+
+  groups = find_groups(store)
+  storable = groups.filter(group => not group.racks.is_empty())
+  while make_room(store, base_layouts(store), storable, edit layouts) {}
+  checked = rules.check(store, finish(store, layouts, left_out_of(layouts, groups)))
+  expect_no_any_box_in_the_way(checked)
+  expect_new_boxes_to_be_leftmost(checked)
+}
+
+test "a taller box takes an `any` box's place, and the shelf above moves up" {
+  objects = [Object { ..box(900, 300, 3000), climate: none }, box(900, 300), box(900, 700, 2000)]
+  rack = Rack { ..samples.rack(), height: 1300 }
+  store = store_of(objects, [rack, Rack { ..rack, climate: "dry" }])
+  groups = find_groups(store)
+  var layouts = search(store, base_layouts(store), groups[..2], :in_order).layouts
+  expect outline_of(layouts.map(layout => layout.shelves())) == "[[[0], [1]], []]"
+  expect make_room(store, base_layouts(store), groups, edit layouts)
+  expect outline_of(layouts.map(layout => layout.shelves())) == "[[[2], [1]], [[0]]]"
+}
