@@ -153,3 +153,11 @@ test "an opening takes only as many boxes as it has unused numbers" {
   expect layout.try_box(10, 100) is none
   expect layout.outline() == "peg 1: [0, 2, 3, 1]"
 }
+
+test "the top shelf goes under one of the same weight, if only then can a box join it" {
+  var layout = empty(Rack { ..samples.rack(), height: 480 })
+  expect layout.try_box(960, 100) == :add_shelf
+  expect layout.try_box(100, 100) == :add_shelf
+  expect layout.try_box(100, 125) == :join_shelf
+  expect layout.outline() == "peg 1: [1, 2], peg 5: [0]"
+}

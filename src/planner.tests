@@ -68,7 +68,7 @@ test "no shelf in any rack would have wasted less height than the one that's cho
   var layouts = search(store, base_layouts(store), groups, strategy).layouts
   before = layouts.map(layout => layout.shelves())
 
-  // This box is so narrow and light that most shelves can take it, and it moves none of them.
+  // This box is so narrow and light that most shelves can take it, and none sinks for its weight.
   newcomer = store.objects.size
   store.objects.push(Object { id: "new", width: 1, depth: 1, height, weight: 1 })
   var wastes = List<Int>()
@@ -86,10 +86,13 @@ test "no shelf in any rack would have wasted less height than the one that's cho
   expect place(store, edit layouts, group, strategy)
   for at, layout in layouts {
     for level, shelf in layout.shelves() {
-      if shelf.boxes.any(each => each.object == newcomer) {
-        expect shelf.boxes[..shelf.boxes.size - 1] == before[at][level].boxes
-        expect spare_height(store, store.racks[at], before[at][level], height) == least
-      }
+      if not shelf.boxes.any(each => each.object == newcomer) { continue }
+      joined = before[at].find_where(each => each.boxes == shelf.boxes[..shelf.boxes.size - 1])
+        else panic("the box joins a shelf")
+      spare = spare_height(store, store.racks[at], before[at][joined], height)
+
+      // A shelf that has room only once tied shelves change places may be better still.
+      if joined == level { expect spare == least } else { expect 0 <= spare <= least }
     }
   }
 }
