@@ -6,35 +6,30 @@
 // Installed shelves are the exception. They're the lowest, and they and their boxes never move.
 import ./openings { Opening }
 import ./plan { Placement, Shelf }
-import ./store { Extent, Handling, Pose, Positive, Rack, Store }
+import ./store { Extent, Handling, Pose, Positive, Rack, Store, max_amount }
 
 // An object, in the pose that it would have in this rack.
 pub data Item { object: Size, pose: Pose, extent: Extent, weight: Positive }
 
-// What some boxes need of a shelf. `run` is their width with a gap after each, and `pegs` is how
-// far up the next shelf has to be.
-pub data Bulk { count: Int, run: Int, tallest: Int, pegs: Int, load: Int, heaviest: Int }
+// What some boxes need of a shelf. `run` is their width with a gap after each, `max_surface` is how
+// high the shelf may be, and `pegs` is how far up the next one has to be.
+pub data Bulk { count: Int, run: Int, max_surface: Int, pegs: Int, load: Int, heaviest: Int }
 
-const no_bulk = Bulk { count: 0, run: 0, tallest: 0, pegs: 0, load: 0, heaviest: 0 }
+const no_bulk = Bulk { count: 0, run: 0, max_surface: max_amount, pegs: 0, load: 0, heaviest: 0 }
 
 fn Bulk.plus(self, other: Bulk) -> Bulk {
   Bulk {
     count: @count + other.count,
     run: @run + other.run,
-    tallest: max(@tallest, other.tallest),
+    max_surface: min(@max_surface, other.max_surface),
     pegs: max(@pegs, other.pegs),
     load: @load + other.load,
     heaviest: max(@heaviest, other.heaviest),
   }
 }
 
-// How high the next shelf's peg would be, in millimetres, if this shelf were as high as it may go.
-fn Bulk.reach(self, rack: Rack, handling: Handling) -> Int {
-  var surface = rack.height - @tallest - handling.clearance
-  if rack.peg_count is some(last) { surface = min(surface, rack.surface(last)) }
-  if @heaviest >= handling.heavy_weight { surface = min(surface, handling.heavy_height) }
-  surface - rack.shelf_thickness + @pegs * rack.peg_spacing
-}
+// How high the next shelf's surface would be, if this shelf were as high as it may go.
+fn Bulk.reach(self, rack: Rack) -> Int { @max_surface + @pegs * rack.peg_spacing }
 
 // `items` has just the new boxes, each with its distance from the left. On an installed shelf,
 // `bulk` also covers the installed ones, the openings, and all the height up to any installed shelf
@@ -139,7 +134,7 @@ pub fn Layout.bulk_of(self, items: [Item]) -> Bulk {
     bulk = bulk.plus(Bulk {
       count: 1,
       run: item.extent.width + @handling.gap,
-      tallest: item.extent.height,
+      max_surface: @max_surface(item),
       pegs: @rack.pegs_to_clear(item.extent.height, @handling.clearance),
       load: item.weight,
       heaviest: item.weight,
@@ -147,6 +142,13 @@ pub fn Layout.bulk_of(self, items: [Item]) -> Bulk {
   }
 
   bulk
+}
+
+fn Layout.max_surface(self, item: Item) -> Int {
+  var surface = @rack.height - item.extent.height - @handling.clearance
+  if @rack.peg_count is some(last) { surface = min(surface, @rack.surface(last)) }
+  if item.weight >= @handling.heavy_weight { surface = min(surface, @handling.heavy_height) }
+  surface
 }
 
 // Returns the best shelf for boxes that are to stand side by side, which may be a new one.
@@ -215,9 +217,7 @@ pub fn Layout.add(edit self, spot: Spot, items: [Item]) {
   @load += bulk.load
   @rows.insert(@sinks_to(spot.level, row.bulk), row)
   if not @fits_in_this_order() {
-    @rows[@installed.size..].sort_by(
-      each => (-each.bulk.heaviest, each.bulk.reach(@rack, @handling))
-    )
+    @rows[@installed.size..].sort_by(each => (-each.bulk.heaviest, each.bulk.reach(@rack)))
   }
 }
 
@@ -379,21 +379,21 @@ fn Layout.has_height(self, level: Size, bulk: Bulk) -> Bool {
     }
 
     is_tied = at > @installed.size and shelf.heaviest == weight_below
-    if not is_tied and @rack.peg_height(peg) > reach { return false }
-    own_reach = shelf.reach(@rack, @handling)
+    if not is_tied and @rack.surface(peg) > reach { return false }
+    own_reach = shelf.reach(@rack)
     reach = if is_tied { max(reach, own_reach) } else { own_reach }
     weight_below = shelf.heaviest
     peg += shelf.pegs
   }
 
-  @rack.peg_height(peg) <= reach
+  @rack.surface(peg) <= reach
 }
 
 fn Layout.fits_in_this_order(self) -> Bool {
   var peg = @lowest_peg()
   for row in @rows {
+    if @rack.surface(peg) > row.bulk.max_surface { return false }
     peg += row.bulk.pegs
-    if @rack.peg_height(peg) > row.bulk.reach(@rack, @handling) { return false }
   }
 
   true
