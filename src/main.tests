@@ -1140,3 +1140,35 @@ test "a crate that may go anywhere leaves the last cold place to a film" with sc
 
   with_tool(() => { expect run_csv(lines, rack_rows) == CommandResult { stdout } })
 }
+
+test "a flask that has to lie joins a shelf in a later rack, and isn't given a new one"
+    with scenarios {
+  rack_rows: List<Text> = [
+    "G,general,1000,500,800,100,50,20,5000,40000,300000,",
+    "H,general,1000,700,800,100,50,20,5000,40000,300000,",
+  ]
+
+  object_rows: List<Text> = [
+    "a,900,500,400,4000,general,,",
+    "b,600,600,100,2000,general,,",
+    "c,900,700,400,3000,general,,",
+    "flask,100,100,400,400,general,,yes",
+  ]
+
+  rows: List<Text> = [
+    "a,,,G/1/1,G,1,1,1,20,upright,",
+    "b,,,H/2/2,H,2,2,11,380,upright,",
+    "c,,,H/1/1,H,1,1,1,20,upright,",
+  ]
+
+  with_tool(() => {
+    expect_addition(
+      rows,
+      object_rows,
+      rack_rows,
+      rows + ["flask,,,H/2/1,H,2,1,11,20,on_side_turned,"],
+    )
+    expect run_command("objects.csv racks.csv --print csv").stdout
+      .ends_with("\nflask,,,H/2/2,H,2,2,11,640,on_side_turned,\n")
+  })
+}
