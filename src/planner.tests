@@ -882,3 +882,33 @@ test "a taller box takes an `any` box's place, and the shelf above moves up" {
   expect make_room(store, base_layouts(store), groups, edit layouts)
   expect outline_of(layouts.map(layout => layout.shelves())) == "[[[2], [1]], [[0]]]"
 }
+
+test "a box that lies gets the shelf that it would get if that were its right way up" (
+  seed: u32,
+  is_addition: Bool,
+  strategy: Strategy,
+) {
+  var store = if is_addition {
+    samples.store_with_openings(seed)
+  } else {
+    samples.crowded_store(seed)
+  }
+
+  for edit object in store.objects { object = Object { ..object, climate: none, set: none } }
+  var layouts = base_layouts(store)
+  for at, group in find_groups(store) {
+    if group.racks.is_empty() { continue }
+    var with_twin = copy layouts
+    _ = fill(store, edit layouts, [group], strategy)
+    object = group.members[0].object
+    item = items_in(layouts).first_where(each => each.object == object) else continue
+    if item.pose.is_upright { continue }
+
+    var twin = copy store
+    Extent { width, depth, height } = item.extent
+    twin.objects[object] = Object { ..store.objects[object], width, depth, height, may_lie: false }
+    _ = fill(twin, edit with_twin, [find_groups(twin)[at]], strategy)
+    expect outline_of(layouts.map(each => each.shelves()))
+      == outline_of(with_twin.map(each => each.shelves()))
+  }
+}
