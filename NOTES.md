@@ -40,7 +40,8 @@
 - A set stands side by side on one shelf if any rack that's being planned has room for that, and
   otherwise it's spread over one rack.
 - A box joins the shelf, in any rack that's being planned, that has the least height to spare over
-  it. If none has room, a shelf is added, and only failing that is one raised.
+  it. If none has room, a shelf is added, and only failing that is one raised. That goes for a
+  box outside a set that lies too, once it's settled which of its sizes points up.
 - New shelves whose heaviest boxes weigh the same may go in either order. They stay in the order in
   which they were started, which is mostly tall under short, unless the rack needs another.
 - Any box may be given a quarter turn on the shelf, so that it takes less of the front.

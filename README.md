@@ -159,9 +159,6 @@ It's also proved that the check refuses no plan that keeps these rules. Four mor
 | The words for a pose say which of a box's sizes points up, and which runs along the shelf. A box that lies is never called upright. | That each box is printed with the words and sizes of its own pose |
 | A box, or a set side by side, gets the best shelf that has room at that moment, if there's one for the pose that it tries first. Joining a shelf beats adding one, which beats raising one, and then the least wasted height wins. | Which racks are considered, which shelves have room, and how much height each would waste. The order in which boxes are placed. Where a box goes when it's stood up, or when its set isn't side by side. |
 
-A box that's laid down for lack of room to stand doesn't always get the best shelf. It may be given
-a new one, though a shelf in a later rack has room. REVIEWS.md has an example.
-
 The compiler checks that the search uses no clock and no fresh random numbers, so a store always
 gets the same plan.
 

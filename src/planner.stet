@@ -229,16 +229,36 @@ fn place(store: Store, edit layouts: [Layout], group: Group, strategy: Strategy)
     if place(store, edit layouts, group.upright(), strategy) { return true }
   }
 
-  if place_on_one_shelf(store, edit layouts, group, strategy) { return true }
-
-  // One upright box has now been tried everywhere, in its narrowest pose.
-  if group.members.size == 1 {
-    return group.may_lie() and place_in_one_rack(store, edit layouts, group)
-  }
-
-  place_in_one_rack(store, edit layouts, group)
+  if group.members.size == 1 { return place_single(store, edit layouts, group, strategy) }
+  place_on_one_shelf(store, edit layouts, group, strategy)
+    or place_in_one_rack(store, edit layouts, group)
     or place_in_empty_rack(store, edit layouts, group)
     or place_at_home(store, edit layouts, group)
+}
+
+// Settles which way up the box goes, and then gives it the best shelf of any rack for that.
+fn place_single(store: Store, edit layouts: [Layout], group: Group, strategy: Strategy) -> Bool {
+  choice = best_choice(store, layouts, group, strategy)
+  if choice is some(best) and best.items[0].pose.is_upright {
+    layouts[best.rack].add(best.spot, best.items)
+    return true
+  }
+
+  // An upright box has now been tried everywhere. One that may lie has been tried in just one pose
+  // in each rack, so the shelves weren't compared for any one height.
+  if not group.may_lie() { return false }
+  item =
+    choice.map(best => best.items[0]) else first_with_room(store, layouts, group) else return false
+  place_on_one_shelf(store, edit layouts, group.with_height(store, item.extent.height), strategy)
+}
+
+// Returns a single box in its best pose that has room, in the first rack where any has.
+fn first_with_room(store: Store, layouts: [Layout], group: Group) -> Item? {
+  for rack in group.racks {
+    if spot_for(store, layouts[rack], group.members[0]) is some((item, _)) { return item }
+  }
+
+  none
 }
 
 // Returns none if the rack is too small for the object in this pose.
