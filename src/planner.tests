@@ -92,7 +92,7 @@ test "no shelf in any rack would have wasted less height than the one that's cho
       spare = spare_height(store, store.racks[at], before[at][joined], height)
 
       // A shelf that has room only once tied shelves change places may be better still.
-      if joined == level { expect spare == least } else { expect 0 <= spare <= least }
+      expect spare == least or (joined != level and 0 <= spare < least)
     }
   }
 }
