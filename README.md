@@ -157,7 +157,7 @@ It's also proved that the check refuses no plan that keeps these rules. Four mor
 | The growing room at the right-hand end of each shelf is really there, and there's no more at that end. A future shelf is on the lowest real peg that clears the boxes under it. The two rules on heavy boxes aren't counted, so one box may be refused though it's within the grams shown. | The totals for racks and climates, and printing the figures |
 | When an object is unplaced for its climate, size or weight, for racks without shelves, or for another member of its set, that reason is true. "No room" is said only if each box would fit some empty rack by itself, or there are no racks. | That each reason is listed against its own object, and in the right words. The reason that a set's rack can't take its new members. Neither that nor "no room" rules out a better plan. |
 | The words for a pose say which of a box's sizes points up, and which runs along the shelf. A box that lies is never called upright. | That each box is printed with the words and sizes of its own pose |
-| A box, or a set side by side, gets the best shelf that has room at that moment, if there's one for the pose that it tries first. Joining a shelf beats adding one, which beats raising one, and then the least wasted height wins. | Which racks are considered, which shelves have room, and how much height each would waste. The order in which boxes are placed. Where a box goes when it's stood up, or when its set isn't side by side. |
+| A box, or a set side by side, gets the best shelf that has room at that moment, if there's one for the pose that it tries first. Joining a shelf beats adding one, which beats raising one, and then the least wasted height wins. | Which racks are considered, which shelves have room, and how much height each would waste. The order in which boxes are placed. That a box outside a set that lies gets the shelf that an upright one of that shape would. Where a box goes when it's stood up, or when its set isn't side by side. |
 
 The compiler checks that the search uses no clock and no fresh random numbers, so a store always
 gets the same plan.
@@ -166,7 +166,7 @@ Everything else is **only tested**:
 
 - Reading the files, and reporting each bad row. The proofs begin with what was read, so it's only
   tested that each row becomes one object, that each row on several lines gets its warning, and that
-  the spellings of a set's name make one set.
+  the spellings of a name make one set, or one climate.
 - That a CSV reads back as it was written, and prints the same again if it placed everything. That
   installed boxes are refused just when they break a rule, and that the message names the right box.
 - The shelf numbers: that installed shelves keep theirs, and new ones are numbered on. That each
@@ -179,6 +179,10 @@ Everything else is **only tested**:
 - That no new box lies that could stand, and that no new object outside a set is unplaced while an
   opening or the growing room could take it. Tests try each one in every place, in generated
   stores.
+- That shelves whose heaviest boxes weigh the same go in whichever order fits, and that two such
+  boxes are both placed if they're alone with a rack that takes them.
+- That no new object is unplaced that could take the place of a new `any` box, if that box could go
+  in an empty rack. This doesn't cover members of sets.
 - That climates are planned on their own merits, and that this places no fewer objects than
   searching the whole store in any one way.
 
@@ -188,7 +192,9 @@ It does the same for three rounds of additions to 200 small stores, and one to a
 It also has 150 of 2,340 objects leave and 150 arrive, ten times over. They start in 91 racks and
 end in 116, where without the openings they'd take 142.
 
-A store of 20,000 objects and 800 racks takes a few seconds, and one of 100,000 and 4,000 up to a
-minute. It's about three times as long if every climate is short of room. Sets that fit no rack are
-slower: 1,600 of them and 800 racks take up to a minute. Adding 100 objects to that store of 20,000
-takes about a tenth of a second, and longer if thousands that were unplaced have to be tried again.
+A store of 20,000 objects and 800 racks takes a few seconds, and one of 100,000 and 4,000 about a
+minute. It's about three times as long if every climate is short of room. It can be ten times if
+thousands are unplaced and most boxes lie, or thousands of `any` boxes are tried for their places.
+Sets that fit no rack are slower: 1,600 of them and 800 racks take up to a minute. Adding 100 objects
+to that store of 20,000 takes about a tenth of a second, and longer if thousands that were unplaced
+have to be tried again.

@@ -1,5 +1,8 @@
 # Reviews
 
+Each is about the program as it was then. The three bugs below have since been fixed, and the
+questions on emptied shelves, position numbers, set names and `any` boxes have been settled.
+
 ## 2027-01-08, after openings were added (450c5ad)
 
 One small bug: a wasted shelf. No plan was unsafe, no installed box moved, and nothing panicked.
