@@ -957,7 +957,8 @@ test "an accent on a Latin letter makes another set" with scenarios {
 }
 
 test "a set that's installed in two racks under two spellings is refused" with scenarios {
-  object_rows: List<Text> = ["a,1,1,1,1,general,İznik,", "b,1,1,1,1,general,İZNİK,"]
+  capitals = each("İZNİK", "IZNIK")
+  object_rows: List<Text> = ["a,1,1,1,1,general,İznik,", "b,1,1,1,1,general,{capitals},"]
   with_tool(() => {
     expect refusal_of(["a,,,,G,1,1,1,20,upright,", "b,,,,H,1,1,1,20,upright,"], object_rows) == [
       "installed.csv:2: a in rack G is in the set İznik, which also has members in rack H",
@@ -1171,4 +1172,242 @@ test "a flask that has to lie joins a shelf in a later rack, and isn't given a n
     expect run_command("objects.csv racks.csv --print csv").stdout
       .ends_with("\nflask,,,H/2/2,H,2,2,11,640,on_side_turned,\n")
   })
+}
+
+test "the whole report has the drawings, the locations, the growing room and the unplaced"
+    with scenarios {
+  stdout = """
+    Placed 2 of 3 objects, on 1 shelf in 1 of 2 racks.
+
+    INSTALLATION DRAWINGS (from the front, with pegs counted from the bottom)
+
+    Rack G (general): 1000 wide x 500 deep x 700 high, carrying 7,500 of 300,000 g
+
+    ╓┄┄┄┄┄┄┄┄┄┄┄┄┄┄┄┄┄┄┄┄┄┄┄┄┄┄┄┄┄┄┄┄┄┄┄┄┄┄┄┄┄┄┄┄┄┄┄┄┄┄┄┄┄┄┄┄┄┄┄┄╖
+    ║                                                            ║
+    ║                                                            ║
+    ║                                                            ║
+    ║                                                            ║
+    ║                                                            ║
+    ║                                                            ║
+    ║                                                            ║
+    ║                                                            ║
+    ║                                                            ║
+    ║                                                            ║
+    ║                                                            ║
+    ║                                                            ║
+    ║                                                            ║
+    ║                                                            ║
+    ║                                                            ║
+    ║                                                            ║
+    ║                                                            ║
+    ║                                                            ║
+    ║ ┌────────────────┐                                         ║
+    ║ │                │                                         ║
+    ║ │                │                                         ║
+    ║ │                │                                         ║
+    ║ │       1        │ ┌──────────────────────────────────┐    ║
+    ║ │                │ │                                  │    ║
+    ║ │                │ │                2                 │    ║
+    ║ │                │ │                                  │    ║
+    ║ │                │ │                                  │    ║
+    ╠════════════════════════════════════════════════════════════╣ shelf 1, peg 1
+    ╨                                                            ╨
+
+     Shelf  Peg  Peg height mm           Load g  Growing room
+    future    7            400                   960 wide x 230 high, 80,000 g
+         1    1            100  2,500 of 80,000  20 wide x 530 high, 77,500 g
+
+    Location  Object  From left mm  W x D x H mm     Weight g  Pose         Name
+    G/1/1     bowl              20  300 x 300 x 200     2,000  upright
+    G/1/2     roll             340  600 x 120 x 100       500  on its side
+
+    LOCATIONS (rack/shelf from the bottom/box from the left)
+
+    Object  Location  Pose         Name  Set
+    bowl    G/1/1     upright
+    roll    G/1/2     on its side
+    film    UNPLACED
+
+    GROWING ROOM
+
+    Free width is on the planned shelves that can take more weight. Free height is over one more
+    shelf on top of a rack. Both leave room for handling. Spare load is what's left of racks' limits.
+
+    Rack  Climate  Free width mm  Widest gap mm  Free height mm  Spare load g
+    G     general             20             20             230       292,500
+    C     cold                 0              0             530       300,000
+
+    Climate  Empty racks  Free width mm  Widest gap mm  Free height mm  Spare load g
+    general  0 of 1                  20             20             230       292,500
+    cold     1 of 1                   0              0             530       300,000
+
+    UNPLACED
+
+    Object  Why                      Name  Set
+    film    no rack has its climate
+
+    """
+
+  lines: List<Text> = [
+    set_heading,
+    "bowl,300,300,200,2000,general,,",
+    "roll,100,120,600,500,general,,yes",
+    "film,100,100,100,300,frozen,,",
+  ]
+
+  rack_rows = ["G,general", "C,cold"].map(rack => "{rack},1000,500,700,100,50,20,5000,80000,300000")
+  with_tool(() => {
+    _ = run_csv(lines, rack_rows)
+    expect run_command("objects.csv racks.csv")
+      == CommandResult { exit_code: 1, stdout, stderr: "shelve: 1 object couldn't be placed\n" }
+  })
+}
+
+test "the four handling options shape one plan together" with scenarios {
+  lines: List<Text> = [
+    set_heading,
+    "a,400,500,300,6000,general,,",
+    "b,450,500,300,1000,general,,",
+    "c,900,500,200,5000,general,,",
+    "d,900,500,100,4999,general,,",
+  ]
+
+  stdout = csv_of([
+    "a,,,G/1/1,G,1,1,1,50,upright,",
+    "b,,,G/1/2,G,1,2,1,500,upright,",
+    "c,,,UNPLACED,,,,,,,no room is left for it",
+    "d,,,G/2/1,G,2,1,10,50,upright,",
+  ])
+
+  options = "--print csv --clearance 100 --gap 50 --heavy-weight 5000 --heavy-height 500"
+  with_tool(() => {
+    _ = run_csv(lines, tall_racks()[..1])
+    expect run_command("objects.csv racks.csv {options}")
+      == CommandResult { exit_code: 1, stdout, stderr: "shelve: 1 object couldn't be placed\n" }
+  })
+}
+
+test "each unplaced object is given its own reason" with scenarios {
+  object_rows: List<Text> = [
+    "film,100,100,100,300,frozen,,",
+    "canoe,3000,400,400,9000,general,boat,",
+    "bailer,100,100,100,300,general,boat,",
+    "pole,100,100,900,500,general,,",
+    "anvil,300,300,300,80001,general,,",
+    "fan,100,100,100,100,dry,,",
+    "album,100,100,100,500,general,photos,",
+    "negative,100,100,100,50,cold,photos,",
+    "chest1,900,500,400,4000,general,chests,",
+    "chest2,900,500,400,3000,general,chests,",
+  ]
+
+  rack_rows: List<Text> = [
+    "G,general,1000,500,700,100,50,20,5000,80000,300000,",
+    "C,cold,1000,500,2400,100,50,20,5000,80000,300000,",
+    "D,dry,1000,500,2400,100,50,20,5000,80000,300000,0",
+  ]
+
+  stdout = csv_of([
+    "film,,,UNPLACED,,,,,,,no rack has its climate",
+    "canoe,,boat,UNPLACED,,,,,,,too large for every rack in its climate",
+    "bailer,,boat,UNPLACED,,,,,,,another member of its set can't go in any rack",
+    `pole,,,UNPLACED,,,,,,,"fits only lying down, which isn't permitted"`,
+    "anvil,,,UNPLACED,,,,,,,too heavy for every rack that it fits in",
+    "fan,,,UNPLACED,,,,,,,the racks that suit it have no shelves",
+    "album,,photos,UNPLACED,,,,,,,its set's members need different climates",
+    "negative,,photos,UNPLACED,,,,,,,its set's members need different climates",
+    "chest1,,chests,UNPLACED,,,,,,,no rack was found with room for its whole set",
+    "chest2,,chests,UNPLACED,,,,,,,no rack was found with room for its whole set",
+  ])
+
+  with_tool(() => {
+    _ = add_to([], object_rows, rack_rows)
+    expect run_command("objects.csv racks.csv --print csv")
+      == CommandResult { exit_code: 1, stdout, stderr: "shelve: 10 objects couldn't be placed\n" }
+  })
+}
+
+test "each file may have its own separator, as a spreadsheet saves it" with scenarios {
+  stdout = csv_of([
+    "1990.10,,,G/1/1,G,1,1,1,20,upright,",
+    "1990.11,,,G/1/2,G,1,2,1,340,turned,",
+  ])
+
+  with_tool(() => {
+    write_file(
+      "objects",
+      "\u{feff}Climate; ID ;Condition;width_mm;depth_mm;height_mm;weight_g\r\n"
+        + " General ;1990.10;Cracked;300;300;300;2000\r\n;;;;;;\r\nANY;1990.11;;400;200;250;1000\r\n",
+    )
+
+    write_file("racks", "{racks.lines()[0]}\n{tall_racks()[0]}\n".replace(",", "\t"))
+    expect run_command("objects racks --print csv")
+      == CommandResult { stdout, stderr: "shelve: objects: ignoring these columns: condition\n" }
+  })
+}
+
+test "a drum with a rack to itself is laid flat, to let in a tray of the same weight"
+    with scenarios {
+  lines: List<Text> = [
+    set_heading,
+    "drum,500,500,600,1000,general,,yes",
+    "tray,900,500,200,1000,general,,",
+  ]
+
+  stdout = csv_of([
+    "drum,,,G/1/1,G,1,1,1,20,on_side,",
+    "tray,,,G/2/1,G,2,1,13,20,upright,",
+  ])
+
+  with_tool(() => {
+    expect run_csv(lines, [tall_racks()[0].replace("2400", "1000")]) == CommandResult { stdout }
+  })
+}
+
+test "a box in an opening is listed with the number that was unused" with scenarios {
+  stdout = """
+    Placed 4 of 4 objects, on 1 shelf in 1 of 1 rack.
+    Kept 2 objects, and added 2 objects and 0 shelves.
+
+    LOCATIONS (rack/shelf from the bottom/box from the left)
+
+    Object  Location  Pose     Name  Set
+    a       G/1/1     upright
+    c       G/1/3     upright
+    m       G/1/2     upright
+    n       G/1/4     upright
+
+    """
+
+  rows: List<Text> = ["a,,,,G,1,1,1,20,upright,", "c,,,,G,1,3,1,660,upright,"]
+  object_rows: List<Text> = [
+    "a,100,100,300,1000,general,,",
+    "c,100,100,300,1000,general,,",
+    "m,100,100,300,500,general,,",
+    "n,100,100,290,400,general,,",
+  ]
+
+  with_tool(() => {
+    expect add_to(rows, object_rows, ["{tall_racks()[0]},"], "locations")
+      == CommandResult { stdout }
+  })
+}
+
+test "a set's heavier new member goes to the end, and leaves the opening to a wider one"
+    with scenarios {
+  rack_row = "G,general,1000,500,500,100,50,20,5000,80000,300000,"
+  pot = "pot,,tea,G/1/2,G,1,2,1,340,upright,"
+  object_rows: List<Text> = [
+    "pot,500,500,300,3000,general,tea,",
+    "jug,100,500,300,2000,general,tea,",
+    "tray,300,500,100,1000,general,tea,",
+  ]
+
+  expected: List<Text> = [
+    pot,
+    "jug,,tea,G/1/3,G,1,3,1,860,upright,",
+    "tray,,tea,G/1/1,G,1,1,1,20,upright,",
+  ]
+  with_tool(() => expect_addition([pot], object_rows, [rack_row], expected))
 }
