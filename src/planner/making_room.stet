@@ -79,11 +79,12 @@ fn lay_lone_boxes_flat(
     if lowest == lone.extent.height { continue }
 
     flat = group.with_height(store, lowest)
-    trial = with_members(store, bare, flat.members) else panic("a lower box fits the same rack")
+    trial = with_each_on_best_shelf(store, bare, flat.members)
+      else panic("a lower box fits the same rack")
     at = waiting.find_where(other => {
       store.objects[other.members[0].object].weight == lone.weight
         and other.suits(rack)
-        and spot_for(store, trial, other.members[0]) is not none
+        and posed_with_room(store, trial, other.members[0]) is not none
     }) else continue
 
     layouts[rack] = bare

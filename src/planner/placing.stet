@@ -1,16 +1,15 @@
 // Finds room for one group, beside the boxes that are already placed.
 part of planner
 
+// Returns whether there was room.
 fn place(store: Store, edit layouts: [Layout], group: Group, strategy: Strategy) -> Bool {
   if group.may_lie() and not strategy.lays_freely {
     if place(store, edit layouts, group.upright(), strategy) { return true }
   }
 
   if group.members.size == 1 { return place_single(store, edit layouts, group, strategy) }
-  place_on_one_shelf(store, edit layouts, group, strategy)
-    or place_in_one_rack(store, edit layouts, group)
-    or place_in_empty_rack(store, edit layouts, group)
-    or place_at_home(store, edit layouts, group)
+  place_side_by_side(store, edit layouts, group, strategy)
+    or place_apart(store, edit layouts, group)
 }
 
 // Settles which way up the box goes, and then gives it the best shelf of any rack for that.
@@ -26,20 +25,20 @@ fn place_single(store: Store, edit layouts: [Layout], group: Group, strategy: St
   if not group.may_lie() { return false }
   item =
     choice.map(best => best.items[0]) else first_with_room(store, layouts, group) else return false
-  place_on_one_shelf(store, edit layouts, group.with_height(store, item.extent.height), strategy)
+  place_side_by_side(store, edit layouts, group.with_height(store, item.extent.height), strategy)
 }
 
 // Returns a single box in its best pose that has room, in the first rack where any has.
 fn first_with_room(store: Store, layouts: [Layout], group: Group) -> Item? {
   for rack in group.racks {
-    if spot_for(store, layouts[rack], group.members[0]) is some((item, _)) { return item }
+    if posed_with_room(store, layouts[rack], group.members[0]) is some((item, _)) { return item }
   }
 
   none
 }
 
 // Stands the whole group side by side, on the best shelf of any rack.
-fn place_on_one_shelf(
+fn place_side_by_side(
   store: Store,
   edit layouts: [Layout],
   group: Group,
@@ -97,6 +96,7 @@ fn posed(store: Store, layout: Layout, object: Size, pose: Pose) -> Item? {
   Item { object, pose, extent, weight: store.objects[object].weight }
 }
 
+// Returns the box in its best pose that the rack is large enough for, whether or not there's room.
 fn best_posed(store: Store, layout: Layout, member: Member) -> Item? {
   for pose in member.poses {
     if posed(store, layout, member.object, pose) is some(item) { return item }
@@ -105,7 +105,8 @@ fn best_posed(store: Store, layout: Layout, member: Member) -> Item? {
   none
 }
 
-fn spot_for(store: Store, layout: Layout, member: Member) -> (Item, Spot)? {
+// Returns the box in its best pose that has room in this rack, and the best shelf for that.
+fn posed_with_room(store: Store, layout: Layout, member: Member) -> (Item, Spot)? {
   for pose in member.poses {
     item = posed(store, layout, member.object, pose) else continue
     if layout.best_spot(layout.bulk_of([item])) is some(spot) { return (item, spot) }
