@@ -19,7 +19,7 @@ pub fn make_plan(take store: Store) -> CheckedPlan uses nothing {
   claim result.store == old store
 
   groups = find_groups(store)
-  layouts = arrange(store, base_layouts(store), groups.filter(group => not group.racks.is_empty()))
+  layouts = arrange(store, base_layouts(store), storable(groups))
   plan = finish(store, layouts, left_out_of(layouts, groups))
   rules.check(store, plan) catch rule { panic("the planner broke the rule {rule}") }
 }
@@ -31,9 +31,11 @@ fn base_layouts(store: Store) -> List<Layout> {
 
 fn items_in(layouts: [Layout]) -> List<Item> { layouts.flat_map(layout => layout.items()) }
 
+fn objects_in(layouts: [Layout]) -> Set<Size> { Set.of(items_in(layouts).map(item => item.object)) }
+
 fn left_out_of(layouts: [Layout], groups: [Group]) -> List<Group> {
-  placed = Set.of(items_in(layouts).map(item => item.object))
-  groups.filter(group => not placed.has(group.members[0].object))
+  placed = objects_in(layouts)
+  groups.filter(group => not group.is_among(placed))
 }
 
 fn finish(store: Store, layouts: [Layout], unplaced: [Group]) -> Plan {

@@ -64,7 +64,7 @@ test "no shelf in any rack would have wasted less height than the one that's cho
   strategy: Strategy,
 ) {
   var store = drawn.store()
-  groups = find_groups(store).filter(group => not group.racks.is_empty())
+  groups = storable(find_groups(store))
   var layouts = search(store, base_layouts(store), groups, strategy).layouts
   before = layouts.map(layout => layout.shelves())
 
@@ -454,7 +454,7 @@ fn boxes_in(climate: Str, store: Store, racks: [List<Shelf>]) -> List<(Text, Pos
 
 // What comes of using one strategy for the whole store, and nothing more.
 fn plain_search(store: Store, strategy: Strategy) -> List<List<Shelf>> {
-  groups = find_groups(store).filter(group => not group.racks.is_empty())
+  groups = storable(find_groups(store))
   search(store, base_layouts(store), groups, strategy).layouts.map(layout => layout.shelves())
 }
 
@@ -488,9 +488,7 @@ test "a store or a climate that fits upright with its racks in order is planned 
   if is_all_upright(store, whole) { expect checked.plan.racks == whole }
 
   // If that search left nothing out for lack of room, a climate may keep its part of it.
-  storable =
-    find_groups(store).sum(group => if group.racks.is_empty() { 0 } else { group.members.size })
-  had_room = poses_in(whole).size == storable
+  had_room = poses_in(whole).size == storable(find_groups(store)).sum(group => group.members.size)
   for climate in climates_of(store) {
     alone = climate_alone(checked, climate)
     in_order = plain_search(alone, :in_order)
@@ -693,12 +691,7 @@ test "each new box is as far left as it can be, in the leftmost opening that cou
 test "boxes are stood up in openings too, and the others close up behind them" (seed: u32) {
   store = samples.store_with_openings(seed)
   groups = find_groups(store)
-  var layouts = search(
-    store,
-    base_layouts(store),
-    groups.filter(group => not group.racks.is_empty()),
-    :laid,
-  ).layouts
+  var layouts = search(store, base_layouts(store), storable(groups), :laid).layouts
   _ = stand_up(store, groups, edit layouts)
   checked = rules.check(store, finish(store, layouts, left_out_of(layouts, groups)))
   expect_no_new_box_could_stand(checked)
@@ -856,7 +849,7 @@ test "no object is left out that could replace an `any` box that an empty rack w
 // Few finished plans have had an exchange, so here spare racks come only once the others are full.
 test "boxes are exchanged in openings too, and the others close up behind them" (seed: u32) {
   var store = samples.store_with_openings(seed)
-  in_use = find_groups(store).filter(group => not group.racks.is_empty())
+  in_use = storable(find_groups(store))
   var layouts = search(store, base_layouts(store), in_use, :in_order).layouts
   for _ in 0..30 {
     spare = Rack { ..store.racks[0], shelf_count: 1 }
@@ -865,8 +858,7 @@ test "boxes are exchanged in openings too, and the others close up behind them" 
   }
 
   groups = find_groups(store)
-  storable = groups.filter(group => not group.racks.is_empty())
-  while make_room(store, base_layouts(store), storable, edit layouts) {}
+  while make_room(store, base_layouts(store), storable(groups), edit layouts) {}
   checked = rules.check(store, finish(store, layouts, left_out_of(layouts, groups)))
   expect_no_any_box_in_the_way(checked)
   expect_new_boxes_to_be_leftmost(checked)

@@ -102,7 +102,7 @@ fn Climate.given_groups(self, store: Store, groups: [Group], layouts: [Layout]) 
   held = Set.of(@items(layouts).map(item => item.object))
   var given = List<Size>()
   for at, group in groups {
-    if held.has(group.members[0].object) or group.climate(store) == @name { given.push(at) }
+    if group.is_among(held) or group.climate(store) == @name { given.push(at) }
   }
 
   given

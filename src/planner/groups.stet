@@ -13,6 +13,9 @@ type Group { members: List<Member>, racks: Frozen<List<Size>>, home: Size? }
 
 fn Group.objects(self) -> List<Size> { @members.map(member => member.object) }
 
+// Any one member tells, since a group is placed whole.
+fn Group.is_among(self, placed: Set<Size>) -> Bool { placed.has(@members[0].object) }
+
 // Returns none if any climate will do. A group that needs several has no racks.
 fn Group.climate(self, store: Store) -> Str? {
   if @home is some(rack) { return store.racks[rack].climate }
@@ -38,12 +41,17 @@ fn Group.upright(self) -> Group {
   Group { members, racks: @racks, home: @home }
 }
 
-// Leaves a single box just the poses of this height, which differ by a quarter turn.
-fn Group.with_height(self, store: Store, height: Positive) -> Group {
-  require @members.size == 1
+fn Group.is_single(self) -> Bool { @members.size == 1 }
 
-  object = @members[0].object
-  poses = @members[0].poses.filter(pose => store.objects[object].extent(pose).height == height)
+// A group of one box, which may be the only new member of a set.
+type Single = Group where it.members.size == 1
+
+fn Single.box(self) -> read Member { @members[0] }
+
+// Leaves the box just the poses of this height, which differ by a quarter turn.
+fn Single.with_height(self, store: Store, height: Positive) -> Single {
+  object = @box().object
+  poses = @box().poses.filter(pose => store.objects[object].extent(pose).height == height)
   Group { members: [Member { object, poses }], racks: @racks, home: @home }
 }
 
@@ -73,6 +81,9 @@ fn find_groups(store: Store) -> List<Group> {
     make_group(store, objects, racks, home, edit shared_racks)
   })
 }
+
+// Leaves out the groups that suit no rack, which no search should be given.
+fn storable(groups: [Group]) -> List<Group> { groups.filter(group => not group.racks.is_empty()) }
 
 // Thousands of groups can have the same racks, so they share one list of them.
 type SharedRacks = Map<List<Size>, Frozen<List<Size>>>

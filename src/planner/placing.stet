@@ -7,14 +7,14 @@ fn place(store: Store, edit layouts: [Layout], group: Group, strategy: Strategy)
     if place(store, edit layouts, group.upright(), strategy) { return true }
   }
 
-  if group.members.size == 1 { return place_single(store, edit layouts, group, strategy) }
+  if group.is_single() { return place_single(store, edit layouts, group, strategy) }
   place_side_by_side(store, edit layouts, group, strategy)
     or place_apart(store, edit layouts, group)
 }
 
 // Settles which way up the box goes, and then gives it the best shelf of any rack for that.
-fn place_single(store: Store, edit layouts: [Layout], group: Group, strategy: Strategy) -> Bool {
-  choice = best_choice(store, layouts, group, strategy)
+fn place_single(store: Store, edit layouts: [Layout], single: Single, strategy: Strategy) -> Bool {
+  choice = best_choice(store, layouts, single, strategy)
   if choice is some(best) and best.items[0].pose.is_upright {
     layouts[best.rack].add(best.spot, best.items)
     return true
@@ -22,16 +22,16 @@ fn place_single(store: Store, edit layouts: [Layout], group: Group, strategy: St
 
   // An upright box has now been tried everywhere. One that may lie has been tried in just one pose
   // in each rack, so the shelves weren't compared for any one height.
-  if not group.may_lie() { return false }
+  if not single.may_lie() { return false }
   item =
-    choice.map(best => best.items[0]) else first_with_room(store, layouts, group) else return false
-  place_side_by_side(store, edit layouts, group.with_height(store, item.extent.height), strategy)
+    choice.map(best => best.items[0]) else first_with_room(store, layouts, single) else return false
+  place_side_by_side(store, edit layouts, single.with_height(store, item.extent.height), strategy)
 }
 
 // Returns a single box in its best pose that has room, in the first rack where any has.
-fn first_with_room(store: Store, layouts: [Layout], group: Group) -> Item? {
-  for rack in group.racks {
-    if posed_with_room(store, layouts[rack], group.members[0]) is some((item, _)) { return item }
+fn first_with_room(store: Store, layouts: [Layout], single: Single) -> Item? {
+  for rack in single.racks {
+    if posed_with_room(store, layouts[rack], single.box()) is some((item, _)) { return item }
   }
 
   none

@@ -43,11 +43,7 @@ fn find_lying(store: Store, groups: [Group], layouts: [Layout]) -> List<Lying> {
     for edit member in members {
       rack = racks_of_lying.get(member.object) else continue
       rank_poses(store, edit member, :in_order)
-      racks: Frozen<List<Size>> = if group.members.size == 1 {
-        group.racks
-      } else {
-        Frozen.of([rack])
-      }
+      racks: Frozen<List<Size>> = if group.is_single() { group.racks } else { Frozen.of([rack]) }
 
       lying.push(Lying { member, rack, racks })
     }
