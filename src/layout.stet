@@ -72,9 +72,7 @@ pub fn Layout.of(store: Store, rack: Rack, shelves: [Shelf]) -> Layout {
   for level, shelf in shelves {
     kept = shelf.boxes.filter(box => not store.objects[box.object].is_new())
     if not kept.is_empty() { layout.install(store, Shelf { peg: shelf.peg, boxes: kept }) }
-    for items in new_runs(store, shelf) {
-      layout.add(Spot { level, move: :add_shelf, waste: 0 }, items)
-    }
+    for items in new_runs(store, shelf) { layout.add(level, items) }
   }
 
   layout
@@ -190,19 +188,20 @@ pub fn Layout.spots(self, bulk: Bulk) -> List<Spot> {
   spots
 }
 
-// The spot has to have room for these items, as one that `best_spot` has just returned does. They
-// go side by side in the leftmost opening that can take them all, or else at the right-hand end.
-pub fn Layout.add(edit self, spot: Spot, items: [Item]) {
+// The shelf has to have room for these items, and the level just past the top starts a new one.
+// They go side by side in the leftmost opening that can take them all, or else at the right-hand
+// end.
+pub fn Layout.add(edit self, level: Size, items: [Item]) {
   var bulk = @bulk_of(items)
-  if spot.level == @rows.size {
+  if level == @rows.size {
     @rows.push(Row { bulk: no_bulk })
     @load += @rack.shelf_weight
   }
 
-  var row = @rows.remove(spot.level)
+  var row = @rows.remove(level)
   var left = @handling.gap + row.bulk.run
-  if @opening_for(spot.level, bulk) is some(at) {
-    edit opening = @openings[spot.level][at]
+  if @opening_for(level, bulk) is some(at) {
+    edit opening = @openings[level][at]
     left = opening.left
     opening.fill(bulk.run, bulk.count)
     bulk.run = 0  // They take none of the right-hand end.
@@ -215,7 +214,10 @@ pub fn Layout.add(edit self, spot: Spot, items: [Item]) {
 
   row.bulk = row.bulk.plus(bulk)
   @load += bulk.load
-  @rows.insert(@sinks_to(spot.level, row.bulk), row)
+  @rows.insert(@sinks_to(level, row.bulk), row)
+
+  // `has_height` tested each tie as if its shelf with the greatest reach were on top. This puts
+  // that one there, and moves only tied shelves, since the new ones are already in order of weight.
   if not @fits_in_this_order() {
     @rows[@installed.size..].sort_by(each => (-each.bulk.heaviest, each.bulk.reach(@rack)))
   }
@@ -235,7 +237,7 @@ pub fn Layout.exchange(edit self, store: Store, object: Size, offers: [(Item, Bu
       rest.spots(bulk).first_where(each => each.level == level)
     }) else continue
 
-    rest.add(spot, [item])
+    rest.add(spot.level, [item])
     self = Layout.of(store, @rack, rest.shelves())
     return item.object
   }
@@ -362,8 +364,10 @@ fn Layout.would_move_installed(self, level: Size, bulk: Bulk) -> Bool {
 }
 
 // Goes up the stack as it would be with these boxes added, and tests that every shelf still fits.
-// Tied shelves end at the same peg in any order, and all fit if their top one does. So they're
-// tested together, as if the one with the greatest reach were on top.
+//
+// Tied shelves end at the same peg in any order, and their top one fits if that's within its reach.
+// Then so do the others, since they're lower, no heavier, and have their boxes under the top one.
+// So they're tested together, as if the one with the greatest reach were on top.
 fn Layout.has_height(self, level: Size, bulk: Bulk) -> Bool {
   if @would_move_installed(level, bulk) { return false }
   joined = @bulk_at(level).plus(bulk)

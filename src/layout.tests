@@ -6,7 +6,7 @@ fn Layout.try_box(edit self, width: Positive, height: Positive, weight: Positive
   object = @shelves().sum(shelf => shelf.boxes.size)
   items = [Item { object, pose: :upright, extent: Extent { width, depth: 1, height }, weight }]
   spot = try @best_spot(@bulk_of(items))
-  @add(spot, items)
+  @add(spot.level, items)
   spot.move
 }
 

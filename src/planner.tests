@@ -247,7 +247,7 @@ fn outline_after_standing(objects: [Object], contents: [List<List<Size>>]) -> Te
       items = shelf.filter_map(
         at => posed(store, layouts[rack], at, if at == 0 { :on_side } else { :upright })
       )
-      layouts[rack].add(Spot { level, move: :add_shelf, waste: 0 }, items)
+      layouts[rack].add(level, items)
     }
   }
 
@@ -706,7 +706,7 @@ fn outline_after_standing_beside(objects: [Object], runs: [List<Size>]) -> Text 
   for run in runs {
     items =
       run.filter_map(at => posed(store, layouts[0], at, if at == 0 { :on_side } else { :upright }))
-    layouts[0].add(Spot { level: 0, move: :join_shelf, waste: 0 }, items)
+    layouts[0].add(0, items)
   }
 
   expect stand_up(store, find_groups(store), edit layouts)
@@ -734,7 +734,7 @@ test "a box that's too tall for its shelf stands in an opening of another, if it
     store = store_of(objects)
     var layouts = base_layouts(store)
     item = posed(store, layouts[0], 0, :on_side) else panic("the vase can lie")
-    layouts[0].add(Spot { level: 0, move: :join_shelf, waste: 0 }, [item])
+    layouts[0].add(0, [item])
     _ = stand_up(store, find_groups(store), edit layouts)
     expect outline_of([layouts[0].shelves()]) == expected
   }

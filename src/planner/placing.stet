@@ -16,7 +16,7 @@ fn place(store: Store, edit layouts: [Layout], group: Group, strategy: Strategy)
 fn place_single(store: Store, edit layouts: [Layout], single: Single, strategy: Strategy) -> Bool {
   choice = best_choice(store, layouts, single, strategy)
   if choice is some(best) and best.items[0].pose.is_upright {
-    layouts[best.rack].add(best.spot, best.items)
+    layouts[best.rack].add(best.spot.level, best.items)
     return true
   }
 
@@ -45,7 +45,7 @@ fn place_side_by_side(
   strategy: Strategy,
 ) -> Bool {
   choice = best_choice(store, layouts, group, strategy) else return false
-  layouts[choice.rack].add(choice.spot, choice.items)
+  layouts[choice.rack].add(choice.spot.level, choice.items)
   true
 }
 

@@ -23,7 +23,7 @@ fn with_each_on_best_shelf(store: Store, layout: Layout, members: [Member]) -> L
   var trial = copy layout
   for member in members {
     (item, spot) = try posed_with_room(store, trial, member)
-    trial.add(spot, [item])
+    trial.add(spot.level, [item])
   }
 
   trial
@@ -98,7 +98,7 @@ fn Backtracking.add_all(edit self, store: Store, edit layout: Layout, members: [
         if @moves_left == 0 { return false }
         @moves_left -= 1
         var trial = copy layout
-        trial.add(spot, [item])
+        trial.add(spot.level, [item])
         if @add_all(store, edit trial, members[..at] + members[at + 1..]) {
           layout = trial
           return true

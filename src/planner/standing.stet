@@ -81,7 +81,7 @@ fn stand(store: Store, edit layouts: [Layout], vacancies: [List<Vacancy>], box: 
 
   (rack, spot, item) = try best
   layouts[box.rack] = Layout.of(store, home, shelves)
-  layouts[rack].add(spot, [item])
+  layouts[rack].add(spot.level, [item])
   rack
 }
 
