@@ -1,5 +1,6 @@
+import ./plan { Placement }
 import ./samples { box }
-import ./store { Object, Site }
+import ./store { Extent, Object, Positive, Site }
 
 // Adds a box to its best spot, and returns how room was made for it.
 fn Layout.try_box(edit self, width: Positive, height: Positive, weight: Positive = 1000) -> Move? {

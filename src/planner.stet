@@ -6,11 +6,12 @@ part planner/searching, planner/sets, planner/standing
 import random
 import ./fit
 import ./installed
-import ./layout { Bulk, Item, Layout, Spot }
+import ./layout { Layout, Spot }
 import ./openings { Opening }
 import ./plan { Address, Location, Placement, Plan, Shelf }
 import ./room { Room }
 import ./rules { CheckedPlan }
+import ./shelf_row { Bulk, Item }
 import ./store { Amount, Extent, Object, Pose, Positive, Rack, Store }
 
 // With no clock and no fresh random numbers, the same store always gets the same plan. What's

@@ -1,0 +1,202 @@
+// One shelf's row of boxes, while its rack is being filled. The shelf may be new or installed.
+import ./openings { Opening }
+import ./plan { Placement, Shelf }
+import ./store { Extent, Handling, Pose, Positive, Rack, Store, max_amount }
+
+// An object, in the pose that it would have in this rack.
+pub data Item { object: Size, pose: Pose, extent: Extent, weight: Positive }
+
+pub fn Item.of(store: Store, box: Placement) -> Item {
+  object = store.objects[box.object]
+  Item {
+    object: box.object,
+    pose: box.pose,
+    extent: object.extent(box.pose),
+    weight: object.weight,
+  }
+}
+
+fn Item.max_surface(self, rack: Rack, handling: Handling) -> Int {
+  var surface = rack.height - @extent.height - handling.clearance
+  if rack.peg_count is some(last) { surface = min(surface, rack.surface(last)) }
+  if @weight >= handling.heavy_weight { surface = min(surface, handling.heavy_height) }
+  surface
+}
+
+// What some boxes need of a shelf. `run` is their width with a gap after each, `max_surface` is how
+// high the shelf may be, and `pegs` is how far up the next one has to be.
+pub data Bulk { count: Int, run: Int, max_surface: Int, pegs: Int, load: Int, heaviest: Int }
+
+const no_bulk = Bulk { count: 0, run: 0, max_surface: max_amount, pegs: 0, load: 0, heaviest: 0 }
+
+pub inline fn Bulk.of(rack: Rack, handling: Handling, items: [Item]) -> Bulk {
+  var bulk = no_bulk
+  for item in items {
+    bulk = bulk.plus(Bulk {
+      count: 1,
+      run: item.extent.width + handling.gap,
+      max_surface: item.max_surface(rack, handling),
+      pegs: rack.pegs_to_clear(item.extent.height, handling.clearance),
+      load: item.weight,
+      heaviest: item.weight,
+    })
+  }
+
+  bulk
+}
+
+fn Bulk.plus(self, other: Bulk) -> Bulk {
+  Bulk {
+    count: @count + other.count,
+    run: @run + other.run,
+    max_surface: min(@max_surface, other.max_surface),
+    pegs: max(@pegs, other.pegs),
+    load: @load + other.load,
+    heaviest: max(@heaviest, other.heaviest),
+  }
+}
+
+// What decides a shelf's place in its rack's stack. `pegs` is how far up the next one is.
+pub data Tier { is_new: Bool, heaviest: Int, pegs: Int, max_surface: Int }
+
+// A new shelf with nothing on it.
+pub const bare_tier = Tier { is_new: true, heaviest: 0, pegs: 0, max_surface: max_amount }
+
+pub fn Tier.plus(self, bulk: Bulk) -> Tier {
+  Tier {
+    is_new: @is_new,
+    heaviest: max(@heaviest, bulk.heaviest),
+    pegs: max(@pegs, bulk.pegs),
+    max_surface: min(@max_surface, bulk.max_surface),
+  }
+}
+
+// How high the next shelf's surface would be, if this shelf were as high as it may go.
+pub fn Tier.reach(self, rack: Rack) -> Int { @max_surface + @pegs * rack.peg_spacing }
+
+type PlacedItem { item: Item, left: Int }
+
+fn PlacedItem.placement(self) -> Placement {
+  Placement { object: @item.object, pose: @item.pose, left: @left }
+}
+
+// The installed boxes are in order from the left, and the new ones in the order that they came.
+pub type Row {
+  pub readonly installed_peg: Positive? = none,  // This is none if the shelf is new.
+  fixed_pegs: Int? = none,                       // How far up the next shelf is, if it's installed.
+  installed_boxes: List<PlacedItem> = [],
+  new_boxes: List<PlacedItem> = [],
+  openings: List<Opening> = [],
+  end: Opening,
+
+  // These follow from the rest, and are kept since a search reads them for every box that it tries.
+  pub readonly tier: Tier = bare_tier,
+  pub readonly load: Int = 0,
+}
+
+pub fn Row.new(rack: Rack, handling: Handling) -> Row {
+  Row { end: openings.on_bare_shelf(rack, handling) }
+}
+
+// Leaves out any new boxes that the shelf has.
+pub fn Row.installed(store: Store, rack: Rack, shelf: Shelf, next_installed_peg: Positive?) -> Row {
+  kept = Shelf {
+    peg: shelf.peg,
+    boxes: shelf.boxes.filter(box => not store.objects[box.object].is_new()),
+  }
+
+  var row = Row {
+    installed_peg: shelf.peg,
+    fixed_pegs: next_installed_peg.map(peg => peg - shelf.peg),
+    installed_boxes: kept.boxes.map(box => PlacedItem {
+      item: Item.of(store, box),
+      left: box.left,
+    }),
+    openings: openings.on_shelf(store, kept),
+    end: openings.at_end(store, rack, kept),
+  }
+
+  row.measure(rack, store.handling)
+  row
+}
+
+// Works out `tier` and `load` afresh.
+fn Row.measure(edit self, rack: Rack, handling: Handling) {
+  bulk = Bulk.of(rack, handling, (@installed_boxes + @new_boxes).map(box => box.item))
+  @load = bulk.load
+  @tier = Tier {
+    is_new: @is_new(),
+    heaviest: bulk.heaviest,
+    pegs: @fixed_pegs else bulk.pegs,
+    max_surface: bulk.max_surface,
+  }
+}
+
+pub fn Row.is_new(self) -> Bool { @installed_peg is none }
+
+pub fn Row.is_empty(self) -> Bool { @installed_boxes.is_empty() and @new_boxes.is_empty() }
+
+pub fn Row.has_openings(self) -> Bool { not @openings.is_empty() }
+
+pub fn Row.has_new_box(self, object: Size) -> Bool {
+  @new_boxes.any(box => box.item.object == object)
+}
+
+pub fn Row.new_items(self) -> List<Item> { @new_boxes.map(box => box.item) }
+
+// Returns all its boxes, from the left.
+pub fn Row.placements(self) -> List<Placement> {
+  var boxes = @new_boxes.map(box => box.placement())
+  if @is_new() { return boxes }
+  for box in @installed_boxes { boxes.push(box.placement()) }
+  boxes.sort_by(box => box.left)
+  boxes
+}
+
+// Whether these boxes are too tall to go under an installed shelf above this one.
+pub fn Row.is_too_low_for(self, bulk: Bulk) -> Bool {
+  @fixed_pegs is some(pegs) and bulk.pegs > pegs
+}
+
+pub fn Row.has_width_for(self, bulk: Bulk) -> Bool {
+  bulk.run <= @end.run or @openings.any(opening => opening.can_take(bulk.run, bulk.count))
+}
+
+// Returns the leftmost opening that passes the test, or else the right-hand end.
+fn Row.opening_or_end(self, is_wanted: fn(Opening) -> Bool) -> edit Opening {
+  if @openings.find_where(is_wanted) is some(at) { return @openings[at] }
+  @end
+}
+
+// Stands the items side by side in the leftmost opening that can take them all, or else at the
+// right-hand end.
+pub fn Row.add(edit self, rack: Rack, handling: Handling, items: [Item]) {
+  bulk = Bulk.of(rack, handling, items)
+  edit opening = @opening_or_end(each => each.can_take(bulk.run, bulk.count))
+  var left = opening.left
+  opening.fill(bulk.run, bulk.count)
+  for item in items {
+    @new_boxes.push(PlacedItem { item, left })
+    left += item.extent.width + handling.gap
+  }
+
+  @tier = @tier.plus(bulk)
+  @load += bulk.load
+}
+
+// Takes out a new box. Those that followed it in its opening, or at the end, slide left.
+pub fn Row.remove(edit self, rack: Rack, handling: Handling, object: Size) -> Item {
+  at = @new_boxes.find_where(box => box.item.object == object)
+    else panic("the box is on this shelf")
+  gone = @new_boxes.remove(at)
+  run = gone.item.extent.width + handling.gap
+  position = @installed_boxes.count(box => box.left < gone.left)
+  edge = @installed_boxes.get(position)?.left else rack.width
+  for edit box in @new_boxes {
+    if gone.left < box.left < edge { box.left -= run }
+  }
+
+  @opening_or_end(each => each.position == position).give_back(run)
+  @measure(rack, handling)
+  gone.item
+}
