@@ -141,6 +141,9 @@ pub fn Layout.add(edit self, level: Size, items: [Item]) {
 
 // Replaces a new box with the first of these that has room once it's gone, on any shelf. Returns
 // the object that has come in, or changes nothing and returns none.
+//
+// The other new boxes and shelves may move to make that room, unlike when a box is stood up. So the
+// box is taken out of the layout itself, where thousands of offers can be tried quickly.
 pub fn Layout.exchange(edit self, store: Store, object: Size, offers: [(Item, Bulk)]) -> Size? {
   var rest = copy self
   level = rest.remove(object)
@@ -154,6 +157,8 @@ pub fn Layout.exchange(edit self, store: Store, object: Size, offers: [(Item, Bu
     }) else continue
 
     rest.add(spot.level, [item])
+
+    // A box further along the shelf may now fit in an earlier opening, and this moves it there.
     self = Layout.of(store, @rack, rest.shelves())
     return item.object
   }
@@ -177,7 +182,7 @@ fn Layout.remove(edit self, object: Size) -> Size {
   level
 }
 
-fn Layout.level_of(self, object: Size) -> Size {
+pub fn Layout.level_of(self, object: Size) -> Size {
   @rows.find_where(row => row.has_new_box(object)) else panic("the box is a new one in this rack")
 }
 

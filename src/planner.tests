@@ -264,6 +264,14 @@ test "a box stands on its own shelf, or else where there's least height to spare
   expect outline_after_standing(objects, [[[0], [1]], [], []]) == "[[[1]], [[0]], []]"
 }
 
+test "no shelf is moved to stand a box up, though a search or an exchange would move it" {
+  vase = Object { ..box(100, 400), may_lie: true }
+
+  // Raising the vase's shelf would leave room for the crate, but there's none over the crate.
+  expect outline_after_standing([vase, box(100, 100), box(900, 1300)], [[[0, 1], [2]]]) is none
+  expect stances([vase, box(100, 100), box(900, 1300)], [samples.rack()])[0] == "stands"
+}
+
 test "a box that's wider upright moves to the end of its shelf, though it's the heaviest there" {
   tray = Object { ..box(400, 100, 3000), may_lie: true }
   expect outline_after_standing([tray, box(100, 100), box(900, 100, 2000)], [[[0, 1], [2]]])

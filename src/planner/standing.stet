@@ -1,9 +1,13 @@
 // Lying down is a last resort for each new box. So after a search, each one that can stand with no
 // other box moved is stood up, in its own place, in an opening or in the growing room of a rack.
+//
+// That's why this judges room on a rack's shelves as they stand, and doesn't use `Layout.exchange`
+// or `Layout.best_spot`. A Layout closes up as soon as a box leaves, and moves shelves to make
+// room, so it would stand other boxes than the rule does, and in other places.
 part of planner
 
 // The widest room on a shelf, which may be a new one. Its load is the most that a single box there
-// may weigh.
+// may weigh. A rack's vacancies are kept until it changes, since every lying box looks at them.
 type Vacancy { level: Size, is_new: Bool, room: Room }
 
 // Returns whether any box was stood up.
@@ -53,11 +57,15 @@ fn find_lying(store: Store, groups: [Group], layouts: [Layout]) -> List<Lying> {
   lying.sorted_by(box => bulk_order(store, [box.member]))
 }
 
+type Destination { rank: (Bool, Int), rack: Size, level: Size, item: Item }
+
 // Returns the rack that the box now stands in. The others then close up any gap that it has left.
 fn stand(store: Store, edit layouts: [Layout], vacancies: [List<Vacancy>], box: Lying) -> Size? {
   home = store.racks[box.rack]
   var shelves = layouts[box.rack].shelves()
-  (level, position) = find_box(shelves, box.member.object)
+  level = layouts[box.rack].level_of(box.member.object)
+  position = shelves[level].boxes.find_where(each => each.object == box.member.object)
+    else panic("the box is on this shelf")
   if stood_on_own_shelf(store, home, shelves, level, position, box.member.poses) is some(stood) {
     layouts[box.rack] = Layout.of(store, home, stood)
     return box.rack
@@ -69,29 +77,20 @@ fn stand(store: Store, edit layouts: [Layout], vacancies: [List<Vacancy>], box: 
   // Its shelf may be left with only lighter boxes than a new one above, and then it has to stay.
   home_vacancies = try vacancies_in(store, home, shelves)
 
-  var best: (Size, Spot, Item)? = none
+  var best: Destination? = none
   for rack in box.racks {
     for vacancy in if rack == box.rack { home_vacancies } else { vacancies[rack] } {
       item = vacancy.fitting(store, layouts[rack], box.member) else continue
-      spot = vacancy.spot_for(item)
-      if best is some((_, other, _)) and not spot.is_better_than(other) { continue }
-      best = (rack, spot, item)
+      rank = vacancy.rank(item)
+      if best is some(other) and other.rank <= rank { continue }
+      best = Destination { rank, rack, level: vacancy.level, item }
     }
   }
 
-  (rack, spot, item) = try best
+  chosen = try best
   layouts[box.rack] = Layout.of(store, home, shelves)
-  layouts[rack].add(spot.level, [item])
-  rack
-}
-
-// Returns the level of the object's shelf, and its position there.
-fn find_box(shelves: [Shelf], object: Size) -> (Size, Size) {
-  for level, shelf in shelves {
-    if shelf.boxes.find_where(box => box.object == object) is some(at) { return (level, at) }
-  }
-
-  panic("a box stays in its rack until it's stood up")
+  layouts[chosen.rack].add(chosen.level, [chosen.item])
+  chosen.rack
 }
 
 // Returns a shelf's openings, and then its right-hand end.
@@ -173,7 +172,7 @@ fn Vacancy.fitting(self, store: Store, layout: Layout, member: Member) -> Item? 
   none
 }
 
-fn Vacancy.spot_for(self, item: Item) -> Spot {
-  if @is_new { return Spot { level: @level, move: :add_shelf, waste: 0 } }
-  Spot { level: @level, move: :join_shelf, waste: @room.height - item.extent.height }
+// The smallest is best, which is the shelf with the least height to spare. New shelves come last.
+fn Vacancy.rank(self, item: Item) -> (Bool, Int) {
+  (@is_new, if @is_new { 0 } else { @room.height - item.extent.height })
 }
