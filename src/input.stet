@@ -4,6 +4,7 @@ import system
 import unicode
 import ./installed
 import ./listing
+import ./names { Names, looks_blank }
 import ./store { Amount, Object, Ordinal, Pose, Positive, Rack, Site, Store, max_amount }
 
 pub data Mistake { line: Int, message: Text }
@@ -79,7 +80,7 @@ pub fn decode(contents: [u8]) -> Str {
 }
 
 pub fn read_objects(text: Str) -> Sheet<Object> {
-  var sets = Names {}
+  var sets = Names()
   read_sheet(text, objects_format, row => {
     var object = read_object(row)
     if object.set is some(name) { object.set = sets.first_spelling(name) }
@@ -92,7 +93,7 @@ pub fn read_racks(text: Str) -> Sheet<Rack> { read_sheet(text, racks_format, rea
 
 // Gives each climate one spelling in both files, which is that of its first rack if it has any.
 pub fn match_climates(edit store: Store) {
-  var climates = Names {}
+  var climates = Names()
   for edit rack in store.racks { rack.climate = climates.first_spelling(rack.climate) }
   for edit object in store.objects {
     if object.climate is some(name) { object.climate = climates.first_spelling(name) }
@@ -101,8 +102,8 @@ pub fn match_climates(edit store: Store) {
 
 // Returns the store's objects, each with its site if it's installed.
 pub fn read_installed(text: Str, take store: Store) -> Sheet<Object> {
-  objects = indexes_by_id(store.objects.map(object => visible(object.id)))
-  racks = indexes_by_id(store.racks.map(rack => visible(rack.id)))
+  objects = indexes_by_id(store.objects.map(object => names.id_key(object.id)))
+  racks = indexes_by_id(store.racks.map(rack => names.id_key(rack.id)))
   var lines = Map<Size, Int>()
   var (sheet, mistakes) = read_rows(text, installed_format, row => {
     object = look_up(row, "id", objects, "objects")
@@ -142,7 +143,7 @@ fn indexes_by_id(ids: [Text]) -> Map<Text, Size> {
 
 fn look_up(row: Row, column: Str, indexes: Map<Text, Size>, things: Str) -> Size {
   id = filled_cell(row, column)
-  indexes.get(visible(id))
+  indexes.get(names.id_key(id))
     else fail BadCell { message: "the {column} {id} isn't among the {things}" }
 }
 
@@ -160,12 +161,12 @@ fn read_site(row: Row, rack: Size) -> Site {
 fn read_pose(row: Row) -> Pose {
   text = filled_cell(row, "pose")
   if Pose.from_name(text.lower_ascii()) is some(pose) { return pose }
-  names = Pose.all.map(pose => pose.name).join(", ")
-  fail BadCell { message: "pose is \"{text}\", but has to be one of {names}" }
+  choices = Pose.all.map(pose => pose.name).join(", ")
+  fail BadCell { message: "pose is \"{text}\", but has to be one of {choices}" }
 }
 
 fn read_object(row: Row) -> Object {
-  climate = name_key(filled_cell(row, "climate"))
+  climate = names.climate_as_printed(filled_cell(row, "climate"))
   set = cell(row, "set")
   Object {
     id: filled_cell(row, "id"),
@@ -187,7 +188,7 @@ fn read_object(row: Row) -> Object {
 fn read_rack(row: Row) -> Rack {
   rack = Rack {
     id: filled_cell(row, "id"),
-    climate: name_key(filled_cell(row, "climate")),
+    climate: names.climate_as_printed(filled_cell(row, "climate")),
     width: positive(row, "width_mm"),
     depth: positive(row, "depth_mm"),
     height: positive(row, "height_mm"),
@@ -248,7 +249,7 @@ fn read_rows<T: Owned>(
       refuse_merged_rows(row, separator)
       if format.is_printed and looks_blank(cell(row, "rack")) { continue }
       id = filled_cell(row, "id")
-      first_line = lines_by_id.get_or_insert(visible(id), rows.line())
+      first_line = lines_by_id.get_or_insert(names.id_key(id), rows.line())
       if first_line != rows.line() {
         fail BadCell { message: "the id {id} is also on line {first_line}" }
       }
@@ -288,7 +289,7 @@ fn find_separator(text: Str, required: [Text]) -> csv.Separator {
   for separator in separators {
     var rows = Rows(text, separator)
     _ = rows.next() catch _ { continue }
-    found = rows.reader.row.count(name => required.has(name_key(name)))
+    found = rows.reader.row.count(name => required.has(names.heading_key(name)))
     if found > most_found { (best, most_found) = (separator, found) }
   }
 
@@ -297,7 +298,11 @@ fn find_separator(text: Str, required: [Text]) -> csv.Separator {
 
 // Returns the names of the columns, in lower case.
 fn read_heading(edit rows: Rows, required: [Text]) -> List<Text> {
-  columns: List<Text> = if rows.next() { rows.reader.row.map(name => name_key(name)) } else { [] }
+  columns: List<Text> = if rows.next() {
+    rows.reader.row.map(name => names.heading_key(name))
+  } else {
+    []
+  }
 
   named = columns.filter(name => not name.is_empty())
   if Set.of(named).size < named.size { fail syntax_mistake(:duplicate_column) }
@@ -393,58 +398,6 @@ fn looks_like_row(row: Row, cells: [Text]) -> Bool {
   cells.size == row.columns.size and any at, column in row.columns {
     row.format.sizes.has(column) and cells[at].trim().to_int() is not none
   }
-}
-
-// What a person sees of a text, for comparing it. Pasted text may have zero-width characters, and
-// an accented letter can be typed as one character or two.
-fn visible(text: Str) -> Text {
-  var seen = ""
-  for c in text.chars {
-    if not unicode.is_default_ignorable(c) { seen.push_char(c) }
-  }
-
-  unicode.nfc(unicode.words(seen).join(" "))
-}
-
-fn looks_blank(text: Str) -> Bool { visible(text).is_empty() }
-
-fn name_key(name: Str) -> Text { unicode.name_key(visible(name)) }
-
-// The names of sets, or of climates. Each goes by its first spelling, so that the rest of the
-// program can compare them with `==`, and print them.
-type Names { by_key: Map<Text, Text> = Map() }
-
-fn Names.first_spelling(edit self, name: Str) -> Text {
-  @by_key.get_or_insert(matching_key(name), name)
-}
-
-// Case isn't all that varies. Turkish pairs i with İ and ı with I, Greek drops its accents in
-// capitals, and word processors curl apostrophes.
-fn matching_key(name: Str) -> Text {
-  var key = "", base: Char = ' '
-  for c in unicode.nfd(name_key(name)).chars {
-    if unicode.category(c) is :nonspacing_mark {
-      if not is_ignored_accent(base, c) { key.push_char(c) }
-      continue
-    }
-
-    base = match c {
-      'ı' => 'i'
-      '‘' | '’' => '\''
-      else => c
-    }
-
-    key.push_char(base)
-  }
-
-  key
-}
-
-// In lower case, İ is an i with this mark.
-const dot_above: Char = '\u{307}'
-
-fn is_ignored_accent(base: Char, accent: Char) -> Bool {
-  unicode.script(base) is :greek or (base == 'i' and accent == dot_above)
 }
 
 // Returns the cell's words with single spaces between them. A column that's left out is blank.

@@ -382,7 +382,7 @@ test "any id reads back, however the CSV has to escape it" {
     for third in awkward_pieces {
       for last in ["", "=", "a"] {
         id = unicode.words(first + second + third + last).join(" ")
-        if not looks_blank(id) { ids[visible(id)] = id }
+        if not looks_blank(id) { ids[names.id_key(id)] = id }
       }
     }
   }
