@@ -1,3 +1,4 @@
+import unicode
 import ./planner
 import ./samples { DrawnStore }
 

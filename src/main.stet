@@ -9,6 +9,7 @@ import ./listing
 import ./planner
 import ./room
 import ./rules { CheckedPlan }
+import ./sheets
 import ./store { Amount, Handling, Positive, Store }
 
 // Chooses shelf heights and a position for each object in a museum store. The files are CSV.
@@ -48,14 +49,14 @@ fn complain(message: Str) { io.print_error("shelve: {message}") }
 // Returns none if the file can't be used, after saying why.
 fn load<T: Owned>(
   file: cli.File,
-  parse: fn(Str) -> input.Sheet<T> fails input.BadFile,
+  parse: fn(Str) -> sheets.Sheet<T> fails sheets.BadFile,
 ) -> List<T>? {
   contents = io.read(file.path()) catch e {
     complain(e.unquoted())
     return none
   }
 
-  sheet = parse(input.decode(contents)) catch bad_file {
+  sheet = parse(sheets.decode(contents)) catch bad_file {
     for mistake in bad_file.mistakes { complain("{file.text()}:{mistake.line}: {mistake.message}") }
     return none
   }
