@@ -1,9 +1,7 @@
-// Reads the manager's files of objects, racks and installed boxes.
-import ./installed
-import ./listing
+// Reads the manager's files of objects and racks.
 import ./names { Names, looks_blank }
-import ./sheets { BadCell, BadFile, Format, Mistake, Row, Sheet, read_rows, read_sheet }
-import ./store { Object, Ordinal, Pose, Rack, Site, Store }
+import ./sheets { BadCell, Format, Row, Sheet, read_sheet }
+import ./store { Object, Rack, Store }
 
 // What an object's climate cell says if the object has no needs. A blank may be an oversight.
 const any_climate = "any"
@@ -21,10 +19,6 @@ const rack_columns: List<Text> = [
 
 const optional_rack_columns: List<Text> = ["pegs", "shelves"]
 
-const installed_columns: List<Text> = [
-  "id", "rack", "shelf", "position", "peg", "from_left_mm", "pose",
-]
-
 const size_columns: List<Text> = ["width_mm", "depth_mm", "height_mm"]
 
 const objects_format = Format {
@@ -37,14 +31,6 @@ const racks_format = Format {
   required: rack_columns,
   optional: optional_rack_columns,
   sizes: size_columns,
-}
-
-const installed_format = Format {
-  required: installed_columns,
-  optional: listing.csv_columns,
-  sizes: ["from_left_mm"],
-  skip_row_if_blank: "rack",  // That object was unplaced.
-  has_escaped_formulas: true,
 }
 
 pub fn read_objects(text: Str) -> Sheet<Object> {
@@ -66,71 +52,6 @@ pub fn match_climates(edit store: Store) {
   for edit object in store.objects {
     if object.climate is some(name) { object.climate = climates.first_spelling(name) }
   }
-}
-
-// Returns the store's objects, each with its site if it's installed.
-pub fn read_installed(text: Str, take store: Store) -> Sheet<Object> {
-  objects = indexes_by_id(store.objects.map(object => names.id_key(object.id)))
-  racks = indexes_by_id(store.racks.map(rack => names.id_key(rack.id)))
-  var lines = Map<Size, Int>()
-  var (sheet, mistakes) = read_rows(text, installed_format, row => {
-    object = look_up(row, "id", objects, "objects")
-    store.objects[object].installed = read_site(row, look_up(row, "rack", racks, "racks"))
-    lines[object] = row.line
-  })
-
-  // Leaving out a bad row breaks no rule, so the other rows' racks can be checked in the same run.
-  for fault in installed.faults(store, lines) {
-    object = store.objects[fault.object]
-    site = object.installed else panic("only an installed box has a fault")
-    message = "{object.id} in rack {store.racks[site.rack].id} {fault.message}"
-    mistakes.push(Mistake { line: lines[fault.object], message })
-  }
-
-  if not mistakes.is_empty() {
-    fail BadFile { mistakes: mistakes.sorted_by(each => each.line) }
-  }
-
-  Sheet {
-    items: take store.objects,
-    ignored_columns: sheet.ignored_columns,
-    multiline_rows: sheet.multiline_rows,
-  }
-}
-
-// Finds just the mistakes that show without the other two files, for when those can't be used.
-pub fn read_installed_alone(text: Str) -> Sheet<Site> {
-  read_sheet(text, installed_format, row => read_site(row, 0))
-}
-
-fn indexes_by_id(ids: [Text]) -> Map<Text, Size> {
-  var indexes = Map<Text, Size>()
-  for at, id in ids { indexes[id] = at }
-  indexes
-}
-
-fn look_up(row: Row, column: Str, indexes: Map<Text, Size>, things: Str) -> Size {
-  id = row.filled_cell(column)
-  indexes.get(names.id_key(id))
-    else fail BadCell { message: "the {column} {id} isn't among the {things}" }
-}
-
-fn read_site(row: Row, rack: Size) -> Site {
-  Site {
-    rack,
-    shelf: ordinal(row, "shelf"),
-    position: ordinal(row, "position"),
-    peg: row.positive("peg"),
-    left: row.amount("from_left_mm"),
-    pose: read_pose(row),
-  }
-}
-
-fn read_pose(row: Row) -> Pose {
-  text = row.filled_cell("pose")
-  if Pose.from_name(text.lower_ascii()) is some(pose) { return pose }
-  choices = Pose.all.map(pose => pose.name).join(", ")
-  fail BadCell { message: "pose is \"{text}\", but has to be one of {choices}" }
 }
 
 fn read_object(row: Row) -> Object {
@@ -179,13 +100,4 @@ fn read_rack(row: Row) -> Rack {
   }
 
   rack
-}
-
-// One that's over the usual limit is left for `installed.faults`, which knows the one before it.
-fn ordinal(row: Row, column: Str) -> Ordinal {
-  if row.cell(column).parse_digits(10) is some(digits) and Ordinal.of(digits) is some(number) {
-    return number
-  }
-
-  row.positive(column)
 }

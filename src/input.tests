@@ -1,6 +1,5 @@
-import unicode
-import ./planner
-import ./samples { DrawnStore }
+import ./samples
+import ./sheets { BadFile }
 
 const objects_heading = "id,width_mm,depth_mm,height_mm,weight_g,climate,set,may_lie\n"
 const racks_heading = "id,climate,width_mm,depth_mm,height_mm,first_peg_mm,peg_spacing_mm,shelf_thickness_mm,shelf_weight_g,shelf_limit_g,rack_limit_g,pegs,shelves\n"
@@ -332,64 +331,4 @@ test "a rack needs a climate of its own and a peg inside it" {
       "2: climate has to name the rack's climate, since \"any\" is for objects",
       "3: first_peg_mm has to be less than height_mm",
     ]
-}
-
-// Expects that the store's CSV can be given back, and that it then puts each box where it was.
-fn expect_csv_to_read_back(store: Store) {
-  checked = planner.make_plan(store)
-  written = listing.locations_csv(checked)
-  as_read = store.objects.map(object => Object { ..object, installed: none })
-  sheet = read_installed(written, Store { ..store, objects: as_read })
-  expect sheet.ignored_columns == [] and sheet.multiline_rows == []
-  again = listing.locations_csv(planner.make_plan(Store { ..store, objects: sheet.items }))
-  if checked.plan.unplaced_count() == 0 { expect again == written }
-  lines = again.lines()
-  for at, line in written.lines()[1..] {
-    is_placed = checked.plan.locations[at] is :shelved(_)
-    expect sheet.items[at].is_new() == not is_placed
-    if is_placed { expect lines[at + 1] == line }
-  }
-}
-
-test "a plan's CSV reads back, and so does that of an addition" (drawn: DrawnStore, seed: u32) {
-  for store in [drawn.store(), samples.crowded_store(seed)] {
-    expect_csv_to_read_back(store)
-    expect_csv_to_read_back(samples.some_time_later(store, seed))
-  }
-
-  expect_csv_to_read_back(samples.store_with_openings(seed))
-}
-
-const awkward_pieces: List<Text> = [
-  "",
-  "'",
-  "=",
-  "+",
-  "-",
-  "@",
-  ",",
-  ";",
-  "|",
-  "\"",
-  " ",
-  "1",
-  "\u{200b}",
-]
-
-test "any id reads back, however the CSV has to escape it" {
-  var ids = Map<Text, Text>()
-  first = awkward_pieces[each(0..awkward_pieces.size)]
-  for second in awkward_pieces {
-    for third in awkward_pieces {
-      for last in ["", "=", "a"] {
-        id = unicode.words(first + second + third + last).join(" ")
-        if not looks_blank(id) { ids[names.id_key(id)] = id }
-      }
-    }
-  }
-
-  // Each box fills a rack.
-  objects = ids.values().map(id => Object { ..samples.box(960, 1800), id, name: id })
-  racks = ids.values().map(id => Rack { ..samples.rack(), id })
-  expect_csv_to_read_back(samples.store_of(objects, racks))
 }

@@ -5,6 +5,7 @@ import cli
 import io
 import ./drawing
 import ./input
+import ./installed_file
 import ./listing
 import ./planner
 import ./room
@@ -85,13 +86,13 @@ fn load_store(options: Options) -> Store? {
   }
 
   if options.installed is some(file) and (objects is none or racks is none) {
-    _ = load(file, input.read_installed_alone)
+    _ = load(file, installed_file.read_alone)
   }
 
   var store = Store { objects: try objects, racks: try racks, handling }
   input.match_climates(edit store)
   if options.installed is some(file) {
-    store.objects = try load(file, text => input.read_installed(text, store))
+    store.objects = try load(file, text => installed_file.read_into(store, text))
   }
 
   store
