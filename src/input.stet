@@ -1,7 +1,7 @@
 // Reads the manager's files of objects and racks.
 import ./names { Names, looks_blank }
 import ./sheets { BadCell, Format, Row, Sheet, read_sheet }
-import ./store { Object, Rack, Store }
+import ./store { Handling, Object, Rack, Store }
 
 // What an object's climate cell says if the object has no needs. A blank may be an oversight.
 const any_climate = "any"
@@ -33,25 +33,32 @@ const racks_format = Format {
   sizes: size_columns,
 }
 
-pub fn read_objects(text: Str) -> Sheet<Object> {
-  var sets = Names()
-  read_sheet(text, objects_format, row => {
-    var object = read_object(row)
-    if object.set is some(name) { object.set = sets.first_spelling(name) }
+// An object whose set and climate are spelled as its own row has them. Only `make_store` can open
+// one, so none reaches the planner like that.
+pub type UnmatchedObject { object: Object }
 
-    object
-  })
+pub fn read_objects(text: Str) -> Sheet<UnmatchedObject> {
+  read_sheet(text, objects_format, row => UnmatchedObject { object: read_object(row) })
 }
 
 pub fn read_racks(text: Str) -> Sheet<Rack> { read_sheet(text, racks_format, read_rack) }
 
-// Gives each climate one spelling in both files, which is that of its first rack if it has any.
-pub fn match_climates(edit store: Store) {
-  var climates = Names()
-  for edit rack in store.racks { rack.climate = climates.first_spelling(rack.climate) }
-  for edit object in store.objects {
+// Gives each set its first spelling, and each climate that of its first rack, if it has any.
+pub fn make_store(
+  take unmatched: List<UnmatchedObject>,
+  take racks: List<Rack>,
+  handling: Handling,
+) -> Store {
+  var sets = Names(), climates = Names(), objects = List<Object>()
+  for edit rack in racks { rack.climate = climates.first_spelling(rack.climate) }
+  for each in take unmatched {
+    var object = take each.object
+    if object.set is some(name) { object.set = sets.first_spelling(name) }
     if object.climate is some(name) { object.climate = climates.first_spelling(name) }
+    objects.push(object)
   }
+
+  Store { objects, racks, handling }
 }
 
 fn read_object(row: Row) -> Object {

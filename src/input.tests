@@ -4,6 +4,10 @@ import ./sheets { BadFile }
 const objects_heading = "id,width_mm,depth_mm,height_mm,weight_g,climate,set,may_lie\n"
 const racks_heading = "id,climate,width_mm,depth_mm,height_mm,first_peg_mm,peg_spacing_mm,shelf_thickness_mm,shelf_weight_g,shelf_limit_g,rack_limit_g,pegs,shelves\n"
 
+fn objects_in(sheet: Sheet<UnmatchedObject>) -> List<Object> {
+  make_store(sheet.items, [], samples.handling).objects
+}
+
 fn describe(file: BadFile) -> List<Text> {
   file.mistakes.map(mistake => "{mistake.line}: {mistake.message}")
 }
@@ -35,7 +39,7 @@ test "objects are read as a spreadsheet saves them" {
     may_lie: true,
   }
 
-  expect sheet.items == [jug, Object { id: "b", width: 5, depth: 6, height: 7, weight: 8 }]
+  expect objects_in(sheet) == [jug, Object { id: "b", width: 5, depth: 6, height: 7, weight: 8 }]
   expect sheet.ignored_columns == ["donor"]
 }
 
@@ -67,12 +71,12 @@ test "a set is the same one however its name is typed" {
   sheet = read_objects(
     objects_heading + "a,1,1,1,1,any,Tea set,\nb,1,1,1,1,any, tea  SET,\nc,1,1,1,1,any, ,"
   )
-  expect sheet.items.map(object => object.set else "-") == ["Tea set", "Tea set", "-"]
+  expect objects_in(sheet).map(object => object.set else "-") == ["Tea set", "Tea set", "-"]
 }
 
 test "a zero-width space doesn't split a set, or make one" {
   rows = "a,1,1,1,1,any,Tea,\nb,1,1,1,1,any,Tea\u{200b},\nc,1,1,1,1,any,\u{200b},"
-  expect read_objects(objects_heading + rows).items.map(object => object.set else "-")
+  expect objects_in(read_objects(objects_heading + rows)).map(object => object.set else "-")
     == ["Tea", "Tea", "-"]
 }
 
@@ -93,7 +97,7 @@ test "a character that can't be seen changes no name, wherever it's put" {
 
   heading = objects_heading.replace("set", "set{mark}").replace("id,", "{mark}id,")
   rows = "a,1,1,1,1,any{mark},{plain},\n{mark}\n{name},1,1,1,1,{name},{name},\n"
-  [first, second] = read_objects(heading + rows).items else panic("the file has two objects")
+  [first, second] = objects_in(read_objects(heading + rows)) else panic("the file has two objects")
   expect first.set == plain and second.set == plain
   expect first.climate is none and second.id == name
   for climate in [name, plain] {
@@ -107,7 +111,13 @@ test "a character that can't be seen changes no name, wherever it's put" {
 
 // All that comes of reading a text, as either file.
 fn readings(text: Str) -> (Text, Text) {
-  objects = { "{read_objects(text)}" } catch file { "{file}" }
+  objects = {
+    sheet = read_objects(text)
+    "{objects_in(sheet)} {sheet.ignored_columns} {sheet.multiline_rows}"
+  } catch file {
+    "{file}"
+  }
+
   racks = { "{read_racks(text)}" } catch file { "{file}" }
   (objects, racks)
 }
@@ -142,16 +152,17 @@ test "only a yes is permission to lay a box down" {
     ("NO", false),
     ("", false),
   ] {
-    expect read_objects(objects_heading + "a,1,1,1,1,any,,{answer}").items[0].may_lie == may_lie
+    expect objects_in(read_objects(objects_heading + "a,1,1,1,1,any,,{answer}"))[0].may_lie
+      == may_lie
   }
 
   without_column = objects_heading.replace(",may_lie", "") + "a,1,1,1,1,any,"
-  expect not read_objects(without_column).items[0].may_lie
+  expect not objects_in(read_objects(without_column))[0].may_lie
 }
 
 test "ids that differ only in case are different objects" {
   sheet = read_objects(objects_heading + "1934.1a,1,1,1,1,any,,\n1934.1A,1,1,1,1,any,,")
-  expect sheet.items.map(object => object.id) == ["1934.1a", "1934.1A"]
+  expect objects_in(sheet).map(object => object.id) == ["1934.1a", "1934.1A"]
 }
 
 fn or_blank(count: Int?) -> Text { count.map(number => "{number}") else "" }
@@ -165,7 +176,8 @@ test "every figure of a rack is read as it was written" (drawn: Rack) {
 }
 
 test "the largest number is accepted" {
-  expect read_objects(objects_heading + "a,1,1,1,1000000000,any,,").items[0].weight == 1_000_000_000
+  expect objects_in(read_objects(objects_heading + "a,1,1,1,1000000000,any,,"))[0].weight
+    == 1_000_000_000
 }
 
 test "every row with a mistake is reported" {
@@ -229,7 +241,7 @@ test "each bad row is reported once, on its own line, whatever comes before it" 
 }
 
 test "a blank row above the headings is skipped" {
-  expect read_objects(",,,,,,,\n" + objects_heading + "a,1,1,1,1,any,,").items.size == 1
+  expect objects_in(read_objects(",,,,,,,\n" + objects_heading + "a,1,1,1,1,any,,")).size == 1
 }
 
 test "the heading row settles the separator, though the rows under it suggest another" {
@@ -298,7 +310,7 @@ test "a file that's accepted has an object for each row, with that row's figures
     return
   }
 
-  expect sheet.items == expected
+  expect objects_in(sheet) == expected
 }
 
 test "a damaged heading row is the only mistake, since no other row can be read" {

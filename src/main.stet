@@ -89,8 +89,7 @@ fn load_store(options: Options) -> Store? {
     _ = load(file, installed_file.read_alone)
   }
 
-  var store = Store { objects: try objects, racks: try racks, handling }
-  input.match_climates(edit store)
+  var store = input.make_store(try objects, try racks, handling)
   if options.installed is some(file) {
     store.objects = try load(file, text => installed_file.read_into(store, text))
   }
