@@ -20,6 +20,78 @@ fn with_tool(scene: fn()) {
   scenarios.run(main, autostart: false, files: [("objects", objects), ("racks", racks)], scene)
 }
 
+const objects_heading = "id,width_mm,depth_mm,height_mm,weight_g,climate,set,may_lie"
+const racks_heading = "{racks.lines()[0]},shelves"
+
+fn rack_row(
+  id: Str,
+  climate: Str = "general",
+  width: Int = 1000,
+  depth: Int = 500,
+  height: Int = 2000,
+  shelf_limit: Int = 40_000,
+  rack_limit: Int = 300_000,
+  shelves: Int? = none,
+) -> Text {
+  "{id},{climate},{width},{depth},{height},100,50,20,5000,{shelf_limit},{rack_limit},"
+    + (shelves.map(count => "{count}") else "")
+}
+
+const two_racks: List<Text> = [rack_row("G"), rack_row("H")]
+
+const three_objects: List<Text> = ["a", "b", "c"].map(id => "{id},300,300,300,4000,general,,")
+
+fn file_of(heading: Str, rows: [Text]) -> Text {
+  "{heading}\n" + rows.map(row => "{row}\n").join("")
+}
+
+fn csv_of(rows: [Text]) -> Text {
+  file_of("id,name,set,location,rack,shelf,position,peg,from_left_mm,pose,unplaced_because", rows)
+}
+
+// Saves these rows as objects.csv and racks.csv, and runs the tool on them. Like the helpers after
+// it, this adds the heading rows.
+fn run_plan(
+  object_rows: [Text],
+  rack_rows: [Text] = [rack_row("G")],
+  options: Str = "--print csv",
+  heading: Str = objects_heading,
+) -> CommandResult {
+  write_file("objects.csv", file_of(heading, object_rows))
+  write_file("racks.csv", file_of(racks_heading, rack_rows))
+  run_command("objects.csv racks.csv {options}")
+}
+
+fn add_to(
+  installed_rows: [Text],
+  object_rows: [Text],
+  rack_rows: [Text] = [rack_row("G")],
+  part: Str = "csv",
+) -> CommandResult {
+  write_file("installed.csv", csv_of(installed_rows))
+  run_plan(object_rows, rack_rows, "--installed installed.csv --print {part}")
+}
+
+// Expects that adding to an installed store places everything, and prints these rows, which read
+// back.
+fn expect_addition(
+  installed_rows: [Text],
+  object_rows: [Text],
+  rack_rows: [Text],
+  expected: [Text],
+) {
+  expect add_to(installed_rows, object_rows, rack_rows)
+    == CommandResult { stdout: csv_of(expected) }
+  expect add_to(expected, object_rows, rack_rows) == CommandResult { stdout: csv_of(expected) }
+}
+
+// Returns the messages about an installed file of these rows, which has to be refused.
+fn refusal_of(installed_rows: [Text], object_rows: [Text] = three_objects) -> List<Text> {
+  result = add_to(installed_rows, object_rows, two_racks)
+  expect result.exit_code == 2 and result.stdout == ""
+  result.stderr.lines().map(line => copy line.trim_prefix("shelve: "))
+}
+
 test "each object is listed with its location" with scenarios {
   expected = """
     Placed 2 of 2 objects, on 1 shelf in 1 of 1 rack.
@@ -131,25 +203,11 @@ test "a column of sets that has lost its heading gets a warning" with scenarios 
   })
 }
 
-const general_rack = "G,general,1000,500,2000,100,50,20,5000,40000,300000"
-
-// Asks for the CSV. The objects come with their heading row, and the racks without.
-fn run_csv(object_lines: [Text], rack_rows: [Text] = [general_rack]) -> CommandResult {
-  write_file("objects.csv", object_lines.join("\n") + "\n")
-  write_file("racks.csv", "{racks.lines()[0]}\n{rack_rows.join("\n")}\n")
-  run_command("objects.csv racks.csv --print csv")
-}
-
-fn csv_of(rows: [Text]) -> Text {
-  "id,name,set,location,rack,shelf,position,peg,from_left_mm,pose,unplaced_because\n"
-    + "{rows.join("\n")}\n"
-}
-
 const named_heading = "id,name,width_mm,depth_mm,height_mm,weight_g,climate"
 
 test "ditto marks that join an unmeasured row to the next get a warning" with scenarios {
   with_tool(() => {
-    result = run_csv([named_heading, `b,",,,,,general`, `c,",300,300,300,9000,general`])
+    result = run_plan([`b,",,,,,general`, `c,",300,300,300,9000,general`], heading: named_heading)
     expect result == CommandResult {
       stdout: csv_of([`"b",",,,,,general c,","","G/1/1","G","1","1","1","20","upright",""`]),
       stderr: "shelve: objects.csv: lines 2-3 are read as one row, since quotes join them\n",
@@ -159,8 +217,7 @@ test "ditto marks that join an unmeasured row to the next get a warning" with sc
 
 test "a cell with a line break gets a warning in either file, and is still planned" with scenarios {
   with_tool(() => {
-    lines: List<Text> = [
-      "{named_heading},notes",
+    object_rows: List<Text> = [
       "a,Jar,300,300,300,2000,general,",
       "b,Jug,200,200,200,1000,general,\"Cracked.\nLift from below.\"",
     ]
@@ -168,8 +225,9 @@ test "a cell with a line break gets a warning in either file, and is still plann
     stdout = csv_of(["a,Jar,,G/1/1,G,1,1,1,20,upright,", "b,Jug,,G/1/2,G,1,2,1,340,upright,"])
     stderr = "shelve: objects.csv: ignoring these columns: notes\n"
       + "shelve: objects.csv: lines 3-4 are read as one row, since quotes join them\n"
-    expect run_csv(lines) == CommandResult { stdout, stderr }
-    expect run_csv(lines, [general_rack.replace("G", "\"G\n\n\"")]) == CommandResult {
+    heading = "{named_heading},notes"
+    expect run_plan(object_rows, heading: heading) == CommandResult { stdout, stderr }
+    expect run_plan(object_rows, [rack_row("\"G\n\n\"")], heading: heading) == CommandResult {
       stdout,
       stderr: stderr + "shelve: racks.csv: lines 2-4 are read as one row, since quotes join them\n",
     }
@@ -215,7 +273,9 @@ test "each run of lines that's read as one row is named, and no other" (
   }
 
   with_tool(() => {
-    result = run_csv([text.replace("\n", if is_from_windows { "\r\n" } else { "\n" })])
+    saved = text.replace("\n", if is_from_windows { "\r\n" } else { "\n" })
+    saved_lines = saved.split('\n').map(line => copy line)
+    result = run_plan(saved_lines[1..], heading: saved_lines[0])
     if result.exit_code == 2 {
       expect rows.any(row => row is :ditto | :unmeasured_ditto | :short_ditto)
     } else {
@@ -228,17 +288,17 @@ test "each run of lines that's read as one row is named, and no other" (
 test "direction marks are dropped, and other control characters are refused" with scenarios {
   with_tool(() => {
     marked = "\u{202a}1990.1\u{202c},\u{5db}\u{5d3}\u{200f},\u{200e}200,200,200,1000,general"
-    expect run_csv([named_heading, marked], [general_rack.replace("G", "\u{2066}G\u{2069}")])
+    expect run_plan([marked], [rack_row("\u{2066}G\u{2069}")], heading: named_heading)
       == CommandResult { stdout: csv_of(["1990.1,\u{5db}\u{5d3},,G/1/1,G,1,1,1,20,upright,"]) }
 
     jar = "a,Jar,200,200,200,1000,general"
-    expect run_csv([named_heading, jar, "a\u{200f},Jug,200,200,200,1000,general"])
+    expect run_plan([jar, "a\u{200f},Jug,200,200,200,1000,general"], heading: named_heading)
       == CommandResult {
         exit_code: 2,
         stderr: "shelve: objects.csv:3: the id a is also on line 2\n",
       }
 
-    expect run_csv([named_heading, jar.replace("Jar", "Jar\u{1b}")]) == CommandResult {
+    expect run_plan([jar.replace("Jar", "Jar\u{1b}")], heading: named_heading) == CommandResult {
       exit_code: 2,
       stderr: "shelve: objects.csv:2: name has a control character in it\n",
     }
@@ -287,38 +347,39 @@ test "the first line that isn't UTF-8 is the one that's reported, in either file
 const lying_heading = "id,width_mm,depth_mm,height_mm,weight_g,climate,may_lie"
 
 // Expects that a vase stands in this rack, while two films have to lie to share a small cold one.
-fn expect_vase_to_stand(climate: Str, rack_row: Str) {
-  lines: List<Text> = [
-    lying_heading,
+fn expect_vase_to_stand(climate: Str, rack: Str) {
+  object_rows: List<Text> = [
     "vase,200,220,400,1000,{climate},yes",
     "f1,100,110,400,3000,cold,yes",
     "f2,100,110,400,2000,cold,yes",
   ]
 
-  (rack, _) = rack_row.cut(',')
+  (id, _) = rack.cut(',')
   stdout = csv_of([
-    "vase,,,{rack}/1/1,{rack},1,1,1,20,upright,",
+    "vase,,,{id}/1/1,{id},1,1,1,20,upright,",
     "f1,,,C/1/1,C,1,1,1,20,on_back,",
     "f2,,,C/2/1,C,2,1,5,20,on_back,",
   ])
 
-  expect run_csv(lines, [rack_row, "C,cold,140,450,600,100,50,20,5000,40000,300000"])
-    == CommandResult { stdout }
+  expect run_plan(
+    object_rows,
+    [rack, rack_row("C", "cold", width: 140, depth: 450, height: 600)],
+    heading: lying_heading,
+  ) == CommandResult { stdout }
 }
 
 test "a full cold room lays down nothing in another climate" with scenarios {
   with_tool(() => {
-    for climate in ["general", "any"] { expect_vase_to_stand(climate, general_rack) }
+    for climate in ["general", "any"] { expect_vase_to_stand(climate, rack_row("G")) }
   })
 }
 
 test "a box with room to stand isn't laid down with the rest of its climate" with scenarios {
-  with_tool(() => expect_vase_to_stand("cold", "W,cold,1000,500,2000,100,50,20,5000,1500,300000"))
+  with_tool(() => expect_vase_to_stand("cold", rack_row("W", "cold", shelf_limit: 1500)))
 }
 
 test "a cold room that's short of strength scatters nothing in another climate" with scenarios {
-  lines: List<Text> = [
-    lying_heading,
+  object_rows: List<Text> = [
     "clock,300,300,300,4000,general,no",
     "hat,300,300,200,1000,general,no",
     "a,300,300,330,4000,cold,no",
@@ -327,12 +388,8 @@ test "a cold room that's short of strength scatters nothing in another climate" 
     "d,300,300,180,6000,cold,no",
   ]
 
-  rack_rows: List<Text> = [
-    "G1,general,400,400,2000,100,50,20,5000,40000,300000",
-    "G2,general,400,400,2000,100,50,20,5000,40000,300000",
-    "C1,cold,400,400,2000,100,50,20,0,10000,10000",
-    "C2,cold,400,400,2000,100,50,20,0,10000,10000",
-  ]
+  rack_rows = ["G1", "G2"].map(id => rack_row(id, width: 400, depth: 400))
+    + ["C1", "C2"].map(id => "{id},cold,400,400,2000,100,50,20,0,10000,10000,")
 
   stdout = csv_of([
     "clock,,,G1/1/1,G1,1,1,1,20,upright,",
@@ -343,7 +400,9 @@ test "a cold room that's short of strength scatters nothing in another climate" 
     "d,,,C2/1/1,C2,1,1,1,20,upright,",
   ])
 
-  with_tool(() => { expect run_csv(lines, rack_rows) == CommandResult { stdout } })
+  with_tool(() => {
+    expect run_plan(object_rows, rack_rows, heading: lying_heading) == CommandResult { stdout }
+  })
 }
 
 test "a wrong command line is refused" with scenarios {
@@ -391,24 +450,6 @@ test "the largest numbers don't overflow" {
   expect checked.plan.unplaced_count() == if margin == 0 { 1 } else { 2 }
   expect report(checked, :all).contains("UNPLACED")
 }
-
-// Adds to an installed store. The rows come without their headings, and a rack's ends with
-// `shelves`.
-fn add_to(
-  installed_rows: [Text],
-  object_rows: [Text],
-  rack_rows: [Text] = [first_rack],
-  part: Str = "csv",
-) -> CommandResult {
-  heading = "id,width_mm,depth_mm,height_mm,weight_g,climate,set,may_lie"
-  write_file("objects.csv", "{heading}\n{object_rows.join("\n")}\n")
-  write_file("racks.csv", "{racks.lines()[0]},shelves\n{rack_rows.join("\n")}\n")
-  write_file("installed.csv", csv_of(installed_rows))
-  run_command("objects.csv racks.csv --installed installed.csv --print {part}")
-}
-
-const first_rack = "G,general,1000,500,2000,100,50,20,5000,40000,300000,"
-const second_rack = "H,general,1000,500,2000,100,50,20,5000,40000,300000,"
 
 test "new boxes go beside the installed ones and on a new shelf, and an unplaced row is skipped"
     with scenarios {
@@ -465,7 +506,7 @@ test "a new member goes to the rack that holds its set" with scenarios {
         "jar,200,200,100,1000,general,,", "pot,300,300,300,2000,general,tea,",
         "cup,100,100,100,300,general,Tea,",
       ],
-      [first_rack, second_rack],
+      two_racks,
     )
 
     stdout = csv_of([
@@ -484,7 +525,7 @@ test "new members are all unplaced if their set's rack can't take them all" with
         "pot,600,400,300,2000,general,tea,", "lid,200,200,200,300,general,tea,",
         "tray,300,300,200,500,general,tea,",
       ],
-      [first_rack, "{second_rack}1"],
+      [rack_row("G"), rack_row("H", shelves: 1)],
     )
 
     stdout = csv_of([
@@ -505,7 +546,7 @@ test "an installed box stays lying, and a new one stands if it can" with scenari
         "vase,200,220,400,1000,general,,yes", "map,960,400,100,500,general,,",
         "flask,100,110,400,400,general,,yes",
       ],
-      ["{first_rack}2", second_rack],
+      [rack_row("G", shelves: 2), rack_row("H")],
     )
 
     stdout = csv_of([
@@ -522,7 +563,7 @@ test "an id with a ' before a formula reads back, and installed boxes count towa
     result = add_to(
       [`"'=a","","","G/1/1","G","1","1","1","20","upright",""`],
       ["=a,300,300,300,14000,general,,", "b,200,200,200,1001,general,,"],
-      ["G,general,1000,500,2000,100,50,20,5000,40000,20000,", second_rack],
+      [rack_row("G", rack_limit: 20_000), rack_row("H")],
     )
 
     stdout = csv_of([
@@ -559,15 +600,6 @@ test "an installed box that's heavy and high up is a mistake" with scenarios {
       stderr: "shelve: installed.csv:3: b in rack G is heavy, and is above the heavy height of 1200 mm\n",
     }
   })
-}
-
-const three_objects: List<Text> = ["a", "b", "c"].map(id => "{id},300,300,300,4000,general,,")
-
-// Returns the messages about an installed file of these rows, which has to be refused.
-fn refusal_of(installed_rows: [Text], object_rows: [Text] = three_objects) -> List<Text> {
-  result = add_to(installed_rows, object_rows, [first_rack, second_rack])
-  expect result.exit_code == 2 and result.stdout == ""
-  result.stderr.lines().map(line => copy line.trim_prefix("shelve: "))
 }
 
 test "each bad row of the installed file is reported, along with each rack at fault"
@@ -673,30 +705,17 @@ test "every report but the CSV says what was kept and added" with scenarios {
 test "the work is the drawings of just the racks that gain a box" with scenarios {
   with_tool(() => {
     rows: List<Text> = ["a,,,,G,1,1,1,680,upright,", "b,,,,H,1,1,1,20,upright,"]
-    drawings = add_to(rows, three_objects, [first_rack, second_rack], "drawings").stdout
+    drawings = add_to(rows, three_objects, two_racks, "drawings").stdout
     (top, _) = drawings.cut_text("Rack G ")
     (_, some(second)) = drawings.cut_text("Rack H ") else panic("rack H is drawn")
     expect drawings.contains("Rack G ")
-    expect add_to(rows, three_objects, [first_rack, second_rack], "work")
+    expect add_to(rows, three_objects, two_racks, "work")
       == CommandResult { stdout: "{top}Rack H {second}" }
 
     afresh = run_command("objects.csv racks.csv --print work")
     expect afresh == run_command("objects.csv racks.csv --print drawings")
     expect not afresh.stdout.contains("new") and not afresh.stdout.contains("Kept")
   })
-}
-
-// Expects that adding to an installed store places everything, and prints these rows, which read
-// back.
-fn expect_addition(
-  installed_rows: [Text],
-  object_rows: [Text],
-  rack_rows: [Text],
-  expected: [Text],
-) {
-  expect add_to(installed_rows, object_rows, rack_rows)
-    == CommandResult { stdout: csv_of(expected) }
-  expect add_to(expected, object_rows, rack_rows) == CommandResult { stdout: csv_of(expected) }
 }
 
 test "a new box fills the opening that a box of its width left" with scenarios {
@@ -707,7 +726,7 @@ test "a new box fills the opening that a box of its width left" with scenarios {
         "a,300,300,300,4000,general,,", "c,300,300,300,3000,general,,",
         "n,300,300,300,1000,general,,",
       ],
-      [first_rack],
+      [rack_row("G")],
       [
         "a,,,G/1/1,G,1,1,1,20,upright,", "c,,,G/1/3,G,1,3,1,660,upright,",
         "n,,,G/1/2,G,1,2,1,340,upright,",
@@ -724,7 +743,7 @@ test "a box that's a millimetre too wide for an opening goes elsewhere" with sce
         "a,300,300,300,4000,general,,", "c,300,300,300,3000,general,,",
         "n,301,301,300,1000,general,,",
       ],
-      [first_rack],
+      [rack_row("G")],
       [
         "a,,,G/1/1,G,1,1,1,20,upright,", "c,,,G/1/3,G,1,3,1,660,upright,",
         "n,,,G/2/1,G,2,1,9,20,upright,",
@@ -741,7 +760,7 @@ test "each box takes the leftmost opening that's wide enough" with scenarios {
         "b,100,100,300,4000,general,,", "d,100,100,300,3000,general,,",
         "wide,200,200,300,1000,general,,", "slim,100,100,300,2000,general,,",
       ],
-      [first_rack],
+      [rack_row("G")],
       [
         "b,,,G/1/2,G,1,2,1,190,upright,", "d,,,G/1/4,G,1,4,1,580,upright,",
         "wide,,,G/1/3,G,1,3,1,310,upright,", "slim,,,G/1/1,G,1,1,1,20,upright,",
@@ -758,7 +777,7 @@ test "what's left of an opening takes another box" with scenarios {
         "a,200,200,300,4000,general,,", "e,200,200,300,3000,general,,",
         "m,250,250,300,2000,general,,", "n,200,200,280,1000,general,,",
       ],
-      [first_rack],
+      [rack_row("G")],
       [
         "a,,,G/1/1,G,1,1,1,20,upright,", "e,,,G/1/5,G,1,5,1,780,upright,",
         "m,,,G/1/2,G,1,2,1,240,upright,", "n,,,G/1/3,G,1,3,1,510,upright,",
@@ -776,7 +795,7 @@ test "an opening takes no box that's too tall for it, or heavier than all on a s
         "a,400,400,100,1000,general,,", "b,400,400,300,3000,general,,",
         "n,300,300,300,2000,general,,",
       ],
-      ["{first_rack}2", second_rack],
+      [rack_row("G", shelves: 2), rack_row("H")],
       [
         "a,,,G/1/2,G,1,2,1,580,upright,", "b,,,G/2/2,G,2,2,5,580,upright,",
         "n,,,H/1/1,H,1,1,1,20,upright,",
@@ -793,7 +812,7 @@ test "an opening takes no box that would overload its shelf" with scenarios {
         "a,300,300,300,20000,general,,", "c,300,300,300,19000,general,,",
         "n,300,300,300,1001,general,,",
       ],
-      [first_rack],
+      [rack_row("G")],
       [
         "a,,,G/1/1,G,1,1,1,20,upright,", "c,,,G/1/3,G,1,3,1,660,upright,",
         "n,,,G/2/1,G,2,1,9,20,upright,",
@@ -810,7 +829,7 @@ test "a set's new member goes in an opening of its set's rack" with scenarios {
         "pot,400,400,300,2000,general,tea,", "urn,300,300,300,3000,general,,",
         "cup,200,200,100,300,general,tea,",
       ],
-      ["{first_rack}1", second_rack],
+      [rack_row("G", shelves: 1), rack_row("H")],
       [
         "pot,,tea,G/1/1,G,1,1,1,20,upright,", "urn,,,G/1/3,G,1,3,1,680,upright,",
         "cup,,tea,G/1/2,G,1,2,1,440,upright,",
@@ -827,7 +846,7 @@ test "a box that may lie stands in an opening" with scenarios {
         "a,400,400,100,4000,general,,", "b,500,500,1500,3000,general,,",
         "flask,100,100,400,400,general,,yes",
       ],
-      ["{first_rack}2"],
+      [rack_row("G", shelves: 2)],
       [
         "a,,,G/1/1,G,1,1,1,20,upright,", "b,,,G/2/2,G,2,2,5,480,upright,",
         "flask,,,G/2/1,G,2,1,5,20,upright,",
@@ -842,7 +861,7 @@ test "no box goes in an opening where it would share the next box's location" wi
     () => expect_addition(
       rows,
       ["a", "c", "m", "n"].map(id => "{id},100,100,300,1000,general,,"),
-      [first_rack],
+      [rack_row("G")],
       rows + ["m,,,G/1/2,G,1,2,1,140,upright,", "n,,,G/1/4,G,1,4,1,780,upright,"],
     )
   )
@@ -858,7 +877,7 @@ test "no box goes where it would stop a number over the limit from reading back"
     () => expect_addition(
       rows,
       ["a,960,500,300,4000,general,,"] + three_objects[1..],
-      [first_rack],
+      [rack_row("G")],
       rows + ["c,,,G/2/1000000002,G,2,1000000002,9,660,upright,"],
     )
   )
@@ -881,22 +900,16 @@ test "new members stand side by side in one opening or at the end, and are parte
       ]
 
       expected = rows + ["m,,tea,{m},upright,", "n,,tea,{n},upright,"]
-      expect_addition(rows, object_rows, ["{first_rack}1"], expected)
+      expect_addition(rows, object_rows, [rack_row("G", shelves: 1)], expected)
     }
   })
 }
 
-const set_heading = "id,width_mm,depth_mm,height_mm,weight_g,climate,set,may_lie"
-
-fn tall_racks(climate: Str = "general") -> List<Text> {
-  ["G", "H"].map(id => "{id},{climate},1000,500,2400,100,50,20,5000,80000,300000")
-}
-
 test "a plinth goes under its statue of the same weight, in a set or not" with scenarios {
+  rack_rows = ["G", "H"].map(id => rack_row(id, height: 2400, shelf_limit: 80_000))
   with_tool(() => {
     for (set, rack_count) in [("Apollo", 2), ("", 1)] {
-      lines: List<Text> = [
-        set_heading,
+      object_rows: List<Text> = [
         "statue,900,500,1000,20000,general,{set},",
         "plinth,900,500,200,20000,general,{set},",
       ]
@@ -906,21 +919,23 @@ test "a plinth goes under its statue of the same weight, in a set or not" with s
         "plinth,,{set},G/1/1,G,1,1,1,20,upright,",
       ])
 
-      expect run_csv(lines, tall_racks()[..rack_count]) == CommandResult { stdout }
+      expect run_plan(object_rows, rack_rows[..rack_count]) == CommandResult { stdout }
     }
   })
 }
 
 // Plans a jar, its lid and a chair. The chair takes the place over the jar unless the lid has it.
 fn run_jar_and_lid(jar_set: Str, lid_set: Str, lid_climate: Str = "serin") -> CommandResult {
-  lines: List<Text> = [
-    set_heading,
+  object_rows: List<Text> = [
     "jar,900,500,1000,2000,serin,{jar_set},",
     "lid,900,500,200,1000,{lid_climate},{lid_set},",
     "chair,900,500,900,1500,serin,,",
   ]
 
-  run_csv(lines, tall_racks("Serin"))
+  run_plan(
+    object_rows,
+    ["G", "H"].map(id => rack_row(id, "Serin", height: 2400, shelf_limit: 80_000)),
+  )
 }
 
 test "Turkish and Greek capitals and curly apostrophes split no set or climate" with scenarios {
@@ -999,22 +1014,22 @@ test "names are one set and one climate just if they have the same letters" (see
   // anew.
   var rng = random.new(seed)
   (first, last) = (rng.below(letters.size), rng.below(letters.size))
-  var lines: List<Text> = [set_heading], rack_rows = List<Text>()
+  var object_rows = List<Text>(), rack_rows = List<Text>()
   var expected = List<(Text, Text)>(), headings = List<Text>()
   for middle in 0..letters.size {
     name = [first, middle, last]
     climate = "x{spelled(name, edit rng)}"
-    rack_rows.push(general_rack.replace("G,general", "R{middle},{climate}"))
+    rack_rows.push(rack_row("R{middle}", climate))
     headings.push("\nRack R{middle} ({unicode.name_key(climate)}): ")
     sets = List.filled_by(4, _ => "x{spelled(name, edit rng)}")
     for set in sets {
-      lines.push("o{lines.size},1,1,1,1,x{spelled(name, edit rng)},{set},")
+      object_rows.push("o{object_rows.size},1,1,1,1,x{spelled(name, edit rng)},{set},")
       expected.push((sets[0], "R{middle}"))
     }
   }
 
   with_tool(() => {
-    rows = csv.rows(run_csv(lines, rack_rows).stdout, ',')
+    rows = csv.rows(run_plan(object_rows, rack_rows).stdout, ',')
     expect rows[1..].map(row => (row[2], row[4])) == expected
 
     // A climate is printed in lower case, with its accents and dots as the rack has them.
@@ -1026,9 +1041,8 @@ test "names are one set and one climate just if they have the same letters" (see
 test "ids are different though they'd match as names" with scenarios {
   ids = ["i", "ı", "İ", "α", "ά", "a'", "a’"]
   with_tool(() => {
-    lines: List<Text> = [set_heading]
-    rack_rows = ids.map(id => general_rack.replace("G", id))
-    expect run_csv(lines + ids.map(id => "{id},1,1,1,1,any,,"), rack_rows).exit_code == 0
+    rack_rows = ids.map(id => rack_row(id))
+    expect run_plan(ids.map(id => "{id},1,1,1,1,any,,"), rack_rows).exit_code == 0
   })
 }
 
@@ -1091,7 +1105,7 @@ test "the installers are told to take out the emptied shelf that a new box is dr
     "n,300,300,300,1000,general,,",
   ]
 
-  rack_rows: List<Text> = ["G,general,1000,500,700,100,50,20,5000,80000,300000,"]
+  rack_rows = [rack_row("G", height: 700, shelf_limit: 80_000)]
   with_tool(() => {
     expect add_to(installed_rows, object_rows, rack_rows, "work")
       == CommandResult { stdout: expected }
@@ -1120,14 +1134,13 @@ test "all drawings for an installed store say to take out empty shelves, and no 
 }
 
 test "a crate that may go anywhere leaves the last cold place to a film" with scenarios {
-  rack_rows: List<Text> = [
-    "C1,cold,1000,500,800,100,50,20,5000,80000,300000",
-    "C2,cold,1000,500,700,100,50,20,5000,80000,300000",
-    tall_racks()[0],
+  rack_rows = [
+    rack_row("C1", "cold", height: 800, shelf_limit: 80_000),
+    rack_row("C2", "cold", height: 700, shelf_limit: 80_000),
+    rack_row("G", height: 2400, shelf_limit: 80_000),
   ]
 
-  lines: List<Text> = [
-    set_heading,
+  object_rows: List<Text> = [
     "crate,900,500,600,5000,{each("general", "any")},,",
     "film1,900,500,500,3000,cold,,",
     "film2,900,500,500,2000,cold,,",
@@ -1139,15 +1152,14 @@ test "a crate that may go anywhere leaves the last cold place to a film" with sc
     "film2,,,C2/1/1,C2,1,1,1,20,upright,",
   ])
 
-  with_tool(() => { expect run_csv(lines, rack_rows) == CommandResult { stdout } })
+  with_tool(() => {
+    expect run_plan(object_rows, rack_rows) == CommandResult { stdout }
+  })
 }
 
 test "a flask that has to lie joins a shelf in a later rack, and isn't given a new one"
     with scenarios {
-  rack_rows: List<Text> = [
-    "G,general,1000,500,800,100,50,20,5000,40000,300000,",
-    "H,general,1000,700,800,100,50,20,5000,40000,300000,",
-  ]
+  rack_rows = [rack_row("G", height: 800), rack_row("H", depth: 700, height: 800)]
 
   object_rows: List<Text> = [
     "a,900,500,400,4000,general,,",
@@ -1249,24 +1261,25 @@ test "the whole report has the drawings, the locations, the growing room and the
 
     """
 
-  lines: List<Text> = [
-    set_heading,
+  object_rows: List<Text> = [
     "bowl,300,300,200,2000,general,,",
     "roll,100,120,600,500,general,,yes",
     "film,100,100,100,300,frozen,,",
   ]
 
-  rack_rows = ["G,general", "C,cold"].map(rack => "{rack},1000,500,700,100,50,20,5000,80000,300000")
+  rack_rows = [
+    rack_row("G", height: 700, shelf_limit: 80_000),
+    rack_row("C", "cold", height: 700, shelf_limit: 80_000),
+  ]
+
   with_tool(() => {
-    _ = run_csv(lines, rack_rows)
-    expect run_command("objects.csv racks.csv")
+    expect run_plan(object_rows, rack_rows, options: "")
       == CommandResult { exit_code: 1, stdout, stderr: "shelve: 1 object couldn't be placed\n" }
   })
 }
 
 test "the four handling options shape one plan together" with scenarios {
-  lines: List<Text> = [
-    set_heading,
+  object_rows: List<Text> = [
     "a,400,500,300,6000,general,,",
     "b,450,500,300,1000,general,,",
     "c,900,500,200,5000,general,,",
@@ -1282,8 +1295,7 @@ test "the four handling options shape one plan together" with scenarios {
 
   options = "--print csv --clearance 100 --gap 50 --heavy-weight 5000 --heavy-height 500"
   with_tool(() => {
-    _ = run_csv(lines, tall_racks()[..1])
-    expect run_command("objects.csv racks.csv {options}")
+    expect run_plan(object_rows, [rack_row("G", height: 2400, shelf_limit: 80_000)], options)
       == CommandResult { exit_code: 1, stdout, stderr: "shelve: 1 object couldn't be placed\n" }
   })
 }
@@ -1302,10 +1314,10 @@ test "each unplaced object is given its own reason" with scenarios {
     "chest2,900,500,400,3000,general,chests,",
   ]
 
-  rack_rows: List<Text> = [
-    "G,general,1000,500,700,100,50,20,5000,80000,300000,",
-    "C,cold,1000,500,2400,100,50,20,5000,80000,300000,",
-    "D,dry,1000,500,2400,100,50,20,5000,80000,300000,0",
+  rack_rows = [
+    rack_row("G", height: 700, shelf_limit: 80_000),
+    rack_row("C", "cold", height: 2400, shelf_limit: 80_000),
+    rack_row("D", "dry", height: 2400, shelf_limit: 80_000, shelves: 0),
   ]
 
   stdout = csv_of([
@@ -1322,8 +1334,7 @@ test "each unplaced object is given its own reason" with scenarios {
   ])
 
   with_tool(() => {
-    _ = add_to([], object_rows, rack_rows)
-    expect run_command("objects.csv racks.csv --print csv")
+    expect run_plan(object_rows, rack_rows)
       == CommandResult { exit_code: 1, stdout, stderr: "shelve: 10 objects couldn't be placed\n" }
   })
 }
@@ -1341,7 +1352,10 @@ test "each file may have its own separator, as a spreadsheet saves it" with scen
         + " General ;1990.10;Cracked;300;300;300;2000\r\n;;;;;;\r\nANY;1990.11;;400;200;250;1000\r\n",
     )
 
-    write_file("racks", "{racks.lines()[0]}\n{tall_racks()[0]}\n".replace(",", "\t"))
+    write_file(
+      "racks",
+      file_of(racks_heading, [rack_row("G", height: 2400, shelf_limit: 80_000)]).replace(",", "\t"),
+    )
     expect run_command("objects racks --print csv")
       == CommandResult { stdout, stderr: "shelve: objects: ignoring these columns: condition\n" }
   })
@@ -1349,8 +1363,7 @@ test "each file may have its own separator, as a spreadsheet saves it" with scen
 
 test "a drum with a rack to itself is laid flat, to let in a tray of the same weight"
     with scenarios {
-  lines: List<Text> = [
-    set_heading,
+  object_rows: List<Text> = [
     "drum,500,500,600,1000,general,,yes",
     "tray,900,500,200,1000,general,,",
   ]
@@ -1361,7 +1374,8 @@ test "a drum with a rack to itself is laid flat, to let in a tray of the same we
   ])
 
   with_tool(() => {
-    expect run_csv(lines, [tall_racks()[0].replace("2400", "1000")]) == CommandResult { stdout }
+    expect run_plan(object_rows, [rack_row("G", height: 1000, shelf_limit: 80_000)])
+      == CommandResult { stdout }
   })
 }
 
@@ -1389,14 +1403,18 @@ test "a box in an opening is listed with the number that was unused" with scenar
   ]
 
   with_tool(() => {
-    expect add_to(rows, object_rows, ["{tall_racks()[0]},"], "locations")
-      == CommandResult { stdout }
+    expect add_to(
+      rows,
+      object_rows,
+      [rack_row("G", height: 2400, shelf_limit: 80_000)],
+      "locations",
+    ) == CommandResult { stdout }
   })
 }
 
 test "a set's heavier new member goes to the end, and leaves the opening to a wider one"
     with scenarios {
-  rack_row = "G,general,1000,500,500,100,50,20,5000,80000,300000,"
+  rack = rack_row("G", height: 500, shelf_limit: 80_000)
   pot = "pot,,tea,G/1/2,G,1,2,1,340,upright,"
   object_rows: List<Text> = [
     "pot,500,500,300,3000,general,tea,",
@@ -1409,5 +1427,5 @@ test "a set's heavier new member goes to the end, and leaves the opening to a wi
     "jug,,tea,G/1/3,G,1,3,1,860,upright,",
     "tray,,tea,G/1/1,G,1,1,1,20,upright,",
   ]
-  with_tool(() => expect_addition([pot], object_rows, [rack_row], expected))
+  with_tool(() => expect_addition([pot], object_rows, [rack], expected))
 }
