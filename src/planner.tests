@@ -41,19 +41,17 @@ test "tall and short boxes aren't mixed when they fill several racks" {
 }
 
 // The height from a shelf's peg to the lowest peg that clears a box of this height.
-fn opening_for(store: Store, rack: Rack, height: Int) -> Int {
-  var opening = 0
-  while opening < rack.shelf_thickness + height + store.handling.clearance {
-    opening += rack.peg_spacing
-  }
+fn height_to_clear(store: Store, rack: Rack, height: Int) -> Int {
+  var rise = 0
+  while rise < rack.shelf_thickness + height + store.handling.clearance { rise += rack.peg_spacing }
 
-  opening
+  rise
 }
 
-// Returns the opening that a shelf has to spare over a box of this height.
+// Returns the height that a shelf has to spare over a box of this height.
 fn spare_height(store: Store, rack: Rack, shelf: Shelf, height: Int) -> Int {
   tallest = shelf.boxes.map(each => store.objects[each.object].extent(each.pose).height).max()
-  opening_for(store, rack, tallest else 0) - opening_for(store, rack, height)
+  height_to_clear(store, rack, tallest else 0) - height_to_clear(store, rack, height)
 }
 
 type Height = Int where 1 <= it <= 6
@@ -64,9 +62,8 @@ test "no shelf in any rack would have wasted less height than the one that's cho
   strategy: Strategy,
 ) {
   var store = drawn.store()
-  groups = storable(find_groups(store))
-  var layouts = search(store, base_layouts(store), groups, strategy).layouts
-  before = layouts.map(layout => layout.shelves())
+  var layouts = plain_search(store, strategy)
+  before = shelves_of(layouts)
 
   // This box is so narrow and light that most shelves can take it, and none sinks for its weight.
   newcomer = store.objects.size
@@ -237,22 +234,32 @@ test "a full cold room doesn't crowd another climate with objects that could go 
   expect stances([film, film, tube, crate], racks) == ["lies", "lies", "stands", "stands"]
 }
 
-// Fills sample racks with these shelves of objects, where object 0 lies on its side, and stands up
-// what can stand. Returns the outline then, or none if nothing could.
-fn outline_after_standing(objects: [Object], contents: [List<List<Size>>]) -> Text? {
-  store = store_of(objects, contents.map(_ => samples.rack()))
-  var layouts = base_layouts(store)
-  for rack, shelves in contents {
-    for level, shelf in shelves {
-      items = shelf.filter_map(
-        at => posed(store, layouts[rack], at, if at == 0 { :on_side } else { :upright })
-      )
-      layouts[rack].add(level, items)
-    }
-  }
+// Fills racks with these shelves of objects, where object 0 lies on its side, and stands up what
+// can stand. Returns the outline then, or none if nothing could.
+fn outline_after_standing(
+  objects: [Object],
+  contents: [List<List<Size>>],
+  rack: Rack = samples.rack(),
+) -> Text? {
+  store = store_of(objects, contents.map(_ => rack))
+  var layouts =
+    contents.map(shelves => Layout.of(store, rack, shelves.map(shelf => shelf_of(objects, shelf))))
+  expect outline_of(shelves_of(layouts)) == "{contents}"
+  has_stood_any = stand_up(store, find_groups(store), edit layouts)
+  after = outline_of(shelves_of(layouts))
+  expect has_stood_any or after == "{contents}"
+  if has_stood_any { after } else { none }
+}
 
-  if not stand_up(store, find_groups(store), edit layouts) { return none }
-  outline_of(layouts.map(layout => layout.shelves()))
+// Only installed boxes are given their true places, since a Layout works out the others.
+fn shelf_of(objects: [Object], contents: [Size]) -> Shelf {
+  boxes = contents.map(at => Placement {
+    object: at,
+    pose: if at == 0 { :on_side } else { :upright },
+    left: objects[at].installed?.left else 0,
+  })
+
+  Shelf { peg: contents.filter_map(at => objects[at].installed?.peg).first() else 1, boxes }
 }
 
 test "a box stands on its own shelf, or else where there's least height to spare, or on a new one" {
@@ -461,9 +468,14 @@ fn boxes_in(climate: Str, store: Store, racks: [List<Shelf>]) -> List<(Text, Pos
 }
 
 // What comes of using one strategy for the whole store, and nothing more.
-fn plain_search(store: Store, strategy: Strategy) -> List<List<Shelf>> {
-  groups = storable(find_groups(store))
-  search(store, base_layouts(store), groups, strategy).layouts.map(layout => layout.shelves())
+fn plain_search(store: Store, strategy: Strategy) -> List<Layout> {
+  search(store, base_layouts(store), storable(find_groups(store)), strategy).layouts
+}
+
+fn shelves_of(layouts: [Layout]) -> List<List<Shelf>> { layouts.map(each => each.shelves()) }
+
+fn checked_plan_of(store: Store, layouts: [Layout]) -> CheckedPlan {
+  rules.check(store, finish(store, layouts, left_out_of(layouts, find_groups(store))))
 }
 
 fn poses_in(racks: [List<Shelf>]) -> List<Pose> {
@@ -492,14 +504,14 @@ test "a store or a climate that fits upright with its racks in order is planned 
 ) {
   store = samples.crowded_store(seed)
   checked = make_plan(store)
-  whole = plain_search(store, :in_order)
+  whole = shelves_of(plain_search(store, :in_order))
   if is_all_upright(store, whole) { expect checked.plan.racks == whole }
 
   // If that search left nothing out for lack of room, a climate may keep its part of it.
   had_room = poses_in(whole).size == storable(find_groups(store)).sum(group => group.members.size)
   for climate in climates_of(store) {
     alone = climate_alone(checked, climate)
-    in_order = plain_search(alone, :in_order)
+    in_order = shelves_of(plain_search(alone, :in_order))
     if not is_all_upright(alone, in_order) { continue }
     boxes = boxes_in(climate, store, checked.plan.racks)
     expect boxes.all(((_, pose)) => pose.is_upright)
@@ -512,20 +524,22 @@ test "no one strategy for the whole store would place more objects" (seed: u32) 
   store = samples.crowded_store(seed)
   placed = poses_in(make_plan(store).plan.racks).size
   for strategy in Strategy.all {
-    expect placed >= poses_in(plain_search(store, strategy)).size
+    expect placed >= poses_in(shelves_of(plain_search(store, strategy))).size
   }
 }
 
-// The object as it's installed upright in the first rack, at the left of a shelf on this peg.
-fn on_peg(object: Object, peg: Positive) -> Object {
-  Object {
-    ..object,
-    installed: Site { rack: 0, shelf: peg, position: 1, peg, left: 20, pose: :upright },
-  }
+// The object as it's installed upright in the first rack.
+fn installed_at(
+  object: Object,
+  peg: Positive = 1,
+  position: Positive = 1,
+  left: Amount = 20,
+) -> Object {
+  Object { ..object, installed: Site { rack: 0, shelf: peg, position, peg, left, pose: :upright } }
 }
 
 test "a new box joins the installed shelf with the least height to spare" {
-  old_boxes = [1, 20, 30, 34].map(peg => on_peg(box(400, 100), peg))
+  old_boxes = [1, 20, 30, 34].map(peg => installed_at(box(400, 100), peg))
   expect outline(old_boxes + [box(100, 425)]) == "[[[0], [1, 4], [2], [3]]]"
   expect outline(old_boxes + [box(100, 426)]) == "[[[0, 4], [1], [2], [3]]]"
 }
@@ -564,7 +578,7 @@ fn in_set(object: Object) -> Object { Object { ..object, set: "tea" } }
 
 test "new members go to the rack that holds their set, or are all told that it can't take them" {
   racks = [Rack { ..samples.rack(), shelf_count: 1 }, samples.rack()]
-  pot = in_set(on_peg(box(600, 100), 1))
+  pot = in_set(installed_at(box(600, 100), peg: 1))
   expect outline([pot, box(300, 300), in_set(box(300, 100))], racks) == "[[[0, 2]], [[1]]]"
 
   // The last is too wide for the room that's left, too large for any rack, or needs another
@@ -578,31 +592,33 @@ test "new members go to the rack that holds their set, or are all told that it c
 test "a set's only new member lies in its set's rack, though it could stand in another" {
   racks = [Rack { ..samples.rack(), height: 400 }, samples.rack()]
   column = Object { ..box(100, 600), may_lie: true, climate: none }
-  expect stances([in_set(on_peg(box(100, 100), 1)), in_set(column)], racks) == ["stands", "lies"]
+  expect stances([in_set(installed_at(box(100, 100), peg: 1)), in_set(column)], racks)
+    == ["stands", "lies"]
 }
 
 test "a set's new members try the shelves that aren't their best, before they're left out" {
   racks = [Rack { ..samples.rack(), shelf_count: 2 }]
-  old_boxes: List<Object> = [in_set(on_peg(box(500, 100), 1)), on_peg(box(500, 100), 5)]
+  old_boxes: List<Object> = [
+    in_set(installed_at(box(500, 100), peg: 1)),
+    installed_at(box(500, 100), peg: 5),
+  ]
 
   // The tall one can only go on top, and that takes the short one under it.
   weighty = [box(400, 500, 2000), box(400, 100, each(2000, 3000))].map(member => in_set(member))
   expect outline(old_boxes + weighty, racks) == "[[[0, 3], [1, 2]]]"
 
   // The lower shelf would suit the narrow one best, but only it has room for the wide one.
-  roomy: List<Object> = [in_set(on_peg(box(300, 100), 1)), on_peg(box(500, 900), 5)]
+  roomy: List<Object> = [
+    in_set(installed_at(box(300, 100), peg: 1)),
+    installed_at(box(500, 900), peg: 5),
+  ]
   pair = [box(400, 120), box(600, 100)].map(member => in_set(member))
   expect outline(roomy + pair, racks) == "[[[0, 3], [1, 2]]]"
 }
 
-// The object as it's installed upright on the first rack's lowest peg.
-fn at_place(object: Object, position: Positive, left: Amount) -> Object {
-  Object { ..object, installed: Site { rack: 0, shelf: 1, position, peg: 1, left, pose: :upright } }
-}
-
 test "a set's heavier new member leaves an opening to a lighter one that fits nowhere else" {
   racks = [Rack { ..samples.rack(), shelf_count: 1 }]
-  pot = in_set(at_place(box(500, 300), 2, 340))
+  pot = in_set(installed_at(box(500, 300), position: 2, left: 340))
   pair = [box(100, 300, 2000), box(300, 100)].map(member => in_set(member))
   expect outline([pot] + pair, racks) == "[[[2, 0, 1]]]"
 }
@@ -698,53 +714,37 @@ test "each new box is as far left as it can be, in the leftmost opening that cou
 // Few finished plans have had a box stood up, so this starts by laying down all that it can.
 test "boxes are stood up in openings too, and the others close up behind them" (seed: u32) {
   store = samples.store_with_openings(seed)
-  groups = find_groups(store)
-  var layouts = search(store, base_layouts(store), storable(groups), :laid).layouts
-  _ = stand_up(store, groups, edit layouts)
-  checked = rules.check(store, finish(store, layouts, left_out_of(layouts, groups)))
+  var layouts = plain_search(store, :laid)
+  _ = stand_up(store, find_groups(store), edit layouts)
+  checked = checked_plan_of(store, layouts)
   expect_no_new_box_could_stand(checked)
   expect_new_boxes_to_be_leftmost(checked)
 }
 
-// Adds these runs of new boxes to the only shelf, where object 0 lies on its side, and stands it
-// up.
-fn outline_after_standing_beside(objects: [Object], runs: [List<Size>]) -> Text {
-  store = store_of(objects, [Rack { ..samples.rack(), shelf_count: 1 }])
-  var layouts = base_layouts(store)
-  for run in runs {
-    items =
-      run.filter_map(at => posed(store, layouts[0], at, if at == 0 { :on_side } else { :upright }))
-    layouts[0].add(0, items)
-  }
-
-  expect stand_up(store, find_groups(store), edit layouts)
-  outline_of([layouts[0].shelves()])
-}
-
 test "a box that's wider upright moves to another opening, and the next box takes its place" {
+  rack = Rack { ..samples.rack(), shelf_count: 1 }
   tray = Object { ..box(300, 100), may_lie: true }
-  old_boxes = [at_place(box(100, 400), 2, 140), at_place(box(280, 400), 5, 700)]
-  expect outline_after_standing_beside([tray, box(100, 100)] + old_boxes, [[0], [1]])
+  old_boxes = [
+    installed_at(box(100, 400), position: 2, left: 140),
+    installed_at(box(280, 400), position: 5, left: 700),
+  ]
+  expect outline_after_standing([tray, box(100, 100)] + old_boxes, [[[0, 2, 1, 3]]], rack)
     == "[[[1, 2, 0, 3]]]"
 }
 
 test "a member that's stood up stays beside its set, though an earlier opening could take it" {
+  rack = Rack { ..samples.rack(), shelf_count: 1 }
   pair = [Object { ..box(150, 100), may_lie: true }, box(100, 100)].map(member => in_set(member))
-  urn = at_place(box(100, 400), 5, 190)
-  expect outline_after_standing_beside(pair + [urn], [[0, 1]]) == "[[[2, 1, 0]]]"
+  urn = installed_at(box(100, 400), position: 5, left: 190)
+  expect outline_after_standing(pair + [urn], [[[2, 0, 1]]], rack) == "[[[2, 1, 0]]]"
 }
 
 test "a box that's too tall for its shelf stands in an opening of another, if it has a number" {
   vase = Object { ..box(100, 400), may_lie: true }
-  for (position, expected) in [(2, "[[[1], [0, 2]]]"), (1, "[[[1, 0], [2]]]")] {
-    site = Site { rack: 0, shelf: 2, position, peg: 5, left: 140, pose: :upright }
-    objects = [vase, on_peg(box(100, 100), 1), Object { ..box(840, 1500), installed: site }]
-    store = store_of(objects)
-    var layouts = base_layouts(store)
-    item = posed(store, layouts[0], 0, :on_side) else panic("the vase can lie")
-    layouts[0].add(0, [item])
-    _ = stand_up(store, find_groups(store), edit layouts)
-    expect outline_of([layouts[0].shelves()]) == expected
+  for (position, expected) in [(2, some("[[[1], [0, 2]]]")), (1, none)] {
+    cabinet = installed_at(box(840, 1500), peg: 5, position: position, left: 140)
+    objects = [vase, installed_at(box(100, 100)), cabinet]
+    expect outline_after_standing(objects, [[[1, 0], [2]]]) == expected
   }
 }
 
@@ -766,7 +766,8 @@ fn stack(store: Store, objects: [Size], poses: [Pose]) -> List<Shelf> {
   for object in objects {
     pose = poses[object]
     shelves.push(Shelf { peg, boxes: [Placement { object, pose, left: store.handling.gap }] })
-    peg += opening_for(store, rack, store.objects[object].extent(pose).height) / rack.peg_spacing
+    peg += height_to_clear(store, rack, store.objects[object].extent(pose).height)
+      / rack.peg_spacing
   }
 
   shelves
@@ -857,17 +858,16 @@ test "no object is left out that could replace an `any` box that an empty rack w
 // Few finished plans have had an exchange, so here spare racks come only once the others are full.
 test "boxes are exchanged in openings too, and the others close up behind them" (seed: u32) {
   var store = samples.store_with_openings(seed)
-  in_use = storable(find_groups(store))
-  var layouts = search(store, base_layouts(store), in_use, :in_order).layouts
+  var layouts = plain_search(store, :in_order)
   for _ in 0..30 {
     spare = Rack { ..store.racks[0], shelf_count: 1 }
     store.racks.push(spare)
     layouts.push(Layout(spare, store.handling))
   }
 
-  groups = find_groups(store)
-  while make_room(store, base_layouts(store), storable(groups), edit layouts) {}
-  checked = rules.check(store, finish(store, layouts, left_out_of(layouts, groups)))
+  groups = storable(find_groups(store))
+  while make_room(store, base_layouts(store), groups, edit layouts) {}
+  checked = checked_plan_of(store, layouts)
   expect_no_any_box_in_the_way(checked)
   expect_new_boxes_to_be_leftmost(checked)
 }
@@ -878,9 +878,9 @@ test "a taller box takes an `any` box's place, and the shelf above moves up" {
   store = store_of(objects, [rack, Rack { ..rack, climate: "dry" }])
   groups = find_groups(store)
   var layouts = search(store, base_layouts(store), groups[..2], :in_order).layouts
-  expect outline_of(layouts.map(layout => layout.shelves())) == "[[[0], [1]], []]"
+  expect outline_of(shelves_of(layouts)) == "[[[0], [1]], []]"
   expect make_room(store, base_layouts(store), groups, edit layouts)
-  expect outline_of(layouts.map(layout => layout.shelves())) == "[[[2], [1]], [[0]]]"
+  expect outline_of(shelves_of(layouts)) == "[[[2], [1]], [[0]]]"
 }
 
 test "a box that lies gets the shelf that it would get if that were its right way up" (
@@ -900,7 +900,7 @@ test "a box that lies gets the shelf that it would get if that were its right wa
     if group.racks.is_empty() { continue }
     var with_twin = copy layouts
     _ = fill(store, edit layouts, [group], strategy)
-    object = group.members[0].object
+    [object] = group.objects() else panic("no object is in a set")
     item = items_in(layouts).first_where(each => each.object == object) else continue
     if item.pose.is_upright { continue }
 
@@ -908,7 +908,6 @@ test "a box that lies gets the shelf that it would get if that were its right wa
     Extent { width, depth, height } = item.extent
     twin.objects[object] = Object { ..store.objects[object], width, depth, height, may_lie: false }
     _ = fill(twin, edit with_twin, [find_groups(twin)[at]], strategy)
-    expect outline_of(layouts.map(each => each.shelves()))
-      == outline_of(with_twin.map(each => each.shelves()))
+    expect outline_of(shelves_of(layouts)) == outline_of(shelves_of(with_twin))
   }
 }
