@@ -29,6 +29,7 @@ pub data Bulk { count: Int, run: Int, max_surface: Int, pegs: Int, load: Int, he
 
 const no_bulk = Bulk { count: 0, run: 0, max_surface: max_amount, pegs: 0, load: 0, heaviest: 0 }
 
+// This is inline for speed, since a search calls it for each box in each rack.
 pub inline fn Bulk.of(rack: Rack, handling: Handling, items: [Item]) -> Bulk {
   var bulk = no_bulk
   for item in items {
@@ -83,7 +84,7 @@ fn PlacedItem.placement(self) -> Placement {
 // The installed boxes are in order from the left, and the new ones in the order that they came.
 pub type Row {
   pub readonly installed_peg: Positive? = none,  // This is none if the shelf is new.
-  fixed_pegs: Int? = none,                       // How far up the next shelf is, if it's installed.
+  fixed_pegs: Int? = none,                       // How far up any installed shelf above is.
   installed_boxes: List<PlacedItem> = [],
   new_boxes: List<PlacedItem> = [],
   openings: List<Opening> = [],
