@@ -50,6 +50,7 @@ pub fn make_store(
   handling: Handling,
 ) -> Store {
   var sets = Names(), climates = Names(), objects = List<Object>()
+  objects.reserve(unmatched.size)
   for edit rack in racks { rack.climate = climates.first_spelling(rack.climate) }
   for each in take unmatched {
     var object = take each.object

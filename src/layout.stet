@@ -43,7 +43,7 @@ pub fn Layout.of(store: Store, rack: Rack, shelves: [Shelf]) -> Layout {
   for level, shelf in shelves {
     if not shelf.is_new(store.objects) {
       peg_above = shelves[level + 1..].first_where(above => not above.is_new(store.objects))?.peg
-      layout.push(Row.installed(store, rack, shelf, peg_above))
+      layout.push(Row.of_installed(store, rack, shelf, peg_above))
     }
 
     for items in new_runs(store, shelf) { layout.add(level, items) }
@@ -211,7 +211,7 @@ pub fn Layout.shelves(self) -> List<Shelf> {
   shelves
 }
 
-fn Layout.lowest_peg(self) -> Int { @rows.first()?.installed_peg else 1 }
+fn Layout.lowest_peg(self) -> Int { @rows.first()?.installed_peg() else 1 }
 
 fn Layout.spot_at(self, level: Size, bulk: Bulk) -> Spot {
   if level == @rows.size { return Spot { level, move: :add_shelf, waste: 0 } }

@@ -81,12 +81,16 @@ fn PlacedItem.placement(self) -> Placement {
   Placement { object: @item.object, pose: @item.pose, left: @left }
 }
 
-// The installed boxes are in order from the left, and the new ones in the order that they came.
+// The part of an installed shelf that never changes. Copies of a Row share it.
+type Installed {
+  shelf: Shelf,
+  bulk: Bulk,
+  fixed_pegs: Int?,  // How far up the next installed shelf is, if there is one.
+}
+
 pub type Row {
-  pub readonly installed_peg: Positive? = none,  // This is none if the shelf is new.
-  fixed_pegs: Int? = none,                       // How far up any installed shelf above is.
-  installed_boxes: List<PlacedItem> = [],
-  new_boxes: List<PlacedItem> = [],
+  installed: Frozen<Installed>? = none,  // This is none if the shelf is new.
+  new_boxes: List<PlacedItem> = [],      // These are in the order that they came.
   openings: List<Opening> = [],
   end: Opening,
 
@@ -99,22 +103,19 @@ pub fn Row.new(rack: Rack, handling: Handling) -> Row {
   Row { end: openings.on_bare_shelf(rack, handling) }
 }
 
-// Leaves out any new boxes that the shelf has.
-pub fn Row.installed(store: Store, rack: Rack, shelf: Shelf, next_installed_peg: Positive?) -> Row {
+// Leaves out any new boxes that the shelf has. `peg_above` is that of the next installed shelf.
+pub fn Row.of_installed(store: Store, rack: Rack, shelf: Shelf, peg_above: Positive?) -> Row {
   kept = Shelf {
     peg: shelf.peg,
     boxes: shelf.boxes.filter(box => not store.objects[box.object].is_new()),
   }
 
+  bulk = Bulk.of(rack, store.handling, kept.boxes.map(box => Item.of(store, box)))
+  fixed_pegs = peg_above.map(peg => peg - shelf.peg)
   var row = Row {
-    installed_peg: shelf.peg,
-    fixed_pegs: next_installed_peg.map(peg => peg - shelf.peg),
-    installed_boxes: kept.boxes.map(box => PlacedItem {
-      item: Item.of(store, box),
-      left: box.left,
-    }),
     openings: openings.on_shelf(store, kept),
     end: openings.at_end(store, rack, kept),
+    installed: Frozen.of(Installed { shelf: kept, bulk, fixed_pegs }),
   }
 
   row.measure(rack, store.handling)
@@ -123,19 +124,25 @@ pub fn Row.installed(store: Store, rack: Rack, shelf: Shelf, next_installed_peg:
 
 // Works out `tier` and `load` afresh.
 fn Row.measure(edit self, rack: Rack, handling: Handling) {
-  bulk = Bulk.of(rack, handling, (@installed_boxes + @new_boxes).map(box => box.item))
+  bulk = Bulk.of(rack, handling, @new_items()).plus(@installed?.bulk else no_bulk)
   @load = bulk.load
   @tier = Tier {
     is_new: @is_new(),
     heaviest: bulk.heaviest,
-    pegs: @fixed_pegs else bulk.pegs,
+    pegs: @installed?.fixed_pegs else bulk.pegs,
     max_surface: bulk.max_surface,
   }
 }
 
-pub fn Row.is_new(self) -> Bool { @installed_peg is none }
+pub fn Row.is_new(self) -> Bool { @installed is none }
 
-pub fn Row.is_empty(self) -> Bool { @installed_boxes.is_empty() and @new_boxes.is_empty() }
+pub fn Row.installed_peg(self) -> Positive? { @installed?.shelf.peg }
+
+fn Row.installed_boxes(self) -> [Placement] {
+  if @installed is some(installed) { installed.shelf.boxes } else { [] }
+}
+
+pub fn Row.is_empty(self) -> Bool { @is_new() and @new_boxes.is_empty() }
 
 pub fn Row.has_openings(self) -> Bool { not @openings.is_empty() }
 
@@ -147,16 +154,15 @@ pub fn Row.new_items(self) -> List<Item> { @new_boxes.map(box => box.item) }
 
 // Returns all its boxes, from the left.
 pub fn Row.placements(self) -> List<Placement> {
-  var boxes = @new_boxes.map(box => box.placement())
-  if @is_new() { return boxes }
-  for box in @installed_boxes { boxes.push(box.placement()) }
-  boxes.sort_by(box => box.left)
+  var boxes = copy @installed_boxes()
+  for box in @new_boxes { boxes.push(box.placement()) }
+  if not @is_new() { boxes.sort_by(box => box.left) }
   boxes
 }
 
 // Whether these boxes are too tall to go under an installed shelf above this one.
 pub fn Row.is_too_low_for(self, bulk: Bulk) -> Bool {
-  @fixed_pegs is some(pegs) and bulk.pegs > pegs
+  @installed?.fixed_pegs is some(pegs) and bulk.pegs > pegs
 }
 
 pub fn Row.has_width_for(self, bulk: Bulk) -> Bool {
@@ -191,8 +197,8 @@ pub fn Row.remove(edit self, rack: Rack, handling: Handling, object: Size) -> It
     else panic("the box is on this shelf")
   gone = @new_boxes.remove(at)
   run = gone.item.extent.width + handling.gap
-  position = @installed_boxes.count(box => box.left < gone.left)
-  edge = @installed_boxes.get(position)?.left else rack.width
+  position = @installed_boxes().count(box => box.left < gone.left)
+  edge = @installed_boxes().get(position)?.left else rack.width
   for edit box in @new_boxes {
     if gone.left < box.left < edge { box.left -= run }
   }
