@@ -33,30 +33,28 @@ const racks_format = Format {
   sizes: size_columns,
 }
 
-// An object whose set and climate are spelled as its own row has them. Only `make_store` can open
-// one, so none reaches the planner like that.
-pub type UnmatchedObject { object: Object }
+pub fn read_objects(text: Str) -> Sheet<Object> { read_sheet(text, objects_format, read_object) }
 
-pub fn read_objects(text: Str) -> Sheet<UnmatchedObject> {
-  read_sheet(text, objects_format, row => UnmatchedObject { object: read_object(row) })
+// A rack whose climate is spelled as its own row has it. Only `make_store` can open one, so no
+// Store can be made from the files without matching their names.
+pub type UnmatchedRack { rack: Rack }
+
+pub fn read_racks(text: Str) -> Sheet<UnmatchedRack> {
+  read_sheet(text, racks_format, row => UnmatchedRack { rack: read_rack(row) })
 }
-
-pub fn read_racks(text: Str) -> Sheet<Rack> { read_sheet(text, racks_format, read_rack) }
 
 // Gives each set its first spelling, and each climate that of its first rack, if it has any.
 pub fn make_store(
-  take unmatched: List<UnmatchedObject>,
-  take racks: List<Rack>,
+  take objects: List<Object>,
+  unmatched: [UnmatchedRack],
   handling: Handling,
 ) -> Store {
-  var sets = Names(), climates = Names(), objects = List<Object>()
-  objects.reserve(unmatched.size)
-  for edit rack in racks { rack.climate = climates.first_spelling(rack.climate) }
-  for each in take unmatched {
-    var object = take each.object
+  var sets = Names(), climates = Names()
+  racks =
+    unmatched.map(each => Rack { ..each.rack, climate: climates.first_spelling(each.rack.climate) })
+  for edit object in objects {
     if object.set is some(name) { object.set = sets.first_spelling(name) }
     if object.climate is some(name) { object.climate = climates.first_spelling(name) }
-    objects.push(object)
   }
 
   Store { objects, racks, handling }

@@ -4,9 +4,11 @@ import ./sheets { BadFile }
 pub const objects_heading = "id,width_mm,depth_mm,height_mm,weight_g,climate,set,may_lie\n"
 pub const racks_heading = "id,climate,width_mm,depth_mm,height_mm,first_peg_mm,peg_spacing_mm,shelf_thickness_mm,shelf_weight_g,shelf_limit_g,rack_limit_g,pegs,shelves\n"
 
-pub fn objects_in(sheet: Sheet<UnmatchedObject>) -> List<Object> {
+pub fn objects_in(sheet: Sheet<Object>) -> List<Object> {
   make_store(sheet.items, [], samples.handling).objects
 }
+
+pub fn racks_in(sheet: Sheet<UnmatchedRack>) -> List<Rack> { sheet.items.map(each => each.rack) }
 
 fn describe(file: BadFile) -> List<Text> {
   file.mistakes.map(mistake => "{mistake.line}: {mistake.message}")
@@ -45,7 +47,7 @@ test "objects are read as a spreadsheet saves them" {
 
 test "racks are read, with or without a count of pegs and shelves" {
   rows = "A,Cool,1000,500,2000,100,50,25,4000,60000,250000,,\nB,cool,1000,500,2000,100,50,25,4000,60000,250000,30,4"
-  expect read_racks(racks_heading + rows).items
+  expect racks_in(read_racks(racks_heading + rows))
     == [samples.rack(), Rack { ..samples.rack(), id: "B", peg_count: 30, shelf_count: 4 }]
 }
 
@@ -72,7 +74,7 @@ test "every figure of a rack is read as it was written" (drawn: Rack) {
   row = "A,cool,{rack.width},{rack.depth},{rack.height},{rack.first_peg},{rack.peg_spacing},"
     + "{rack.shelf_thickness},{rack.shelf_weight},{rack.shelf_limit},{rack.rack_limit},"
     + "{or_blank(rack.peg_count)},{or_blank(rack.shelf_count)}"
-  expect read_racks(racks_heading + row).items == [rack]
+  expect racks_in(read_racks(racks_heading + row)) == [rack]
 }
 
 test "every row with a mistake is reported" {

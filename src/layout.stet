@@ -262,7 +262,7 @@ fn Layout.has_height(self, level: Size, bulk: Bulk) -> Bool {
   if @would_move_installed(level, bulk) { return false }
   joined = (if @rows.get(level) is some(row) { row.tier } else { bare_tier }).plus(bulk)
   new_level = @sinks_to(level, joined.heaviest)
-  var surface = @rack.surface(@lowest_peg()), reach = Int.max_value(), below = bare_tier
+  var surface = @rack.surface(@lowest_peg()), reach = Int.max_value(), weight_below = 0
   for at in 0..max(@rows.size, level + 1) {
     tier = if at == new_level {
       joined
@@ -272,11 +272,11 @@ fn Layout.has_height(self, level: Size, bulk: Bulk) -> Bool {
       @rows[at].tier
     }
 
-    is_tied = below.is_new and tier.heaviest == below.heaviest
+    is_tied = tier.heaviest == weight_below and at > 0 and @rows[at - 1].is_new()
     if not is_tied and surface > reach { return false }
     own_reach = tier.reach(@rack)
     reach = if is_tied { max(reach, own_reach) } else { own_reach }
-    below = tier
+    weight_below = tier.heaviest
     surface += tier.pegs * @rack.peg_spacing
   }
 

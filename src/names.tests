@@ -1,6 +1,6 @@
 // These go through the reader, to test that it uses the right key for each name too.
 import ./input {
-  object_mistakes, objects_heading, objects_in, racks_heading, read_objects, read_racks,
+  object_mistakes, objects_heading, objects_in, racks_heading, racks_in, read_objects, read_racks,
 }
 
 test "ids that differ only in case are different objects" {
@@ -42,7 +42,7 @@ test "a character that can't be seen changes no name, wherever it's put" {
   expect first.set == plain and second.set == plain
   expect first.climate is none and second.id == name
   for climate in [name, plain] {
-    racks = read_racks(racks_heading + "A,{climate},1,1,9,0,1,0,0,0,0,,").items
+    racks = racks_in(read_racks(racks_heading + "A,{climate},1,1,9,0,1,0,0,0,0,,"))
     expect second.climate == racks[0].climate
   }
 

@@ -1,7 +1,7 @@
 // The free width that departures leave on a shelf, to the left of an installed box.
 import ./plan { Shelf }
 import ./rules
-import ./store { Handling, Rack, Store, max_amount }
+import ./store { Rack, Store, max_amount }
 
 // `position` is the index of that installed box, and `left` is where the next new box would stand.
 // `run` is the width for boxes with a gap after each. Each box also needs a position number of its
@@ -59,13 +59,4 @@ pub fn at_end(store: Store, rack: Rack, shelf: Shelf) -> Opening {
   }
 
   Opening { position: shelf.boxes.size, left, run: rack.width - left, numbers: Int.max_value() }
-}
-
-pub fn on_bare_shelf(rack: Rack, handling: Handling) -> Opening {
-  Opening {
-    position: 0,
-    left: handling.gap,
-    run: rack.width - handling.gap,
-    numbers: Int.max_value(),
-  }
 }

@@ -1,7 +1,7 @@
 // These take the files of objects and racks as their examples.
 import ./input {
-  object_mistakes, objects_heading, objects_in, rack_mistakes, racks_heading, read_objects,
-  read_racks,
+  object_mistakes, objects_heading, objects_in, rack_mistakes, racks_heading, racks_in,
+  read_objects, read_racks,
 }
 import ./store { Object }
 
@@ -62,14 +62,14 @@ test "the heading row settles the separator, though the rows under it suggest an
 
 // All that comes of reading a text, as either file.
 fn readings(text: Str) -> (Text, Text) {
-  objects = {
-    sheet = read_objects(text)
-    "{objects_in(sheet)} {sheet.ignored_columns} {sheet.multiline_rows}"
+  objects = { "{read_objects(text)}" } catch file { "{file}" }
+  racks = {
+    sheet = read_racks(text)
+    "{racks_in(sheet)} {sheet.ignored_columns} {sheet.multiline_rows}"
   } catch file {
     "{file}"
   }
 
-  racks = { "{read_racks(text)}" } catch file { "{file}" }
   (objects, racks)
 }
 

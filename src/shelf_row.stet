@@ -58,14 +58,13 @@ fn Bulk.plus(self, other: Bulk) -> Bulk {
 }
 
 // What decides a shelf's place in its rack's stack. `pegs` is how far up the next one is.
-pub data Tier { is_new: Bool, heaviest: Int, pegs: Int, max_surface: Int }
+pub data Tier { pegs: Int, heaviest: Int, max_surface: Int }
 
 // A new shelf with nothing on it.
-pub const bare_tier = Tier { is_new: true, heaviest: 0, pegs: 0, max_surface: max_amount }
+pub const bare_tier = Tier { pegs: 0, heaviest: 0, max_surface: max_amount }
 
 pub fn Tier.plus(self, bulk: Bulk) -> Tier {
   Tier {
-    is_new: @is_new,
     heaviest: max(@heaviest, bulk.heaviest),
     pegs: max(@pegs, bulk.pegs),
     max_surface: min(@max_surface, bulk.max_surface),
@@ -88,19 +87,20 @@ type Installed {
   fixed_pegs: Int?,  // How far up the next installed shelf is, if there is one.
 }
 
+// A search reads every Row for each box that it places, so a larger one slows down a large store.
 pub type Row {
   installed: Frozen<Installed>? = none,  // This is none if the shelf is new.
   new_boxes: List<PlacedItem> = [],      // These are in the order that they came.
   openings: List<Opening> = [],
-  end: Opening,
+  run_at_end: Int,  // The width for more boxes at the right-hand end.
 
-  // These follow from the rest, and are kept since a search reads them for every box that it tries.
-  pub readonly tier: Tier = bare_tier,
+  // These follow from the rest, and are kept for speed.
   pub readonly load: Int = 0,
+  pub readonly tier: Tier = bare_tier,
 }
 
 pub fn Row.new(rack: Rack, handling: Handling) -> Row {
-  Row { end: openings.on_bare_shelf(rack, handling) }
+  Row { run_at_end: rack.width - handling.gap }
 }
 
 // Leaves out any new boxes that the shelf has. `peg_above` is that of the next installed shelf.
@@ -113,8 +113,8 @@ pub fn Row.of_installed(store: Store, rack: Rack, shelf: Shelf, peg_above: Posit
   bulk = Bulk.of(rack, store.handling, kept.boxes.map(box => Item.of(store, box)))
   fixed_pegs = peg_above.map(peg => peg - shelf.peg)
   var row = Row {
+    run_at_end: openings.at_end(store, rack, kept).run,
     openings: openings.on_shelf(store, kept),
-    end: openings.at_end(store, rack, kept),
     installed: Frozen.of(Installed { shelf: kept, bulk, fixed_pegs }),
   }
 
@@ -127,7 +127,6 @@ fn Row.measure(edit self, rack: Rack, handling: Handling) {
   bulk = Bulk.of(rack, handling, @new_items()).plus(@installed?.bulk else no_bulk)
   @load = bulk.load
   @tier = Tier {
-    is_new: @is_new(),
     heaviest: bulk.heaviest,
     pegs: @installed?.fixed_pegs else bulk.pegs,
     max_surface: bulk.max_surface,
@@ -166,22 +165,25 @@ pub fn Row.is_too_low_for(self, bulk: Bulk) -> Bool {
 }
 
 pub fn Row.has_width_for(self, bulk: Bulk) -> Bool {
-  bulk.run <= @end.run or @openings.any(opening => opening.can_take(bulk.run, bulk.count))
+  bulk.run <= @run_at_end or @opening_for(bulk) is not none
 }
 
-// Returns the leftmost opening that passes the test, or else the right-hand end.
-fn Row.opening_or_end(self, is_wanted: fn(Opening) -> Bool) -> edit Opening {
-  if @openings.find_where(is_wanted) is some(at) { return @openings[at] }
-  @end
+fn Row.opening_for(self, bulk: Bulk) -> edit Opening? {
+  @openings.first_where(opening => opening.can_take(bulk.run, bulk.count))
 }
 
 // Stands the items side by side in the leftmost opening that can take them all, or else at the
 // right-hand end.
 pub fn Row.add(edit self, rack: Rack, handling: Handling, items: [Item]) {
   bulk = Bulk.of(rack, handling, items)
-  edit opening = @opening_or_end(each => each.can_take(bulk.run, bulk.count))
-  var left = opening.left
-  opening.fill(bulk.run, bulk.count)
+  var left = rack.width - @run_at_end
+  if edit @opening_for(bulk) is some(opening) {
+    left = opening.left
+    opening.fill(bulk.run, bulk.count)
+  } else {
+    @run_at_end -= bulk.run
+  }
+
   for item in items {
     @new_boxes.push(PlacedItem { item, left })
     left += item.extent.width + handling.gap
@@ -203,7 +205,12 @@ pub fn Row.remove(edit self, rack: Rack, handling: Handling, object: Size) -> It
     if gone.left < box.left < edge { box.left -= run }
   }
 
-  @opening_or_end(each => each.position == position).give_back(run)
+  if edit @openings.first_where(each => each.position == position) is some(opening) {
+    opening.give_back(run)
+  } else {
+    @run_at_end += run
+  }
+
   @measure(rack, handling)
   gone.item
 }

@@ -84,8 +84,9 @@ fn best_choice(store: Store, layouts: [Layout], group: Group, strategy: Strategy
 
 // Returns this rack's best shelf for the whole group, and the poses that it would have there.
 fn side_by_side(store: Store, layout: Layout, group: Group) -> (Spot, List<Item>)? {
-  items = group.members.filter_map(member => best_posed(store, layout, member))
-  if items.size < group.members.size { return none }
+  var items = List<Item>()
+  items.reserve(group.members.size)
+  for member in group.members { items.push(try best_posed(store, layout, member)) }
   (try layout.best_spot(layout.bulk_of(items)), items)
 }
 
